@@ -1,0 +1,29 @@
+// All that the photographer decides: her pictures, her page and her pins.
+import json { Json }
+import ./shape { Shape }
+
+pub const max_pictures = 100
+
+pub type PageWidth = Int where 200 <= it <= 8000, "Enter a width from 200 to 8000."
+pub type RowHeight = Int where 40 <= it <= 2000, "Enter a height from 40 to 2000."
+pub type Gap = Int where 0 <= it <= 100, "Enter a gap from 0 to 100."
+
+// What she asks for between a picture and the next. Each place has one pin, so no two can disagree.
+pub type Pin = free | apart | together
+
+pub data Picture { key id: Int, name: Text, shape: Shape, pin: Pin = :free }
+
+pub data Gallery {
+  pictures: List<Picture> = [],
+  width: PageWidth = 1000,
+  row_height: RowHeight = 200,
+  gap: Gap = 8,
+  // If this is false, a last row that would have to stretch stays at the preferred height.
+  fills_last_row: Bool = true,
+  // The id of the picture whose size the page explains.
+  favorite: Int? = none,
+} where pictures.size <= max_pictures
+
+pub Pin is Json
+pub Picture is Json
+pub Gallery is Json

@@ -1,0 +1,94 @@
+// One row: whether it's allowed, how tall it comes out, and what it scores.
+import ./gallery { Gallery, max_pictures }
+import ./shape { square }
+
+// A place between two pictures, named by how many pictures come before it.
+pub type Stop = Int where 0 <= it <= max_pictures
+
+// The pictures from `start` up to, but not including, `end`, counting from 0.
+pub data Row { start: Stop, end: Stop } where start < end
+
+pub fn Row.has(self, index: Int) -> Bool { @start <= index < @end }
+
+// An aspect of `per` is drawn `pixels` wide. As a fraction it leaves all rounding to the very end.
+pub data Scale { pixels: Int, per: Int } where 0 <= pixels <= 8000 and 1 <= per <= 200_000_000_000
+
+// The length that an aspect is drawn at, to the nearest pixel.
+pub fn Scale.apply(self, aspect: Int) -> Int {
+  require 0 <= aspect <= 200_000_000_000
+  claim 2 * result * @per <= 2 * aspect * @pixels + @per < 2 * (result + 1) * @per
+
+  (2 * aspect * @pixels + @per) / (2 * @per)
+}
+
+// The width that the gaps leave for the pictures.
+pub fn room(gallery: Gallery, row: Row) -> Int {
+  max(gallery.width - gallery.gap * (row.end - row.start - 1), 0)
+}
+
+pub fn total_aspect(gallery: Gallery, row: Row) -> Int {
+  require row.end <= gallery.pictures.size
+  claim 1 <= result <= 200_000_000_000
+
+  gallery.pictures[row.start..row.end].sum(picture => Int(picture.shape.aspect()))
+}
+
+// Whether this is a last row that's left at the preferred height, and not stretched to the edge.
+pub fn falls_short(gallery: Gallery, row: Row) -> Bool {
+  not gallery.fills_last_row
+    and row.end == gallery.pictures.size
+    and total_aspect(gallery, row) * gallery.row_height < room(gallery, row) * square
+}
+
+pub fn scale(gallery: Gallery, row: Row) -> Scale {
+  require row.end <= gallery.pictures.size
+
+  if falls_short(gallery, row) { return Scale { pixels: gallery.row_height, per: square } }
+  Scale { pixels: room(gallery, row), per: total_aspect(gallery, row) }
+}
+
+pub fn height(gallery: Gallery, row: Row) -> Int {
+  require row.end <= gallery.pictures.size
+
+  scale(gallery, row).apply(square)
+}
+
+// Whether each of the row's pictures gets at least a pixel each way.
+pub fn fits(gallery: Gallery, row: Row) -> Bool {
+  require row.end <= gallery.pictures.size
+
+  Scale { pixels, per } = scale(gallery, row)
+  square * pixels >= per
+    and every i in row.start..row.end { gallery.pictures[i].shape.aspect() * pixels >= per }
+}
+
+// A row can't run over a forced break, or end in the middle of a pair that's kept together.
+pub fn honors_pins(gallery: Gallery, row: Row) -> Bool {
+  require row.end <= gallery.pictures.size
+
+  (row.end == gallery.pictures.size or gallery.pictures[row.end - 1].pin != :together)
+    and every i in row.start..row.end - 1 { gallery.pictures[i].pin != :apart }
+}
+
+pub fn is_allowed(gallery: Gallery, row: Row) -> Bool {
+  row.end <= gallery.pictures.size and honors_pins(gallery, row) and fits(gallery, row)
+}
+
+// By how many percent the larger of two heights exceeds the smaller, to the nearest whole number.
+// So half the preferred height is as bad as double. A difference in pixels would let a row be
+// crushed to nothing for a limited price.
+pub fn stretch(actual: Int, preferred: Int) -> Int {
+  require 0 <= actual <= 200_000 and 1 <= preferred <= 2000
+  claim 0 <= result <= 20_000_000
+
+  (smaller, larger) = (max(min(actual, preferred), 1), max(actual, preferred))
+  (200 * (larger - smaller) + smaller) / (2 * smaller)
+}
+
+// The stretch is squared, so that one bad row costs more than several that are a little off.
+pub fn score(gallery: Gallery, row: Row) -> Int {
+  require row.end <= gallery.pictures.size
+
+  percent = stretch(height(gallery, row), gallery.row_height)
+  percent * percent
+}
