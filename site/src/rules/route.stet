@@ -1,0 +1,30 @@
+// A route is a choice of row breaks. This file says which routes count, and what each one scores.
+import ./gallery { Gallery }
+import ./row { Row, is_allowed, score }
+
+pub data Route { rows: List<Row> = [], total: Int = 0 }
+
+pub fn Route.then(self, next: Row, next_score: Int) -> Route {
+  Route { rows: @rows + [next], total: @total + next_score }
+}
+
+// Whether these rows hold the first `count` pictures, each once and in order, and are all allowed.
+pub spec fn is_layout(gallery: Gallery, rows: [Row], count: Int) -> Bool {
+  if rows.size == 0 { return count == 0 }
+  rows[0].start == 0
+    and rows[rows.size - 1].end == count
+    and (every i in 1..rows.size { rows[i].start == rows[i - 1].end })
+    and (every i in 0..rows.size { is_allowed(gallery, rows[i]) })
+}
+
+pub spec fn total_score(gallery: Gallery, rows: [Row]) -> Int {
+  if rows.size == 0 { return 0 }
+  last = rows[rows.size - 1]
+  total_score(gallery, rows[..rows.size - 1])
+    + if last.end <= gallery.pictures.size { score(gallery, last) } else { 0 }
+}
+
+// Whether this route lays out the first `count` pictures, and has the right total.
+pub spec fn is_route(gallery: Gallery, route: Route, count: Int) -> Bool {
+  is_layout(gallery, route.rows, count) and route.total == total_score(gallery, route.rows)
+}

@@ -1,0 +1,143 @@
+// The search for the best row breaks. The best route to a stop is the best route to some earlier
+// stop and then one more row, so it's enough to try each row that ends there.
+import ./gallery { Gallery }
+import ./route { Route, is_layout, is_route, total_score }
+import ./row { Row, Stop, is_allowed, score }
+
+// A row that was tried, with its own score and the total of the route that ends with it.
+pub data Attempt { row: Row, score: Int, total: Int }
+
+// The best way to lay out the whole gallery, or none if its pins can't be honored.
+pub fn best_route(gallery: Gallery) -> Route? {
+  spec count = gallery.pictures.size
+  claim if result is some(best) { is_route(gallery, best, count) }
+  claim every other: List<Row> {
+    if is_layout(gallery, other, count) {
+      result is some(best) and best.total <= total_score(gallery, other)
+    }
+  }
+
+  best_routes(gallery)[gallery.pictures.size]
+}
+
+// The best route to each stop, from the one before the first picture to the one after the last.
+pub fn best_routes(gallery: Gallery) -> List<Route?> {
+  claim result.size == gallery.pictures.size + 1
+  claim every stop, found in result {
+    if found is some(best) { is_route(gallery, best, stop) }
+  }
+
+  claim every stop in 0..result.size {
+    every other: List<Row> {
+      if is_layout(gallery, other, stop) {
+        result[stop] is some(best) and best.total <= total_score(gallery, other)
+      }
+    }
+  }
+
+  var routes: List<Route?> = [Route {}]
+  for end in 1..gallery.pictures.size + 1 {
+    invariant routes.size == end and is_settled(gallery, routes)
+    invariant every stop, found in routes {
+      if found is some(best) { is_route(gallery, best, stop) }
+    }
+
+    routes.push(best_route_to(gallery, routes, end))
+  }
+
+  prove every stop in 0..routes.size {
+    every other: List<Row> {
+      if is_layout(gallery, other, stop) {
+        routes[stop] is some(best) and best.total <= total_score(gallery, other)
+      }
+    }
+  } by {
+    nothing_is_better(gallery, routes, other, stop)
+  }
+
+  routes
+}
+
+// Tries each allowed row that ends at `end` and starts where a route has got to, shortest first.
+pub fn attempts(gallery: Gallery, routes: [Route?], end: Stop) -> List<Attempt> {
+  require end <= routes.size and end <= gallery.pictures.size
+  claim every attempt in result {
+    attempt.row.end == end
+      and is_allowed(gallery, attempt.row)
+      and attempt.score == score(gallery, attempt.row)
+      and routes[attempt.row.start] is some(before)
+      and attempt.total == before.total + attempt.score
+  }
+
+  claim every start in 0..end {
+    if routes[start] is not none and is_allowed(gallery, Row { start, end }) {
+      any attempt in result { attempt.row.start == start }
+    }
+  }
+
+  var tried = List<Attempt>()
+  for start in reverse 0..end {
+    row = Row { start, end }
+    before = routes[start] else continue
+    if not is_allowed(gallery, row) { continue }
+    row_score = score(gallery, row)
+    tried.push(Attempt { row, score: row_score, total: before.total + row_score })
+  }
+
+  tried
+}
+
+// Of attempts that tie, the first is kept.
+pub fn winner(tried: [Attempt]) -> Attempt? { tried.min_by(attempt => attempt.total) }
+
+pub fn Attempt.route(self, routes: [Route?]) -> Route {
+  before = routes[@row.start] else panic("a row is only tried from a stop that has a route")
+  before.then(@row, @score)
+}
+
+fn best_route_to(gallery: Gallery, routes: [Route?], end: Stop) -> Route? {
+  require end == routes.size and 1 <= end <= gallery.pictures.size
+  proved require every stop, found in routes {
+    if found is some(best) { is_route(gallery, best, stop) }
+  }
+
+  claim if result is some(best) { is_route(gallery, best, end) }
+  claim every start in 0..end { beats(gallery, result, routes[start], Row { start, end }) }
+
+  (try winner(attempts(gallery, routes, end))).route(routes)
+}
+
+// Whether `kept` is at least as good as taking the route `before` and then this row.
+spec fn beats(gallery: Gallery, kept: Route?, before: Route?, row: Row) -> Bool {
+  if before is some(first) and is_allowed(gallery, row) {
+    kept is some(best) and best.total <= first.total + score(gallery, row)
+  } else {
+    true
+  }
+}
+
+// Whether there's no row that would improve any of these routes.
+spec fn is_settled(gallery: Gallery, routes: [Route?]) -> Bool {
+  1 <= routes.size <= gallery.pictures.size + 1
+    and routes[0] is some(empty)
+    and empty.total == 0
+    and every end in 1..routes.size {
+      every start in 0..end {
+        beats(gallery, routes[end], routes[start], Row { start, end })
+      }
+    }
+}
+
+// If no one row improves a route then no layout does, as taking off its rows one by one shows.
+proof fn nothing_is_better(gallery: Gallery, routes: [Route?], other: [Row], stop: Int) {
+  require is_settled(gallery, routes) and 0 <= stop < routes.size
+  claim if is_layout(gallery, other, stop) {
+    routes[stop] is some(best) and best.total <= total_score(gallery, other)
+  }
+
+  if is_layout(gallery, other, stop) and other.last() is some(last) {
+    prove is_layout(gallery, other[..other.size - 1], last.start)
+    nothing_is_better(gallery, routes, other[..other.size - 1], last.start)
+    prove beats(gallery, routes[stop], routes[last.start], last)
+  }
+}
