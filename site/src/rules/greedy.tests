@@ -1,0 +1,32 @@
+import ./helpers { Sketch, gallery_of }
+import ./search { best_route }
+
+fn breaks(gallery: Gallery) -> List<Int>? {
+  (try fill_as_you_go(gallery)).rows.map(row => Int(row.end))
+}
+
+test "it makes perfect rows, and is left with one picture" {
+  gallery = gallery_of(List.filled(7, (1, 1)))
+  expect breaks(gallery) == [3, 6, 7]
+  expect fill_as_you_go(gallery)?.total == 200 * 200
+}
+
+test "it takes a picture that overfills the row if that comes closer" {
+  expect breaks(gallery_of([(2, 1), (3, 2), (1, 1)])) == [2, 3]
+  expect breaks(gallery_of([(5, 2), (3, 2), (1, 1)])) == [1, 3]
+}
+
+test "it honors breaks and pairs" {
+  var gallery = gallery_of(List.filled(7, (1, 1)))
+  gallery.pictures[0].pin = :apart
+  gallery.pictures[3].pin = :together
+  expect breaks(gallery) == [1, 5, 7]
+}
+
+test "it finds a layout whenever the search does, and never a better one" (sketch: Sketch) {
+  gallery = sketch.gallery(30)
+  match (fill_as_you_go(gallery), best_route(gallery)) {
+    (some(simple), some(best)) => expect best.total <= simple.total
+    (simple, best) => expect simple is none and best is none
+  }
+}
