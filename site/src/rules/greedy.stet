@@ -12,7 +12,7 @@ pub fn fill_as_you_go(gallery: Gallery) -> Route? {
     invariant start <= gallery.pictures.size and is_route(gallery, route, start)
 
     row = try next_row(gallery, start)
-    route = route.then(row, score(gallery, row))
+    route.add(row, score(gallery, row))
     start = row.end
   }
 

@@ -4,8 +4,9 @@ import ./row { Row, is_allowed, score }
 
 pub data Route { rows: List<Row> = [], total: Int = 0 }
 
-pub fn Route.then(self, next: Row, next_score: Int) -> Route {
-  Route { rows: @rows + [next], total: @total + next_score }
+pub fn Route.add(edit self, next: Row, next_score: Int) {
+  @rows.push(next)
+  @total += next_score
 }
 
 // Whether these rows hold the first `count` pictures, each once and in order, and are all allowed.

@@ -1,6 +1,8 @@
 // One row: whether it's allowed, how tall it comes out, and what it scores.
 import ./gallery { Gallery, max_pictures }
-import ./shape { square }
+import ./shape { max_elongation, square }
+
+pub const max_total_aspect = max_pictures * max_elongation * square
 
 // A place between two pictures, named by how many pictures come before it.
 pub type Stop = Int where 0 <= it <= max_pictures
@@ -11,11 +13,11 @@ pub data Row { start: Stop, end: Stop } where start < end
 pub fn Row.has(self, index: Int) -> Bool { @start <= index < @end }
 
 // An aspect of `per` is drawn `pixels` wide. As a fraction it leaves all rounding to the very end.
-pub data Scale { pixels: Int, per: Int } where 0 <= pixels <= 8000 and 1 <= per <= 200_000_000_000
+pub data Scale { pixels: Int, per: Int } where 0 <= pixels <= 8000 and 1 <= per <= max_total_aspect
 
 // The length that an aspect is drawn at, to the nearest pixel.
 pub fn Scale.apply(self, aspect: Int) -> Int {
-  require 0 <= aspect <= 200_000_000_000
+  require 0 <= aspect <= max_total_aspect
   claim 2 * result * @per <= 2 * aspect * @pixels + @per < 2 * (result + 1) * @per
 
   (2 * aspect * @pixels + @per) / (2 * @per)
@@ -26,12 +28,15 @@ pub fn room(gallery: Gallery, row: Row) -> Int {
   max(gallery.width - gallery.gap * (row.end - row.start - 1), 0)
 }
 
-pub fn total_aspect(gallery: Gallery, row: Row) -> Int {
-  require row.end <= gallery.pictures.size
-  claim 1 <= result <= 200_000_000_000
+// The sum of the aspects of the row's pictures that come before this one.
+pub fn aspect_before(gallery: Gallery, row: Row, index: Int) -> Int {
+  require row.start <= index <= gallery.pictures.size
+  claim (index - row.start) * (square / max_elongation) <= result <= max_total_aspect
 
-  gallery.pictures[row.start..row.end].sum(picture => Int(picture.shape.aspect()))
+  gallery.pictures[row.start..index].sum(picture => Int(picture.shape.aspect()))
 }
+
+pub fn total_aspect(gallery: Gallery, row: Row) -> Int { aspect_before(gallery, row, row.end) }
 
 // Whether this is a last row that's left at the preferred height, and not stretched to the edge.
 pub fn falls_short(gallery: Gallery, row: Row) -> Bool {

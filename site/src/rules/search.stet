@@ -91,8 +91,9 @@ pub fn attempts(gallery: Gallery, routes: [Route?], end: Stop) -> List<Attempt> 
 pub fn winner(tried: [Attempt]) -> Attempt? { tried.min_by(attempt => attempt.total) }
 
 pub fn Attempt.route(self, routes: [Route?]) -> Route {
-  before = routes[@row.start] else panic("a row is only tried from a stop that has a route")
-  before.then(@row, @score)
+  var route = routes[@row.start] else panic("a row is only tried from a stop that has a route")
+  route.add(@row, @score)
+  route
 }
 
 fn best_route_to(gallery: Gallery, routes: [Route?], end: Stop) -> Route? {

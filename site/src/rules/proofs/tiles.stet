@@ -1,0 +1,81 @@
+// The arithmetic behind the claims in tiles.stet.
+part of tiles
+
+// A row's last edge is all of its room, so the row fills the width unless it may fall short.
+proof fn last_edge_is_the_margin(gallery: Gallery, row: Row) {
+  require is_allowed(gallery, row)
+  claim edge(gallery, row, row.start) == 0
+  claim room(gallery, row) == gallery.width - gallery.gap * (row.end - row.start - 1)
+  claim if falls_short(gallery, row) {
+    edge(gallery, row, row.end) <= room(gallery, row) and height(gallery, row) == gallery.row_height
+  } else {
+    edge(gallery, row, row.end) == room(gallery, row)
+  }
+
+  whole_is_exact(scale(gallery, row))
+}
+
+proof fn whole_is_exact(row_scale: Scale) {
+  claim row_scale.apply(row_scale.per) == row_scale.pixels
+}
+
+// Two rounded edges are less than a pixel from the exact width, and the height is within a half.
+// The other half more than covers what was dropped from the aspect.
+proof fn rounding_keeps_shape(row_scale: Scale, before: Int, shape: Shape, wide: Int, tall: Int) {
+  spec (pixels, per, aspect) = (row_scale.pixels, row_scale.per, shape.aspect())
+
+  require aspect * pixels >= per and square * pixels >= per and per >= 1_000_000
+  require before >= 0 and before + aspect <= max_total_aspect
+  require wide == row_scale.apply(before + aspect) - row_scale.apply(before)
+  require tall == row_scale.apply(square)
+
+  claim wide >= 1 and tall >= 1
+  claim (wide - 1) * shape.height <= (tall + 1) * shape.width
+  claim (tall - 1) * shape.width <= (wide + 1) * shape.height
+
+  prove (wide - 1) * per < aspect * pixels < (wide + 1) * per
+  prove (2 * tall - 1) * per <= 2 * square * pixels < (2 * tall + 1) * per
+  not_too_wide(shape.width, shape.height, aspect, pixels, per, wide, tall)
+  not_too_tall(shape.width, shape.height, aspect, pixels, per, wide, tall)
+}
+
+proof fn not_too_wide(
+  across: Int,
+  down: Int,
+  aspect: Int,
+  pixels: Int,
+  per: Int,
+  wide: Int,
+  tall: Int,
+) {
+  require across >= 1 and down >= 1 and pixels >= 0 and per >= 1
+  require aspect * down <= across * square
+  require (wide - 1) * per < aspect * pixels and square * pixels <= (tall + 1) * per
+  claim (wide - 1) * down <= (tall + 1) * across
+
+  prove (wide - 1) * per * down <= aspect * pixels * down
+  prove aspect * down * pixels <= across * square * pixels
+  prove square * pixels * across <= (tall + 1) * per * across
+  prove ((wide - 1) * down) * per <= ((tall + 1) * across) * per
+}
+
+proof fn not_too_tall(
+  across: Int,
+  down: Int,
+  aspect: Int,
+  pixels: Int,
+  per: Int,
+  wide: Int,
+  tall: Int,
+) {
+  require across >= 1 and 1 <= down <= 20 * across and 0 <= pixels <= 8000 and per >= 1_000_000
+  require across * square < (aspect + 1) * down
+  require aspect * pixels < (wide + 1) * per and (2 * tall - 1) * per <= 2 * square * pixels
+  claim (tall - 1) * across <= (wide + 1) * down
+
+  prove (2 * tall - 1) * per * across <= 2 * square * pixels * across
+  prove across * square * pixels <= (aspect + 1) * down * pixels
+  prove aspect * pixels * down <= (wide + 1) * per * down
+  prove 2 * down * pixels <= 320_000 * across <= per * across
+  prove ((tall - 1) * across) * per <= ((wide + 1) * down) * per
+}
