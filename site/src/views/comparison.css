@@ -1,0 +1,33 @@
+#best { --own: var(--best) }
+#simple { --own: var(--simple) }
+
+header {
+  display: flex;
+  justify-content: space-between;
+  gap: 0 0.5rem;
+}
+
+h2, .total b { color: var(--own) }
+
+.total {
+  display: grid;
+  align-content: start;
+  text-align: right;
+  white-space: nowrap;
+}
+
+.total b {
+  font-size: 1.2rem;
+  font-variant-numeric: tabular-nums;
+  line-height: 1.25;
+}
+
+.total small {
+  color: var(--muted-foreground);
+  font-size: 0.8rem;
+}
+
+@media (width < 40rem) {
+  header { flex-direction: column }
+  .total { display: flex; align-items: baseline; gap: 0.4rem }
+}

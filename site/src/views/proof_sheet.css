@@ -1,0 +1,84 @@
+.stage {
+  container-type: inline-size;
+  --margin: 3.6rem;
+}
+
+/* --px is the length on the screen of one of the gallery's pixels. */
+.sheet {
+  --px: calc((100cqw - var(--margin)) / var(--span));
+  --glide: 380ms cubic-bezier(0.3, 0, 0.2, 1);
+  position: relative;
+  height: calc(var(--room) * var(--px));
+}
+
+.paper {
+  width: calc(var(--width) * var(--px));
+  height: 100%;
+  background: var(--muted);
+  transition: width var(--glide);
+}
+
+.tile,
+.margin {
+  position: absolute;
+  top: calc(var(--y) * var(--px));
+  height: calc(var(--h) * var(--px));
+  container-type: size;
+  transition: var(--glide);
+  transition-property: left, top, width, height, opacity;
+}
+
+.tile {
+  left: calc(var(--x) * var(--px));
+  width: calc(var(--w) * var(--px));
+  font-size: 0.7rem;
+  line-height: 1;
+}
+
+.tile b,
+.tile span {
+  position: absolute;
+  left: 4px;
+}
+
+.tile b { top: 4px }
+
+.tile span {
+  right: 2px;
+  bottom: 3px;
+  overflow: hidden;
+  line-height: 1.2;
+  text-align: left;
+  text-overflow: ellipsis;
+  white-space: nowrap;
+}
+
+.margin {
+  left: calc(var(--width) * var(--px) + 5px);
+  width: calc(var(--margin) - 5px);
+  display: grid;
+  align-content: center;
+  padding-left: 5px;
+  border-left: 2px solid var(--border);
+  color: var(--muted-foreground);
+  font-size: 0.7rem;
+  font-variant-numeric: tabular-nums;
+  line-height: 1.25;
+  white-space: nowrap;
+}
+
+.margin b { color: var(--foreground) }
+.margin.awkward { border-color: var(--bad) }
+.margin.awkward b { color: var(--bad) }
+
+@container (height < 32px) or (width < 34px) {
+  .tile span { opacity: 0 }
+}
+
+@container (height < 26px) {
+  .margin span { opacity: 0 }
+}
+
+@container (height < 13px) or (width < 14px) {
+  .tile b, .margin b { opacity: 0 }
+}

@@ -1,0 +1,53 @@
+// A layout drawn to scale, with each row's height and score in the margin.
+import ../rules/gallery { Gallery, Picture }
+import ../rules/layout { Layout, Rating, rate }
+import ../rules/tiles { Tile }
+import ../words
+
+// Successive ids are far apart on the color wheel, and a picture keeps its color wherever it goes.
+pub fn hue(picture: Picture) -> Int { (picture.id.floor_mod(360) * 137 + 110) % 360 }
+
+// `room` is the height to leave for the drawing, in the gallery's pixels.
+pub view ProofSheet(gallery: Gallery, layout: Layout, room: Int) {
+  // A long gallery is drawn at down to half size, so that more of it is in sight at once.
+  live span = (room * 4 / 5).clamp(gallery.width, gallery.width * 2)
+
+  <div class="stage">
+    <div class="sheet" style.--span={@span} style.--width={gallery.width} style.--room={room}>
+      <div class="paper"></div>
+      for index, tile in layout.tiles key gallery.pictures[index].id {
+        <Print gallery={gallery} index={index} tile={tile}/>
+      }
+      for number, row in layout.route.rows key number {
+        <Margin rating={rate(gallery, row)} top={layout.tiles[row.start].y}/>
+      }
+    </div>
+  </div>
+}
+
+view Print(gallery: Gallery, index: Int, tile: Tile) {
+  <div
+    class="tile print"
+    style.--hue={hue(gallery.pictures[index])}
+    style.--x={tile.x}
+    style.--y={tile.y}
+    style.--w={tile.width}
+    style.--h={tile.height}
+  >
+    <b>"{index + 1}"</b>
+    <span>{words.name(gallery, index)}</span>
+  </div>
+}
+
+view Margin(rating: Rating, top: Int) {
+  <div
+    class="margin"
+    class.awkward={rating.score >= 2500}
+    style.--y={top}
+    style.--h={rating.height}
+  >
+    <span>"{rating.height} px"</span>
+    " "
+    <b>{rating.score.with_commas()}</b>
+  </div>
+}

@@ -1,0 +1,27 @@
+// How the page names pictures, rows and stretches.
+import ./rules/gallery { Gallery }
+import ./rules/layout { Fit }
+import ./rules/row { Row }
+
+pub fn name(gallery: Gallery, index: Int) -> Text {
+  given = gallery.pictures[index].name
+  if given.is_blank() { "Picture {index + 1}" } else { given }
+}
+
+pub fn span(row: Row) -> Text {
+  if row.end == row.start + 1 { "{row.end}" } else { "{row.start + 1}–{row.end}" }
+}
+
+pub fn fit(how: Fit) -> Text {
+  match how {
+    :right => "just right"
+    :tall(percent) => "{times(percent)} too tall"
+    :short(percent) => "{times(percent)} too short"
+    :left_open => "left unstretched"
+  }
+}
+
+fn times(percent: Int) -> Text { "{1 + percent / 100}.{(percent % 100).zero_pad(2)}×" }
+
+expect span(Row { start: 0, end: 4 }) == "1–4" and span(Row { start: 4, end: 5 }) == "5"
+expect fit(:tall(5)) == "1.05× too tall" and fit(:short(129)) == "2.29× too short"
