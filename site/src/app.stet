@@ -1,19 +1,16 @@
-import ./examples
-import ./rules/layout
+import widgets/toasts
+import ./album
 import ./views/comparison { Comparison }
-
-var gallery = examples.coast()
+import ./views/masthead { Masthead }
+import ./views/settings { Settings }
 
 view Page() {
   <main>
-    <header class="masthead">
-      <hgroup>
-        <h1>"Breaking Photos into Rows"</h1>
-        <p>"Every row has to fill the page, so an awkward last row can change the first."</p>
-      </hgroup>
-    </header>
-    if layout.best(@gallery) is some(best) and layout.simple(@gallery) is some(simple) {
-      <div class="bench"><Comparison gallery={@gallery} best={best} simple={simple}/></div>
+    <Masthead/>
+    <section class="panel inputs" aria-label="Your gallery"><Settings/></section>
+    if album.best is some(best) and album.simple is some(simple) {
+      <div class="bench"><Comparison gallery={album.gallery} best={best} simple={simple}/></div>
     }
+    <toasts.ToastList/>
   </main>
 }

@@ -1,5 +1,5 @@
 import test_tabs { css, open_tab }
-import ./reading { margins, totals }
+import ./driver { margins, totals }
 
 with test_tabs
 

@@ -4,9 +4,9 @@ import ./shape { Shape }
 
 pub const max_pictures = 100
 
-pub type PageWidth = Int where 200 <= it <= 8000, "Enter a width from 200 to 8000."
-pub type RowHeight = Int where 40 <= it <= 2000, "Enter a height from 40 to 2000."
-pub type Gap = Int where 0 <= it <= 100, "Enter a gap from 0 to 100."
+pub type PageWidth = Int where 200 <= it <= 8000
+pub type RowHeight = Int where 40 <= it <= 2000
+pub type Gap = Int where 0 <= it <= 100
 
 // What she asks for between a picture and the next. Each place has one pin, so no two can disagree.
 pub type Pin = free | apart | together

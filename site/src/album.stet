@@ -1,0 +1,53 @@
+// The gallery that's being worked on, which is saved in the browser, and its history.
+import storage
+import extra/undo
+import ./examples
+import ./rules/gallery { Gallery }
+import ./rules/layout
+
+live saved = storage.slot("gallery", examples.coast(), on.outside_change: forget_history())
+
+var history = undo.History<Gallery>.new(max_steps: 200)
+
+// The control that made the latest change, while more from it should share one step of Undo.
+var open_gesture: Text? = none
+
+pub live gallery = @saved.value
+pub live best = layout.best(@gallery)
+pub live simple = layout.simple(@gallery)
+pub live can_undo = @history.can_undo()
+pub live can_redo = @history.can_redo()
+
+// Changes that name the same gesture, such as a slider's drag, are undone together.
+pub fn replace(next: Gallery, gesture: Text? = none) {
+  if next == @gallery { return }
+  if gesture is none or gesture != @open_gesture { @history.record(@gallery) }
+  @open_gesture = gesture
+  @saved.set(next)
+}
+
+pub fn change(make_change: fn(edit Gallery)) {
+  var next = copy @gallery
+  make_change(edit next)
+  replace(next)
+}
+
+pub fn end_gesture() { @open_gesture = none }
+
+pub fn undo_change() {
+  var earlier = copy @gallery
+  if @history.undo(edit earlier) { @saved.set(earlier) }
+  end_gesture()
+}
+
+pub fn redo_change() {
+  var later = copy @gallery
+  if @history.redo(edit later) { @saved.set(later) }
+  end_gesture()
+}
+
+// Undo mustn't erase what was done in another tab.
+fn forget_history() {
+  @history.clear()
+  end_gesture()
+}

@@ -1,0 +1,67 @@
+import test_tabs { css, open_tab }
+import ../driver { enter, margins, totals }
+
+with test_tabs
+
+test "each measurement changes the layout" {
+  tab = open_tab("/")
+  enter(tab, "Page width", "1400")
+  tab.type("Row height slider", "300")
+  enter(tab, "Gap", "20")
+  expect tab.value("Page width slider") == "1400" and tab.value("Row height") == "300"
+  expect totals(tab) == ["1,611", "12,630"]
+  expect margins(tab, "best") == ["418 px 1,521", "289 px 16", "302 px 1", "323 px 64", "309 px 9"]
+}
+
+test "when the last row isn't stretched, the first row relaxes" {
+  tab = open_tab("/")
+  tab.click("Stretch the last row")
+  expect margins(tab, "best") == ["205 px 9", "211 px 36", "206 px 9", "211 px 36", "200 px 0"]
+}
+
+test "a measurement that's out of range is turned down" {
+  tab = open_tab("/")
+  enter(tab, "Page width", "12")
+  expect tab.is_visible("Page width can be from 200 to 8000 px.")
+  expect tab.value("Page width") == "1000" and tab.is_disabled("Undo")
+}
+
+test "a slider's drag is one step of Undo" {
+  tab = open_tab("/")
+  tab.point_at("Page width slider", 20.0, 8.0)
+  tab.pointer_down()
+  for x in [30.0, 40.0] { tab.point_at("Page width slider", x, 8.0) }
+  tab.pointer_up()
+  dragged = tab.value("Page width")
+  expect dragged != "1000"
+  tab.type("Page width slider", "700")
+  tab.click("Undo")
+  expect tab.value("Page width") == dragged
+  tab.click("Undo")
+  expect tab.value("Page width") == "1000" and tab.is_disabled("Undo")
+  tab.click("Redo")
+  expect tab.value("Page width") == dragged
+}
+
+test "the gallery is saved, and Undo can't erase another tab's work" {
+  (first, second) = (open_tab("/"), open_tab("/"))
+  enter(first, "Gap", "20")
+  enter(second, "Row height", "300")
+  expect first.value("Row height") == "300" and first.is_disabled("Undo")
+  second.reload()
+  expect second.value("Gap") == "20" and second.value("Row height") == "300"
+}
+
+test "the page still works if nothing can be saved" {
+  tab = open_tab("/")
+  tab.set_storage_full(true)
+  tab.click("Stretch the last row")
+  expect totals(tab) == ["90", "90"]
+}
+
+test "a saved gallery that can't be read gives way to the example" {
+  tab = open_tab("/")
+  tab.store(:local, "gallery", `{"width": 3}`)
+  tab.reload()
+  expect tab.count(css("#best .tile")) == 15
+}
