@@ -1,0 +1,102 @@
+// Reads the proportions that a person types, such as "Heron 2:3, 16:9, 6000 x 4000, 1.85".
+import ./shape { Shape, Side, max_elongation }
+
+pub data Entry { name: Text = "", shape: Shape }
+
+// Each holds the words at fault.
+pub type EntryError = no_proportions(Text) | unreadable(Text) | too_long(Text) | too_large(Text)
+
+pub fn EntryError.message(self) -> Text {
+  match self {
+    :no_proportions(name) => "“{name}” needs its proportions, such as 3:2."
+    :unreadable(word) => "“{word}” isn't a width and a height, such as 3:2 or 6000x4000."
+    :too_long(word) => "“{word}” has one side more than {max_elongation} times the other."
+    :too_large(word) => "“{word}” has too many digits. Try rounder numbers."
+  }
+}
+
+const signs: List<Text> = [":", "x", "X", "×", "/"]
+
+// Any words before a picture's proportions are its name.
+pub fn read_entries(text: Str) -> List<Entry> {
+  var entries = List<Entry>()
+  for part in text.replace(";", ",").split(',') {
+    var name = List<Text>()
+    for word in joined_words(part) {
+      if looks_like_proportions(word) {
+        entries.push(Entry { name: name.join(" "), shape: read_shape(word) })
+        name.clear()
+      } else {
+        name.push(word)
+      }
+    }
+
+    if not name.is_empty() { fail EntryError.no_proportions(name.join(" ")) }
+  }
+
+  entries
+}
+
+// Reads one picture's proportions. A number by itself is the width over the height.
+pub fn read_shape(text: Str) -> Shape {
+  var unified: Text = text
+  for sign in signs { unified = unified.replace(sign, ":") }
+  (across, down) = unified.cut(':')
+  (width, width_unit) = read_decimal(across.trim()) else fail EntryError.unreadable(text)
+  (height, height_unit) = read_decimal((down else "1").trim()) else fail EntryError.unreadable(text)
+  if width_unit == 1 and height_unit == 1 { return shape_of(width, height, text) }
+
+  (wide, tall) = (width * height_unit, height * width_unit)
+  common = max(greatest_divisor(wide, tall), 1)
+  shape_of(wide / common, tall / common, text)
+}
+
+// `source` is what to call the picture if it's refused.
+pub fn shape_of(width: Int, height: Int, source: Str) -> Shape {
+  if width <= 0 or height <= 0 { fail EntryError.unreadable(source) }
+  across = Side.of(width) else fail EntryError.too_large(source)
+  down = Side.of(height) else fail EntryError.too_large(source)
+  if max(across, down) > min(across, down) * max_elongation { fail EntryError.too_long(source) }
+  Shape { width: across, height: down }
+}
+
+// The words of a text, with "6000 x 4000" or "3: 2" as one.
+fn joined_words(text: Str) -> List<Text> {
+  var found = List<Text>()
+  for word in text.words() {
+    if edit found.last() is some(last)
+        and is_numeric(last)
+        and is_numeric(word)
+        and signs.any(sign => last.ends_with(sign) or word.starts_with(sign))
+        and last.bytes.any(byte => byte.is_digit()) {
+      last.add(word)
+    } else {
+      found.push(word)
+    }
+  }
+
+  found
+}
+
+fn is_numeric(word: Str) -> Bool {
+  word.chars.all(char => char.is_digit() or char == '.' or char == '-' or signs.has("{char}"))
+}
+
+// A whole number by itself belongs to a name, as in "Day 2", and so does a date such as 2026-05-01.
+fn looks_like_proportions(word: Str) -> Bool {
+  is_numeric(word)
+    and word.bytes.any(byte => byte.is_digit())
+    and (word.has('.') or signs.any(sign => word.contains(sign)))
+}
+
+// Reads "2.39" as 239 over 100. Nine digits are few enough for two such numbers to be multiplied.
+fn read_decimal(text: Str) -> (Int, Int)? {
+  (whole, fraction) = text.cut('.')
+  decimals = fraction else ""
+  if whole.size + decimals.size > 9 { return none }
+  (Int(try "{whole}{decimals}".parse_digits(10)), 10.pow(decimals.size))
+}
+
+fn greatest_divisor(a: Int, b: Int) -> Int {
+  if b == 0 { a } else { greatest_divisor(b, a % b) }
+}

@@ -1,0 +1,36 @@
+fn read(text: Str) -> List<Text> {
+  read_entries(text).map(entry => "{entry.name}={entry.shape.width}:{entry.shape.height}")
+}
+
+test "proportions can be written in the usual ways" {
+  expect read("3:2 2/3, 6000x4000; 4 × 5") == ["=3:2", "=2:3", "=6000:4000", "=4:5"]
+  expect read("16: 9 4 :3 6000 X 4000") == ["=16:9", "=4:3", "=6000:4000"]
+  expect read("1.5 2.39:1 8.5x11 .8") == ["=3:2", "=239:100", "=17:22", "=4:5"]
+  expect read(" , ") == []
+}
+
+test "the words before the proportions are a name" {
+  expect read("Grey heron 2:3, Day 2 16:9 IMG_12.jpg 1:1")
+    == ["Grey heron=2:3", "Day 2=16:9", "IMG_12.jpg=1:1"]
+  expect read("2026-05-01 3:2, Jetty X 4:5") == ["2026-05-01=3:2", "Jetty X=4:5"]
+}
+
+test "what can't be a picture is refused, and quoted" {
+  expect read("3:2, Heron") fails EntryError.no_proportions("Heron")
+  expect read("1,5") fails EntryError.no_proportions("1")
+  expect read("3:0") fails EntryError.unreadable("3:0")
+  expect read("-3:2") fails EntryError.unreadable("-3:2")
+  expect read("3:2:1") fails EntryError.unreadable("3:2:1")
+  expect read("21:1") fails EntryError.too_long("21:1")
+  expect read("200000x150000") fails EntryError.too_large("200000x150000")
+  expect read("20:1 1:20") == ["=20:1", "=1:20"]
+}
+
+test "a shape's label reads back as that shape" (shape: Shape) {
+  expect read_entries(shape.label()) == [Entry { shape }]
+}
+
+test "no text makes it panic" (pieces: List<u8>, noise: Text) {
+  alphabet: List<Text> = ["0", "7", "99999", ".", ":", "×", " ", ",", "-", noise]
+  _ = read(pieces.map(piece => alphabet[piece % 10]).join("")) catch _ { return }
+}
