@@ -49,6 +49,16 @@ hgroup p { margin: 0 }
 
 .panel hgroup p { font-size: 0.8rem }
 
+.panel.inputs {
+  grid-template-columns: minmax(0, 1fr) auto minmax(0, 1.6fr);
+  align-items: center;
+  gap: 0.5rem 0.35rem;
+  padding-block: 0.5rem;
+}
+
+.panel.inputs.dropping { outline: 2px dashed var(--best) }
+.panel.empty { padding-block: 4rem }
+
 .bench {
   display: grid;
   grid-template-columns: minmax(0, 1fr) minmax(0, 1fr) minmax(20rem, 0.85fr);
@@ -63,6 +73,10 @@ hgroup p { margin: 0 }
     radial-gradient(85% 44% at 92% 102%, oklch(0.77 0.11 var(--hue)) 98%, transparent),
     linear-gradient(oklch(0.81 0.1 var(--hue)), oklch(0.9 0.07 calc(var(--hue) + 25)));
   color: oklch(0.24 0.05 var(--hue));
+}
+
+@media (width < 75rem) {
+  .panel.inputs { grid-template-columns: minmax(0, 1fr) auto }
 }
 
 @media (width < 62rem) {

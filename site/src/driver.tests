@@ -1,5 +1,5 @@
 // Ways to work the page and read it back, which the page tests share.
-import test_tabs { BrowserTab, css }
+import test_tabs { BrowserTab, css, open_tab }
 
 // Each row's height and score, as they're written in a layout's margin.
 pub fn margins(tab: BrowserTab, layout: Str) -> List<Text> { tab.texts(css("#{layout} .margin")) }
@@ -10,4 +10,20 @@ pub fn totals(tab: BrowserTab) -> List<Text> { tab.texts(css(".total b")) }
 pub fn enter(tab: BrowserTab, field: Str, text: Str) {
   tab.type(field, text)
   tab.press("enter")
+}
+
+// The pictures of a layout in order, each as its number and its name.
+pub fn tiles(tab: BrowserTab, layout: Str) -> List<Text> { tab.texts(css("#{layout} .tile")) }
+
+pub fn add(tab: BrowserTab, pictures: Str) { enter(tab, "New pictures' proportions", pictures) }
+
+// Opens the page with just these pictures, no gaps, a width of 600 and rows that should be 200
+// tall.
+pub fn open_with(pictures: Str) -> BrowserTab {
+  tab = open_tab("/")
+  for button in ["Edit list", "Remove all", "Done"] { tab.click(button) }
+  enter(tab, "Page width", "600")
+  enter(tab, "Gap", "0")
+  add(tab, pictures)
+  tab
 }

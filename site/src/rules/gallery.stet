@@ -27,3 +27,7 @@ pub data Gallery {
 pub Pin is Json
 pub Picture is Json
 pub Gallery is Json
+
+pub fn Gallery.index_of(self, id: Int) -> Int? {
+  Int(try @pictures.find_where(picture => picture.id == id))
+}

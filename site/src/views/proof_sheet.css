@@ -82,3 +82,10 @@
 @container (height < 13px) or (width < 14px) {
   .tile b, .margin b { opacity: 0 }
 }
+
+.thumbnail {
+  display: block;
+  flex: none;
+  width: min(var(--thumbnail-width), var(--thumbnail-height) * var(--ratio));
+  aspect-ratio: var(--ratio);
+}

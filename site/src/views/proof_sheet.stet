@@ -35,6 +35,7 @@ view Print(gallery: Gallery, index: Int, tile: Tile) {
     style.--h={tile.height}
   >
     <b>"{index + 1}"</b>
+    " "
     <span>{words.name(gallery, index)}</span>
   </div>
 }
@@ -50,4 +51,13 @@ view Margin(rating: Rating, top: Int) {
     " "
     <b>{rating.score.with_commas()}</b>
   </div>
+}
+
+// A picture at its own proportions, as large as fits in --thumbnail-width and --thumbnail-height.
+pub view Thumbnail(picture: Picture) {
+  <span
+    class="thumbnail print"
+    style.--hue={hue(picture)}
+    style.--ratio={F64(picture.shape.width) / F64(picture.shape.height)}
+  ></span>
 }

@@ -40,3 +40,11 @@
 }
 
 .settings > label { font-size: 0.85rem }
+
+@media (width >= 75rem) {
+  .settings { margin-left: 0.6rem; padding-left: 1.2rem; border-left: 1px solid var(--border) }
+}
+
+@media (width < 75rem) {
+  .settings { grid-column: 1 / -1 }
+}

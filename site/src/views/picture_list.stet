@@ -1,0 +1,90 @@
+// A drawer in which to rename, reshape, reorder and remove pictures.
+import icons { Icon }
+import extra/sortable { Sortable }
+import widgets/dialog
+import widgets/toasts
+import ../album
+import ../rules/editing
+import ../rules/entry { read_shape }
+import ../rules/gallery { Picture }
+import ../words
+import ./proof_sheet { Thumbnail }
+
+pub view PictureList() {
+  var is_open = false
+
+  <button class="ghost" on.click={@is_open = true}><Icon name={icons.list}/>"Edit list"</button>
+  if @is_open {
+    <dialog.Sheet side={:right} aria-label="Your pictures" on.close={@is_open = false}>
+      <div class="drawer">
+        <header>
+          <h2>{album.gallery.pictures.size.with_noun("picture", "pictures")}</h2>
+          <button disabled={album.gallery.pictures.is_empty()} on.click={rearrange([])}>
+            "Remove all"
+          </button>
+          <button class="primary" autofocus on.click={@is_open = false}>"Done"</button>
+        </header>
+        <Sortable
+          items={album.gallery.pictures}
+          id={picture => picture.id}
+          name={picture => title(picture)}
+          label="Pictures"
+          by_handle_only
+          on.move={move_picture(value)}
+        >
+          view row(picture) { <Fields picture={picture}/> }
+        </Sortable>
+      </div>
+    </dialog.Sheet>
+  }
+}
+
+view Fields(picture: Picture) {
+  <div class="fields">
+    <Thumbnail picture={picture}/>
+    <input
+      aria-label="Name of {title(picture)}"
+      placeholder={title(picture)}
+      value={picture.name}
+      on.change={change_picture(picture.id, (edit it) => it.name = value.trim())}
+    />
+    <input
+      aria-label="Proportions of {title(picture)}"
+      value={picture.shape.label()}
+      on.change={reshape(picture.id, value)}
+    />
+    <button
+      class="ghost icon"
+      aria-label="Remove {title(picture)}"
+      on.click={album.replace(editing.without(album.gallery, picture.id))}
+    >
+      <Icon name={icons.x}/>
+    </button>
+  </div>
+}
+
+fn title(picture: Picture) -> Text {
+  album.gallery.index_of(picture.id).map(index => words.name(album.gallery, index)) else ""
+}
+
+fn reshape(id: Int, text: Str) {
+  shape = read_shape(text) catch error {
+    toasts.show(error.message(), kind: :warning)
+    return
+  }
+
+  change_picture(id, (edit picture) => picture.shape = shape)
+}
+
+fn change_picture(id: Int, make_change: fn(edit Picture)) {
+  index = album.gallery.index_of(id) else return
+  album.change((edit gallery) => make_change(edit gallery.pictures[index]))
+}
+
+fn move_picture(move: sortable.Move<Int>) {
+  var pictures = copy album.gallery.pictures
+  move.apply(edit pictures, picture => picture.id)
+  rearrange(pictures)
+}
+
+fn rearrange(pictures: List<Picture>) { album.replace(editing.rearranged(album.gallery, pictures)) }
