@@ -1,6 +1,6 @@
 // A route is a choice of row breaks. This file says which routes count, and what each one scores.
 import ./gallery { Gallery }
-import ./row { Row, is_allowed, score }
+import ./row { Row, Stop, is_allowed, score }
 
 pub data Route { rows: List<Row> = [], total: Int = 0 }
 
@@ -28,4 +28,15 @@ pub spec fn total_score(gallery: Gallery, rows: [Row]) -> Int {
 // Whether this route lays out the first `count` pictures, and has the right total.
 pub spec fn is_route(gallery: Gallery, route: Route, count: Int) -> Bool {
   is_layout(gallery, route.rows, count) and route.total == total_score(gallery, route.rows)
+}
+
+pub fn Route.end(self) -> Stop { @rows.last()?.end else 0 }
+
+// The number of the first row that both routes have, and that isn't the same in each.
+pub fn Route.parts_from(self, other: Route) -> Int? {
+  for number in 0..min(@rows.size, other.rows.size) {
+    if @rows[number] != other.rows[number] { return number }
+  }
+
+  none
 }

@@ -1,0 +1,68 @@
+// The search as a list of steps, to walk through in either direction.
+import ./gallery { Gallery }
+import ./route { Route }
+import ./row { Row, Stop, score }
+import ./search { Attempt, attempts, best_routes, winner }
+
+// At each picture the search tries its rows one by one. Then, with no `attempt`, it keeps the best.
+pub data Step { end: Stop, attempt: Int? = none }
+
+// `routes` and `tried` have an item for each stop.
+pub data Replay { routes: List<Route?>, tried: List<List<Attempt>>, steps: List<Step> }
+
+pub fn Replay.new(gallery: Gallery) -> Replay {
+  routes = best_routes(gallery)
+  tried = List.filled_by(routes.size, end => attempts(gallery, routes, end))
+  var steps = List<Step>()
+  for end in 1..routes.size {
+    for attempt in 0..tried[end].size { steps.push(Step { end, attempt }) }
+    steps.push(Step { end })
+  }
+
+  Replay { routes, tried, steps }
+}
+
+// Where this step comes. If an edit has removed it, that's the next one, or else the end.
+pub fn Replay.position_of(self, wanted: Step) -> Int {
+  @steps.partition_point(step => order(step) < order(wanted))
+}
+
+fn order(step: Step) -> (Int, Int) { (step.end, step.attempt else Int.max_value()) }
+
+// The best route to the latest stop that has one, up to and including this.
+pub fn Replay.latest_route(self, stop: Int) -> Route {
+  for found in reverse @routes[..stop + 1] {
+    if found is some(route) { return route }
+  }
+
+  panic("the empty route reaches the first stop")
+}
+
+// What the search knows at one step. `route` is the one that it's looking at.
+pub data Frame { end: Stop, tried: List<Attempt>, trying: Attempt?, leader: Attempt?, route: Route }
+
+pub fn Replay.frame(self, step: Step) -> Frame {
+  all = @tried[step.end]
+  number = step.attempt else return Frame {
+    end: step.end,
+    tried: all,
+    trying: none,
+    leader: winner(all),
+    route: @latest_route(step.end),
+  }
+
+  (tried, trying) = (all[..number + 1], all[number])
+  Frame { end: step.end, tried, trying, leader: winner(tried), route: trying.route(@routes) }
+}
+
+// The route as it would be if the pictures ran out at this stop.
+pub fn cut_short(gallery: Gallery, whole: Route, stop: Stop) -> Route {
+  var route = Route {}
+  for row in whole.rows {
+    if row.start >= stop { break }
+    part = Row { start: row.start, end: min(row.end, stop) }
+    route.add(part, score(gallery, part))
+  }
+
+  route
+}

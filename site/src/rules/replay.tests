@@ -1,0 +1,42 @@
+import ./greedy { fill_as_you_go }
+import ./helpers { Sketch, gallery_of }
+import ./layout
+import ./search { best_route }
+
+fn squares(count: Int) -> Gallery { gallery_of(List.filled(count, (1, 1))) }
+
+test "every row that ends at a picture is tried, and then the best is kept" {
+  replay = Replay(squares(4))
+  expect replay.steps.size == (1 + 2 + 3 + 4) + 4
+  frames = replay.steps.filter(step => step.end == 4).map(step => replay.frame(step))
+  expect frames.map(frame => frame.route.total) == [40_000, 5000, 40_000, 1089, 1089]
+  expect frames.map(frame => frame.leader?.total else -1) == [40_000, 5000, 5000, 1089, 1089]
+  expect frames.map(frame => frame.tried.size) == [1, 2, 3, 4, 4]
+}
+
+test "nothing is tried in the middle of a pair, and the earlier route stays in view" {
+  var gallery = squares(4)
+  gallery.pictures[1].pin = :together
+  replay = Replay(gallery)
+  expect replay.steps.filter(step => step.end == 2) == [Step { end: 2 }]
+  expect replay.frame(Step { end: 2 }).route.end() == 1
+  expect replay.steps[replay.position_of(Step { end: 2, attempt: 1 })] == Step { end: 2 }
+  expect replay.position_of(Step { end: 5 }) == replay.steps.size
+}
+
+test "the steps end at the result, and each can be drawn both ways" (sketch: Sketch) {
+  gallery = sketch.gallery(10)
+  replay = Replay(gallery)
+  simple = fill_as_you_go(gallery) else return
+  for position, step in replay.steps {
+    expect replay.position_of(step) == position
+    frame = replay.frame(step)
+    stop = frame.route.end()
+    beside = cut_short(gallery, simple, stop)
+    expect layout.of(gallery, frame.route).tiles.size == stop
+    expect layout.of(gallery, beside).tiles.size == stop
+    if step.attempt is none { expect frame.route.total <= beside.total }
+  }
+
+  if replay.steps.last() is some(last) { expect replay.frame(last).route == best_route(gallery) }
+}
