@@ -1,6 +1,10 @@
 import uploads
 import widgets/toasts
+import widgets/tooltips
 import ./album
+import ./rules/pins
+import ./words
+import ./views/filmstrip { Filmstrip }
 import ./views/adding { AddPictures }
 import ./views/comparison { Comparison }
 import ./views/masthead { Masthead }
@@ -20,9 +24,24 @@ view Page() {
         <h2>"No pictures yet"</h2>
         <p>"Type their proportions above, such as 3:2, 2:3, 16:9, or choose some files."</p>
       </div>
-    } else if album.best is some(best) and album.simple is some(simple) {
-      <div class="bench"><Comparison gallery={album.gallery} best={best} simple={simple}/></div>
+    } else {
+      <Filmstrip/>
+      if album.best is some(best) and album.simple is some(simple) {
+        <div class="bench"><Comparison gallery={album.gallery} best={best} simple={simple}/></div>
+      } else {
+        <NoLayout/>
+      }
     }
     <toasts.ToastList/>
+    <tooltips.Tooltips/>
   </main>
+}
+
+view NoLayout() {
+  run = pins.overfull_run(album.gallery) else return
+
+  <div class="panel empty" role="alert">
+    <h2>"Pictures {words.span(run)} won't fit in one row"</h2>
+    <p>"They're kept together, and their gaps leave no room. Unlink a pair, or shrink the gap."</p>
+  </div>
 }

@@ -27,3 +27,12 @@ pub fn open_with(pictures: Str) -> BrowserTab {
   add(tab, pictures)
   tab
 }
+
+// The pictures that each arc of this kind spans, as its path says.
+pub fn arcs(tab: BrowserTab, kind: Str) -> List<Text> {
+  List.filled_by(tab.count(css("path.{kind}")), i => {
+    path = tab.attribute(css("path:nth-child({i + 1} of .{kind})"), "d") else panic("it's a path")
+    numbers = path.replace("M", "").words().list().filter_map(word => word.to_int())
+    "{numbers[0] / 100 + 1}–{numbers[numbers.size - 2] / 100}"
+  })
+}

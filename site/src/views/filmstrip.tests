@@ -1,0 +1,40 @@
+import test_tabs { css, open_tab }
+import ../driver { arcs, enter, margins, open_with, totals }
+
+with test_tabs
+
+test "each row of each layout is an arc" {
+  tab = open_tab("/")
+  expect arcs(tab, "chosen") == ["1–4", "5–8", "9–11", "12–15"]
+  expect arcs(tab, "simple") == ["1–3", "4–7", "8–10", "11–13", "14–15"]
+}
+
+test "a break and a pair change both layouts, and a second click frees them" {
+  tab = open_with("A 1:1 B 1:1 C 1:1 D 1:1 E 1:1 F 1:1")
+  tab.click("Break after B")
+  expect margins(tab, "best") == ["300 px 2,500", "150 px 1,089"]
+  expect margins(tab, "simple") == ["300 px 2,500", "200 px 0", "600 px 40,000"]
+  tab.click("Break after B")
+  expect totals(tab) == ["0", "0"]
+  tab.click("Keep C with D")
+  expect arcs(tab, "chosen") == ["1–4", "5–6"]
+}
+
+test "a place has one pin at a time, and all can be cleared" {
+  tab = open_tab("/")
+  for pin in ["Break after Bay", "Keep Bay with Puffin", "Break after Nets"] { tab.click(pin) }
+  expect tab.attribute("Break after Bay", "aria-pressed") == "false"
+  expect tab.attribute("Keep Bay with Puffin", "aria-pressed") == "true"
+  tab.click("Clear 2 pins")
+  expect tab.count(css(".pins [aria-pressed=true]")) == 0
+}
+
+test "pictures that can't fit together are named, and can be unlinked" {
+  tab = open_with("A 1:1 B 1:1 C 1:1 D 1:1")
+  enter(tab, "Page width", "200")
+  enter(tab, "Gap", "100")
+  for pin in ["Keep B with C", "Keep C with D"] { tab.click(pin) }
+  expect tab.is_visible("Pictures 2–4 won't fit in one row") and totals(tab) == []
+  tab.click("Keep B with C")
+  expect margins(tab, "best") == ["200 px 0", "200 px 0", "50 px 90,000"]
+}
