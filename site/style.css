@@ -59,6 +59,8 @@ hgroup p { margin: 0 }
 .panel.inputs.dropping { outline: 2px dashed var(--best) }
 .panel.empty { padding-block: 4rem }
 
+.search { display: grid; grid-template-columns: minmax(0, 1fr); gap: 0.7rem }
+
 .bench {
   display: grid;
   grid-template-columns: minmax(0, 1fr) minmax(0, 1fr) minmax(20rem, 0.85fr);

@@ -4,6 +4,7 @@ import widgets/tooltips
 import ./album
 import ./rules/pins
 import ./words
+import ./views/transport { Transport }
 import ./views/filmstrip { Filmstrip }
 import ./views/adding { AddPictures }
 import ./views/comparison { Comparison }
@@ -27,7 +28,10 @@ view Page() {
     } else {
       <Filmstrip/>
       if album.best is some(best) and album.simple is some(simple) {
-        <div class="bench"><Comparison gallery={album.gallery} best={best} simple={simple}/></div>
+        <div class="search">
+          <Transport best={best.route} simple={simple.route}/>
+          <div class="bench"><Comparison best={best} simple={simple}/></div>
+        </div>
       } else {
         <NoLayout/>
       }

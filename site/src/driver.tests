@@ -36,3 +36,9 @@ pub fn arcs(tab: BrowserTab, kind: Str) -> List<Text> {
     "{numbers[0] / 100 + 1}–{numbers[numbers.size - 2] / 100}"
   })
 }
+
+pub fn caption(tab: BrowserTab) -> Text { tab.texts(css("#caption")).join("") }
+
+pub fn click_times(tab: BrowserTab, button: Str, times: Int) {
+  for _ in 0..times { tab.click(button) }
+}

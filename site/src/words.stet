@@ -12,6 +12,10 @@ pub fn span(row: Row) -> Text {
   if row.end == row.start + 1 { "{row.end}" } else { "{row.start + 1}–{row.end}" }
 }
 
+pub fn pictures(row: Row) -> Text {
+  if row.end == row.start + 1 { "picture {row.end}" } else { "pictures {span(row)}" }
+}
+
 pub fn fit(how: Fit) -> Text {
   match how {
     :right => "just right"

@@ -66,3 +66,9 @@ pub fn cut_short(gallery: Gallery, whole: Route, stop: Stop) -> Route {
 
   route
 }
+
+// The gallery as fill-as-you-go sees it at this stop. A row that's still open isn't stretched yet.
+pub fn while_filling(gallery: Gallery, whole: Route, stop: Stop) -> Gallery {
+  if whole.rows.any(row => row.end == stop) { return gallery }
+  Gallery { ..gallery, pictures: gallery.pictures[..stop], fills_last_row: false }
+}

@@ -35,6 +35,8 @@ test "the steps end at the result, and each can be drawn both ways" (sketch: Ske
     beside = cut_short(gallery, simple, stop)
     expect layout.of(gallery, frame.route).tiles.size == stop
     expect layout.of(gallery, beside).tiles.size == stop
+    filling = while_filling(gallery, simple, stop)
+    expect layout.of(filling, cut_short(filling, simple, stop)).tiles.size == stop
     if step.attempt is none { expect frame.route.total <= beside.total }
   }
 

@@ -1,4 +1,5 @@
 #best { --own: var(--best) }
+#best.trying { --own: var(--trying) }
 #simple { --own: var(--simple) }
 
 header {

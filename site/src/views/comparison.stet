@@ -1,19 +1,54 @@
 // The best route beside fill-as-you-go.
-import ../rules/gallery { Gallery }
+import ../album
 import ../rules/layout { Layout }
+import ../stepper
 import ./proof_sheet { ProofSheet }
 
-pub view Comparison(gallery: Gallery, best: Layout, simple: Layout) {
+// `best` and `simple` are the finished layouts. During the search, each is drawn as far as it has
+// got.
+pub view Comparison(best: Layout, simple: Layout) {
   live room = max(best.height(), simple.height())
+  live trying = stepper.frame?.trying?.row
+  live reach = stepper.route.end()
+  live is_done = stepper.frame is none
 
-  <section id="best" class="panel">
-    <Heading title="Best route" note="Weighs every row" total={best.route.total}/>
-    <ProofSheet gallery={gallery} layout={best} room={@room}/>
+  <section id="best" class="panel" class.trying={@trying is not none}>
+    <Heading
+      title={if @trying is none { "Best route" } else { "Trying a route" }}
+      note={if @is_done { "Weighs every row" } else { ending_at(@reach) }}
+      total={stepper.route.total}
+    />
+    <ProofSheet
+      gallery={album.gallery}
+      layout={if @is_done { best } else { layout.of(album.gallery, stepper.route) }}
+      room={@room}
+      trying={@trying}
+    />
   </section>
   <section id="simple" class="panel">
-    <Heading title="Fill as you go" note="Never looks back" total={simple.route.total}/>
-    <ProofSheet gallery={gallery} layout={simple} room={@room}/>
+    <Heading
+      title="Fill as you go"
+      note={
+        if @is_done {
+          "Never looks back"
+        } else {
+          "{@reach.with_noun("picture", "pictures")} so far"
+        }
+      }
+      total={stepper.simple_route.total}
+    />
+    <ProofSheet
+      gallery={stepper.simple_gallery}
+      layout={
+        if @is_done { simple } else { layout.of(stepper.simple_gallery, stepper.simple_route) }
+      }
+      room={@room}
+    />
   </section>
+}
+
+fn ending_at(stop: Int) -> Text {
+  if stop == 0 { "No rows yet" } else { "If {stop} were the last" }
 }
 
 view Heading(title: Str, note: Str, total: Int) {

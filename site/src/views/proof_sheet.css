@@ -19,7 +19,8 @@
 }
 
 .tile,
-.margin {
+.margin,
+.outline {
   position: absolute;
   top: calc(var(--y) * var(--px));
   height: calc(var(--h) * var(--px));
@@ -65,6 +66,18 @@
   font-variant-numeric: tabular-nums;
   line-height: 1.25;
   white-space: nowrap;
+}
+
+.outline {
+  width: calc(var(--width) * var(--px));
+  outline: 2.5px solid var(--trying);
+  pointer-events: none;
+}
+
+/* The dashed line is where the row would end if it had the preferred height. */
+.preferred {
+  height: calc(var(--h) * var(--px));
+  border-bottom: 2px dashed var(--trying);
 }
 
 .margin b { color: var(--foreground) }

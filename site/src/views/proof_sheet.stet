@@ -1,25 +1,36 @@
 // A layout drawn to scale, with each row's height and score in the margin.
 import ../rules/gallery { Gallery, Picture }
 import ../rules/layout { Layout, Rating, rate }
+import ../rules/row { Row }
 import ../rules/tiles { Tile }
 import ../words
 
 // Successive ids are far apart on the color wheel, and a picture keeps its color wherever it goes.
 pub fn hue(picture: Picture) -> Int { (picture.id.floor_mod(360) * 137 + 110) % 360 }
 
-// `room` is the height to leave for the drawing, in the gallery's pixels.
-pub view ProofSheet(gallery: Gallery, layout: Layout, room: Int) {
+// `room` is the height to leave for the drawing, in the gallery's pixels. `trying` is outlined.
+pub view ProofSheet(gallery: Gallery, layout: Layout, room: Int, trying: Row? = none) {
   // A long gallery is drawn at down to half size, so that more of it is in sight at once.
-  live span = (room * 4 / 5).clamp(gallery.width, gallery.width * 2)
+  live usual_span = (room * 4 / 5).clamp(gallery.width, gallery.width * 2)
+
+  // A step that's taller than the room is drawn smaller, so that the page doesn't jump about.
+  live tallest = max(room, layout.height())
+  live span = @usual_span * @tallest / room
 
   <div class="stage">
-    <div class="sheet" style.--span={@span} style.--width={gallery.width} style.--room={room}>
+    <div class="sheet" style.--span={@span} style.--width={gallery.width} style.--room={@tallest}>
       <div class="paper"></div>
       for index, tile in layout.tiles key gallery.pictures[index].id {
         <Print gallery={gallery} index={index} tile={tile}/>
       }
       for number, row in layout.route.rows key number {
         <Margin rating={rate(gallery, row)} top={layout.tiles[row.start].y}/>
+      }
+      if trying is some(row) {
+        first = layout.tiles[row.start]
+        <div class="outline" style.--y={first.y} style.--h={first.height}>
+          <div class="preferred" style.--h={gallery.row_height}></div>
+        </div>
       }
     </div>
   </div>
