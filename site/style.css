@@ -8,6 +8,7 @@
   --simple: light-dark(#6d5bb3, #bcaef5);
   --trying: light-dark(#b45309, #fbbf24);
   --bad: light-dark(#be123c, #fb7185);
+  --faint: light-dark(#cfc8bd, #4d4741);
   --table: light-dark(#f5f1ea, #151311);
   --font-heading: "Iowan Old Style", Charter, Georgia, "Liberation Serif", serif;
   --font-size: 14px;
@@ -35,6 +36,7 @@ main {
 h1 { font-size: 1.75rem; line-height: 1.15 }
 h2 { font-family: var(--font-heading); font-size: 1.2rem; line-height: 1.25 }
 hgroup p { margin: 0 }
+.masthead hgroup { display: flex; flex-flow: row wrap; align-items: baseline; gap: 0 1rem }
 
 .panel {
   display: grid;
@@ -83,6 +85,7 @@ hgroup p { margin: 0 }
 
 @media (width < 62rem) {
   .bench { grid-template-columns: repeat(2, minmax(0, 1fr)) }
+  .bench > aside { grid-column: 1 / -1 }
 }
 
 @media (width < 40rem) {
@@ -94,3 +97,10 @@ hgroup p { margin: 0 }
 @media (prefers-reduced-motion: reduce) {
   * { transition: none !important }
 }
+
+/* The table of attempts is dense, and marks the row on trial and the row that leads. */
+.figures { max-height: 26rem; font-size: 0.85rem }
+.figures :is(th, td) { height: auto; padding: 0.2rem 0.4rem; white-space: nowrap }
+.figures button { height: auto; min-height: 0; padding: 0; font-size: inherit }
+.figures tr:has(.leader) { --row-background: color-mix(in oklab, var(--best) 16%, var(--card)) }
+.figures tr:has(.on-trial) { outline: 2px solid var(--trying); outline-offset: -2px }

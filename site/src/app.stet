@@ -4,6 +4,8 @@ import widgets/tooltips
 import ./album
 import ./rules/pins
 import ./words
+import ./stepper
+import ./views/attempts { Attempts }
 import ./views/transport { Transport }
 import ./views/filmstrip { Filmstrip }
 import ./views/adding { AddPictures }
@@ -30,7 +32,12 @@ view Page() {
       if album.best is some(best) and album.simple is some(simple) {
         <div class="search">
           <Transport best={best.route} simple={simple.route}/>
-          <div class="bench"><Comparison best={best} simple={simple}/></div>
+          <div class="bench">
+            <Comparison best={best} simple={simple}/>
+            <aside class="panel">
+              if stepper.frame is some(frame) { <Attempts frame={frame}/> }
+            </aside>
+          </div>
         </div>
       } else {
         <NoLayout/>

@@ -42,3 +42,8 @@ pub fn caption(tab: BrowserTab) -> Text { tab.texts(css("#caption")).join("") }
 pub fn click_times(tab: BrowserTab, button: Str, times: Int) {
   for _ in 0..times { tab.click(button) }
 }
+
+// The rows of a table, with bars between their cells.
+pub fn cells(tab: BrowserTab, table: Str, columns: Size) -> List<Text> {
+  tab.texts(css("#{table} tbody :is(td, th)")).chunks(columns).map(row => row.join(" | "))
+}

@@ -22,6 +22,12 @@ pub live position = @place.map(step => @replay.position_of(step)) else @last_pos
 pub live step = @replay.steps.get(@position)
 pub live frame = @step.map(step => @replay.frame(step))
 
+// The last stop whose best route has been chosen.
+pub live decided = match @step {
+  some(Step { end, attempt }) => if attempt is none { end } else { end - 1 }
+  none => album.gallery.pictures.size
+}
+
 // The search's route at this step, and fill-as-you-go's up to the same picture.
 pub live route = @frame?.route else album.best?.route else Route {}
 live whole_simple = album.simple?.route else Route {}

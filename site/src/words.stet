@@ -27,5 +27,12 @@ pub fn fit(how: Fit) -> Text {
 
 fn times(percent: Int) -> Text { "{1 + percent / 100}.{(percent % 100).zero_pad(2)}×" }
 
+// A score in at most seven characters.
+pub fn short_score(score: Int) -> Text {
+  if score < 1_000_000 { return score.with_commas() }
+  if score < 1_000_000_000 { "{score / 1_000_000}M+" } else { "{score / 1_000_000_000}B+" }
+}
+
+expect short_score(999_999) == "999,999" and short_score(2_500_000) == "2M+"
 expect span(Row { start: 0, end: 4 }) == "1–4" and span(Row { start: 4, end: 5 }) == "5"
 expect fit(:tall(5)) == "1.05× too tall" and fit(:short(129)) == "2.29× too short"

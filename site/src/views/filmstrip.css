@@ -1,33 +1,17 @@
 section.panel { gap: 0.1rem; padding: 0.4rem 0 0.45rem }
 
-.scroller { overflow-x: auto; scrollbar-width: thin }
+.scroller { overflow-x: auto; scrollbar-width: thin; scroll-behavior: smooth }
 
 .strip {
   --thumbnail-width: 52px;
   --thumbnail-height: 36px;
   display: grid;
   box-sizing: content-box;
-  min-width: calc(var(--count) * 80px);
+  min-width: calc(var(--count) * var(--cell));
   max-width: calc(var(--count) * 130px);
   margin-inline: auto;
   padding-inline: 32px;
 }
-
-.above, .below { width: 100%; overflow: visible }
-.above { height: 40px }
-.below { height: 20px; scale: 1 -1 }
-
-path {
-  fill: none;
-  stroke-width: 2.5;
-  stroke-linecap: round;
-  vector-effect: non-scaling-stroke;
-}
-
-.chosen { --ink: var(--best) }
-.simple { --ink: var(--simple) }
-path { stroke: var(--ink) }
-path.simple { stroke-width: 2 }
 
 ol {
   display: grid;
@@ -48,6 +32,8 @@ li { position: relative; margin: 0 }
   padding: 2px 0 0;
   text-align: center;
 }
+
+.waiting { opacity: 0.35 }
 
 .window { display: grid; place-items: center; height: var(--thumbnail-height) }
 
@@ -101,3 +87,7 @@ li { position: relative; margin: 0 }
   width: 1rem;
   border-top: 2.5px solid var(--ink);
 }
+
+.key.chosen { --ink: var(--best) }
+.key.kept { --ink: var(--faint) }
+.key.simple { --ink: var(--simple) }

@@ -3,30 +3,34 @@ import icons { Icon }
 import ../album
 import ../rules/gallery { Pin }
 import ../rules/pins
-import ../rules/row { Row }
+import ../stepper
 import ../words
 import ./proof_sheet { Thumbnail }
+import ./route_map { SearchArcs, SimpleArcs, Stops }
+
+// The least width of a picture's cell, which is what it has whenever the strip scrolls.
+const cell_width = 80
 
 pub view Filmstrip() {
   live count = album.gallery.pictures.size
+  live reached = stepper.frame?.end else @count
+
+  task follow_the_search {
+    run while stepper.frame is not none
+    restart on @reached
+
+    Window.scroll("filmstrip", max((@reached + 2) * cell_width - Window.size().0, 0), 0)
+  }
 
   <section class="panel" aria-label="Routes and pins">
     <div id="filmstrip" class="scroller">
-      <div class="strip" style.--count={@count}>
-        <svg
-          class="above"
-          viewBox="0 -50 {@count * 100} 50"
-          preserveAspectRatio="none"
-          aria-hidden="true"
-        >
-          for row in (album.best?.route.rows else []) key row {
-            <path class="chosen" d={arc(row)}/>
-          }
-        </svg>
+      <div class="strip" style.--count={@count} style.--cell="{cell_width}px">
+        <SearchArcs/>
+        <Stops/>
         <ol class="frames">
           for index, picture in album.gallery.pictures {
             <li>
-              <div class="frame">
+              <div class="frame" class.waiting={index >= @reached}>
                 <span class="window"><Thumbnail picture={picture}/></span>
                 <span class="caption"><b>"{index + 1}"</b>" {picture.name}"</span>
               </div>
@@ -34,27 +38,11 @@ pub view Filmstrip() {
             </li>
           }
         </ol>
-        <svg
-          class="below"
-          viewBox="0 -50 {@count * 100} 50"
-          preserveAspectRatio="none"
-          aria-hidden="true"
-        >
-          for row in (album.simple?.route.rows else []) key row {
-            <path class="simple" d={arc(row)}/>
-          }
-        </svg>
+        <SimpleArcs/>
       </div>
     </div>
     <Legend/>
   </section>
-}
-
-// Each picture is 100 units wide, and a longer row has a higher arc.
-fn arc(row: Row) -> Text {
-  (left, right) = (row.start * 100, row.end * 100)
-  lift = min(10 + (row.end - row.start) * 12, 64)
-  "M{left} 0 C{left + 15} -{lift} {right - 15} -{lift} {right} 0"
 }
 
 view Pins(index: Int) {
@@ -90,6 +78,7 @@ view Legend() {
 
   <div class="legend">
     <span class="key chosen">"Best route"</span>
+    <span class="key kept">"Kept at other pictures"</span>
     <span class="key simple">"Fill as you go"</span>
     <span class="end"><Icon name={icons.scissors}/>"forces a break"</span>
     <span><Icon name={icons.link}/>"keeps a pair together"</span>

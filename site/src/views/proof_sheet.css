@@ -70,6 +70,7 @@
 
 .outline {
   width: calc(var(--width) * var(--px));
+  container-type: normal;
   outline: 2.5px solid var(--trying);
   pointer-events: none;
 }

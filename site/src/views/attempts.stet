@@ -1,0 +1,88 @@
+// The rows that have been tried at one picture, and how their totals compare.
+import fields
+import extra/data_table
+import ../album
+import ../rules/replay { Frame, Step }
+import ../rules/row { height }
+import ../stepper
+import ../words
+
+data Line {
+  number: Int,
+  pictures: Text,
+  height: Int,
+  before: Int,
+  score: Int,
+  total: Int,
+  is_leader: Bool,
+  is_on_trial: Bool,
+}
+
+Line is fields.Fields
+
+pub view Attempts(frame: Frame) {
+  live lines = List.filled_by(frame.tried.size, number => {
+    attempt = frame.tried[number]
+    Line {
+      number,
+      pictures: words.span(attempt.row),
+      height: height(album.gallery, attempt.row),
+      before: attempt.total - attempt.score,
+      score: attempt.score,
+      total: attempt.total,
+      is_leader: attempt == frame.leader,
+      is_on_trial: attempt == frame.trying,
+    }
+  })
+
+  live columns = [
+    data_table.column("pictures", "Row", sortable: false, width: 52),
+    figure("height", "Height"),
+    figure("score", "Score"),
+    figure("before", "+ Before"),
+    figure("total", "= Total"),
+  ]
+
+  live table = data_table.table(@lines, line => line.pictures, @columns, is_paged: false)
+  live ruled_out = frame.end - stepper.replay.tried[frame.end].size
+
+  <hgroup>
+    <h2>"Rows that end at {words.name(album.gallery, frame.end - 1)}"</h2>
+    <p>"The one with the lowest total is kept"</p>
+  </hgroup>
+  <data_table.Table
+    id="attempts"
+    class="figures"
+    table={@table}
+    label="Rows tried"
+    empty="There are none."
+    cards={false}
+  >
+    view cell(line, field) {
+      match field {
+        "pictures" => <button
+          class="link row-link"
+          class.leader={line.is_leader}
+          class.on-trial={line.is_on_trial}
+          aria-label="Try {line.pictures}"
+          on.click={stepper.go_to_step(Step { end: frame.end, attempt: line.number })}
+        >
+          {line.pictures}
+        </button>
+        "height" => "{line.height}"
+        "score" => "{words.short_score(line.score)}"
+        "before" => "{words.short_score(line.before)}"
+        else => <b>{words.short_score(line.total)}</b>
+      }
+    }
+  </data_table.Table>
+  if @ruled_out > 0 {
+    <p class="muted">
+      "{@ruled_out.with_noun("row is", "rows are")} ruled out by a pin, or by lack of room."
+    </p>
+  }
+}
+
+fn figure(field: Str, label: Str) -> data_table.Column {
+  data_table.column(field, label, sortable: false, width: 56, numeric: true)
+}
