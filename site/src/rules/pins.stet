@@ -11,6 +11,15 @@ pub fn with_pin(gallery: Gallery, index: Int, pin: Pin) -> Gallery {
   pinned
 }
 
+// Pins the pictures so that every layout has this row.
+pub fn with_row(gallery: Gallery, row: Row) -> Gallery {
+  var pinned = gallery
+  if row.start > 0 { pinned.pictures[row.start - 1].pin = :apart }
+  for index in row.start..row.end - 1 { pinned.pictures[index].pin = :together }
+  if row.end < gallery.pictures.size { pinned.pictures[row.end - 1].pin = :apart }
+  pinned
+}
+
 pub fn without_pins(gallery: Gallery) -> Gallery {
   var cleared = gallery
   for edit picture in cleared.pictures { picture.pin = :free }

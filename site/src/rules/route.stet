@@ -40,3 +40,5 @@ pub fn Route.parts_from(self, other: Route) -> Int? {
 
   none
 }
+
+pub fn Route.row_of(self, index: Int) -> Row? { @rows.first_where(row => row.has(index)) }
