@@ -15,6 +15,7 @@ var open_gesture: Text? = none
 pub live gallery = @saved.value
 pub live best = layout.best(@gallery)
 pub live simple = layout.simple(@gallery)
+pub live favorite = @gallery.pictures.find_where(picture => picture.id == @gallery.favorite)
 pub live can_undo = @history.can_undo()
 pub live can_redo = @history.can_redo()
 
@@ -30,6 +31,11 @@ pub fn change(make_change: fn(edit Gallery)) {
   var next = copy @gallery
   make_change(edit next)
   replace(next)
+}
+
+// Looking at several pictures in turn is one step of Undo.
+pub fn choose_favorite(id: Int) {
+  replace(Gallery { ..@gallery, favorite: id }, gesture: "favorite")
 }
 
 pub fn end_gesture() { @open_gesture = none }

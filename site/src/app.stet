@@ -4,6 +4,7 @@ import widgets/tooltips
 import ./album
 import ./rules/pins
 import ./words
+import ./views/favorite_panel { FavoritePanel }
 import ./stepper
 import ./views/attempts { Attempts }
 import ./views/transport { Transport }
@@ -35,7 +36,14 @@ view Page() {
           <div class="bench">
             <Comparison best={best} simple={simple}/>
             <aside class="panel">
-              if stepper.frame is some(frame) { <Attempts frame={frame}/> }
+              if stepper.frame is some(frame) {
+                <Attempts frame={frame}/>
+              } else if album.favorite is some(index) {
+                <FavoritePanel index={index} best={best} simple={simple}/>
+              } else {
+                <h2>"★ Have a favorite?"</h2>
+                <p>"Click any picture to see why it came out that size, and how to enlarge it."</p>
+              }
             </aside>
           </div>
         </div>

@@ -1,11 +1,20 @@
 // How the page names pictures, rows and stretches.
-import ./rules/gallery { Gallery }
+import ./rules/gallery { Gallery, Pin }
 import ./rules/layout { Fit }
 import ./rules/row { Row }
 
 pub fn name(gallery: Gallery, index: Int) -> Text {
   given = gallery.pictures[index].name
   if given.is_blank() { "Picture {index + 1}" } else { given }
+}
+
+// What it does to give this pin to the picture at `index`.
+pub fn pin(gallery: Gallery, index: Int, kind: Pin) -> Text {
+  match kind {
+    :apart => "Break after {name(gallery, index)}"
+    :together => "Keep {name(gallery, index)} with {name(gallery, index + 1)}"
+    :free => "Remove the pin after {name(gallery, index)}"
+  }
 }
 
 pub fn span(row: Row) -> Text {

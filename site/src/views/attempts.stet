@@ -4,6 +4,7 @@ import extra/data_table
 import ../album
 import ../rules/replay { Frame, Step }
 import ../rules/row { height }
+import ../rules/search { Attempt }
 import ../stepper
 import ../words
 
@@ -14,6 +15,8 @@ data Line {
   before: Int,
   score: Int,
   total: Int,
+  // The favorite's height on this route, if the route has reached it.
+  favorite: Int?,
   is_leader: Bool,
   is_on_trial: Bool,
 }
@@ -30,17 +33,20 @@ pub view Attempts(frame: Frame) {
       before: attempt.total - attempt.score,
       score: attempt.score,
       total: attempt.total,
+      favorite: favorite_height(attempt),
       is_leader: attempt == frame.leader,
       is_on_trial: attempt == frame.trying,
     }
   })
 
+  live has_favorite = album.favorite is some(index) and index < frame.end
   live columns = [
     data_table.column("pictures", "Row", sortable: false, width: 52),
     figure("height", "Height"),
     figure("score", "Score"),
     figure("before", "+ Before"),
     figure("total", "= Total"),
+    data_table.Column { ..figure("favorite", "★ px"), hidden: not @has_favorite },
   ]
 
   live table = data_table.table(@lines, line => line.pictures, @columns, is_paged: false)
@@ -72,6 +78,7 @@ pub view Attempts(frame: Frame) {
         "height" => "{line.height}"
         "score" => "{words.short_score(line.score)}"
         "before" => "{words.short_score(line.before)}"
+        "favorite" => if line.favorite is some(pixels) { "{pixels}" }
         else => <b>{words.short_score(line.total)}</b>
       }
     }
@@ -83,6 +90,10 @@ pub view Attempts(frame: Frame) {
   }
 }
 
+fn favorite_height(attempt: Attempt) -> Int? {
+  height(album.gallery, try attempt.route(stepper.replay.routes).row_of(try album.favorite))
+}
+
 fn figure(field: Str, label: Str) -> data_table.Column {
-  data_table.column(field, label, sortable: false, width: 56, numeric: true)
+  data_table.column(field, label, sortable: false, width: 54, numeric: true)
 }

@@ -29,10 +29,14 @@ li { position: relative; margin: 0 }
   grid-template-columns: minmax(0, 1fr);
   width: calc(100% - 24px);
   margin: 0 12px;
+  height: auto;
+  gap: 0;
   padding: 2px 0 0;
   text-align: center;
 }
 
+.frame[aria-pressed="true"] { background: none }
+.frame[aria-pressed="true"] :global(.thumbnail) { outline: 2px solid var(--foreground) }
 .waiting { opacity: 0.35 }
 
 .window { display: grid; place-items: center; height: var(--thumbnail-height) }

@@ -1,7 +1,7 @@
 // The pictures in one line, with the pins between them. Each row of a route is an arc over them.
 import icons { Icon }
 import ../album
-import ../rules/gallery { Pin }
+import ../rules/gallery { Picture, Pin }
 import ../rules/pins
 import ../stepper
 import ../words
@@ -30,10 +30,7 @@ pub view Filmstrip() {
         <ol class="frames">
           for index, picture in album.gallery.pictures {
             <li>
-              <div class="frame" class.waiting={index >= @reached}>
-                <span class="window"><Thumbnail picture={picture}/></span>
-                <span class="caption"><b>"{index + 1}"</b>" {picture.name}"</span>
-              </div>
+              <Frame index={index} picture={picture} is_waiting={index >= @reached}/>
               if index + 1 < @count { <Pins index={index}/> }
             </li>
           }
@@ -45,27 +42,41 @@ pub view Filmstrip() {
   </section>
 }
 
-view Pins(index: Int) {
+view Frame(index: Int, picture: Picture, is_waiting: Bool) {
   live name = words.name(album.gallery, index)
-  live next = words.name(album.gallery, index + 1)
 
+  <button
+    class="plain frame"
+    class.waiting={is_waiting}
+    aria-label="Make {@name} the favorite"
+    aria-pressed={album.gallery.favorite == picture.id}
+    data-tip="{@name}, {picture.shape.label()}"
+    on.click={album.choose_favorite(picture.id)}
+  >
+    <span class="window"><Thumbnail picture={picture}/></span>
+    <span class="caption"><b>"{index + 1}"</b>" {picture.name}"</span>
+  </button>
+}
+
+view Pins(index: Int) {
   <div class="pins">
-    <PinButton index={index} pin={:apart} label="Break after {@name}">
+    <PinButton index={index} pin={:apart}>
       <Icon name={icons.scissors}/>
     </PinButton>
-    <PinButton index={index} pin={:together} label="Keep {@name} with {@next}">
+    <PinButton index={index} pin={:together}>
       <Icon name={icons.link}/>
     </PinButton>
   </div>
 }
 
-view PinButton(index: Int, pin: Pin, label: Str, children: view()) {
+view PinButton(index: Int, pin: Pin, children: view()) {
+  live label = words.pin(album.gallery, index, pin)
   live is_set = album.gallery.pictures.get(index)?.pin == pin
 
   <button
     class="plain"
-    aria-label={label}
-    data-tip={label}
+    aria-label={@label}
+    data-tip={@label}
     aria-pressed={@is_set}
     on.click={album.replace(pins.with_pin(album.gallery, index, if @is_set { :free } else { pin }))}
   >

@@ -32,9 +32,18 @@
 .tile {
   left: calc(var(--x) * var(--px));
   width: calc(var(--w) * var(--px));
+  min-width: 0;
+  min-height: 0;
+  padding: 0;
+  border: 0;
+  border-radius: 0;
   font-size: 0.7rem;
   line-height: 1;
 }
+
+.tile:hover { filter: brightness(1.05) saturate(1.15) }
+.tile.favorite { outline: 2px solid #1c1917; outline-offset: -2px }
+.tile.favorite b::after { content: " ★" }
 
 .tile b,
 .tile span {

@@ -1,4 +1,5 @@
 // A layout drawn to scale, with each row's height and score in the margin.
+import ../album
 import ../rules/gallery { Gallery, Picture }
 import ../rules/layout { Layout, Rating, rate }
 import ../rules/row { Row }
@@ -36,10 +37,17 @@ pub view ProofSheet(gallery: Gallery, layout: Layout, room: Int, trying: Row? = 
   </div>
 }
 
+// The keyboard reaches each picture in the filmstrip, so it needn't stop here too.
 view Print(gallery: Gallery, index: Int, tile: Tile) {
-  <div
-    class="tile print"
-    style.--hue={hue(gallery.pictures[index])}
+  live picture = gallery.pictures[index]
+
+  <button
+    class="plain tile print"
+    class.favorite={gallery.favorite == @picture.id}
+    tabindex="-1"
+    data-tip="{words.name(gallery, index)}, {tile.width} × {tile.height} px"
+    on.click={album.choose_favorite(@picture.id)}
+    style.--hue={hue(@picture)}
     style.--x={tile.x}
     style.--y={tile.y}
     style.--w={tile.width}
@@ -48,7 +56,7 @@ view Print(gallery: Gallery, index: Int, tile: Tile) {
     <b>"{index + 1}"</b>
     " "
     <span>{words.name(gallery, index)}</span>
-  </div>
+  </button>
 }
 
 view Margin(rating: Rating, top: Int) {

@@ -1,0 +1,54 @@
+import test_tabs { css, open_tab }
+import ../driver { arcs, caption, cells, open_with, totals }
+
+with test_tabs
+
+test "the panel says why the puffin came out small" {
+  tab = open_tab("/")
+  expect tab.texts(css("#size, #reason")) == [
+    "It's 253 × 168 px, in a row that's 1.19× too short. Filling as you go makes it 307 × 205.",
+    "Just before picture 15 it was 205 px tall, in the row 1–3. Keeping that row would add 352 "
+      + "to the total. Step back to that choice",
+  ]
+}
+
+test "the chart has the favorite's height at each picture, and each bar leads to its step" {
+  tab = open_with("A 1:1 B 1:1 C 1:1 D 1:1")
+  tab.click("Make B the favorite")
+  expect tab.texts(css(".bars button")) == ["2", "3", "4"] and tab.texts(css(".final")) == ["4"]
+  bars = ["300 px tall at picture 2", "200 px tall at picture 3", "150 px tall at picture 4"]
+  for (bar, percent) in [(bars[0], 150), (bars[1], 100), (bars[2], 75)] {
+    expect (tab.attribute(bar, "style") else "").contains("--percent: {percent}")
+  }
+
+  tab.click(bars[1])
+  expect caption(tab).starts_with("Keep the route that ends with pictures 1–3.")
+}
+
+test "stepping back shows the favorite's height on each route that was tried" {
+  tab = open_tab("/")
+  tab.click("Step back to that choice")
+  expect cells(tab, "attempts", 6)[3..5]
+    == ["12–15 | 225 | 169 | 710 | 879 | 168", "11–15 | 142 | 1,681 | 54 | 1,735 | 205"]
+}
+
+test "a remedy does what it offers, and Undo takes it back" {
+  tab = open_tab("/")
+  expect tab.texts(css("#remedies li"))[0] == "Break after Puffin 205 px score +352"
+  tab.click(css("#remedies li:first-child button"))
+  expect totals(tab)[0] == "1,231" and arcs(tab, "chosen")[0] == "1–3"
+  expect tab.has_text(css("#size"), "It's 307 × 205 px")
+  tab.click("Undo")
+  expect tab.has_text(css("#size"), "It's 253 × 168 px")
+}
+
+test "any picture can be the favorite, until it's removed" {
+  tab = open_with("A 1:1 B 2:1 C 3:1")
+  expect tab.is_visible("★ Have a favorite?")
+  tab.click(css("#simple .tile", text: "3 C"))
+  expect tab.is_visible("★ Why is C this size?") and tab.texts(css(".favorite")) == ["3 C", "3 C"]
+  expect tab.has_text(css("#reason"), "chosen at picture 3, and nothing has changed it since")
+  expect tab.is_visible("No single pin near it would do that.")
+  for button in ["Edit list", "Remove C", "Done"] { tab.click(button) }
+  expect tab.is_visible("★ Have a favorite?")
+}
