@@ -69,6 +69,13 @@ hgroup p { margin: 0 }
   gap: 0.7rem;
 }
 
+.closing {
+  display: grid;
+  grid-template-columns: minmax(0, 2fr) minmax(20rem, 0.835fr);
+  align-items: start;
+  gap: 0.7rem;
+}
+
 /* A stand-in for a photograph. Its sun is always round, which shows that nothing is squashed. */
 .print {
   background:
@@ -85,6 +92,7 @@ hgroup p { margin: 0 }
 
 @media (width < 62rem) {
   .bench { grid-template-columns: repeat(2, minmax(0, 1fr)) }
+  .closing { grid-template-columns: minmax(0, 1fr) }
   .bench > aside { grid-column: 1 / -1 }
 }
 
@@ -98,8 +106,8 @@ hgroup p { margin: 0 }
   * { transition: none !important }
 }
 
-/* The table of attempts is dense, and marks the row on trial and the row that leads. */
-.figures { max-height: 26rem; font-size: 0.85rem }
+/* Both tables are dense. The one of attempts marks the row on trial and the row that leads. */
+.figures { max-height: 34rem; font-size: 0.85rem }
 .figures :is(th, td) { height: auto; padding: 0.2rem 0.4rem; white-space: nowrap }
 .figures button { height: auto; min-height: 0; padding: 0; font-size: inherit }
 .figures tr:has(.leader) { --row-background: color-mix(in oklab, var(--best) 16%, var(--card)) }

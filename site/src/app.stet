@@ -2,18 +2,21 @@ import uploads
 import widgets/toasts
 import widgets/tooltips
 import ./album
+import ./rules/layout { Layout }
 import ./rules/pins
-import ./words
-import ./views/favorite_panel { FavoritePanel }
 import ./stepper
-import ./views/attempts { Attempts }
-import ./views/transport { Transport }
-import ./views/filmstrip { Filmstrip }
 import ./views/adding { AddPictures }
+import ./views/attempts { Attempts }
 import ./views/comparison { Comparison }
+import ./views/explainer { Explainer }
+import ./views/favorite_panel { FavoritePanel }
+import ./views/filmstrip { Filmstrip }
 import ./views/masthead { Masthead }
 import ./views/picture_list { PictureList }
+import ./views/result { Result }
 import ./views/settings { Settings }
+import ./views/transport { Transport }
+import ./words
 
 view Page() {
   <main>
@@ -24,29 +27,12 @@ view Page() {
       <Settings/>
     </uploads.DropZone>
     if album.gallery.pictures.is_empty() {
-      <div class="panel empty">
-        <h2>"No pictures yet"</h2>
-        <p>"Type their proportions above, such as 3:2, 2:3, 16:9, or choose some files."</p>
-      </div>
+      <NoPictures/>
     } else {
       <Filmstrip/>
       if album.best is some(best) and album.simple is some(simple) {
-        <div class="search">
-          <Transport best={best.route} simple={simple.route}/>
-          <div class="bench">
-            <Comparison best={best} simple={simple}/>
-            <aside class="panel">
-              if stepper.frame is some(frame) {
-                <Attempts frame={frame}/>
-              } else if album.favorite is some(index) {
-                <FavoritePanel index={index} best={best} simple={simple}/>
-              } else {
-                <h2>"★ Have a favorite?"</h2>
-                <p>"Click any picture to see why it came out that size, and how to enlarge it."</p>
-              }
-            </aside>
-          </div>
-        </div>
+        <Search best={best} simple={simple}/>
+        <div class="closing"><Result best={best}/><Explainer/></div>
       } else {
         <NoLayout/>
       }
@@ -56,11 +42,39 @@ view Page() {
   </main>
 }
 
+view Search(best: Layout, simple: Layout) {
+  <div class="search">
+    <Transport best={best.route} simple={simple.route}/>
+    <div class="bench">
+      <Comparison best={best} simple={simple}/>
+      <aside class="panel">
+        if stepper.frame is some(frame) {
+          <Attempts frame={frame}/>
+        } else if album.favorite is some(index) {
+          <FavoritePanel index={index} best={best} simple={simple}/>
+        } else {
+          <h2>"★ Have a favorite?"</h2>
+          <p>"Click any picture to see why it came out that size, and how to enlarge it."</p>
+        }
+      </aside>
+    </div>
+  </div>
+}
+
+view NoPictures() {
+  <div class="panel empty">
+    <h2>"No pictures yet"</h2>
+    <p>"Type their proportions above, such as 3:2, 2:3, 16:9, or choose some files."</p>
+  </div>
+}
+
 view NoLayout() {
   run = pins.overfull_run(album.gallery) else return
 
   <div class="panel empty" role="alert">
     <h2>"Pictures {words.span(run)} won't fit in one row"</h2>
-    <p>"They're kept together, and their gaps leave no room. Unlink a pair, or shrink the gap."</p>
+    <p>
+      "They're kept together, and the page is too narrow. Unlink a pair, widen the page or shrink the gap."
+    </p>
   </div>
 }

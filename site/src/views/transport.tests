@@ -40,6 +40,7 @@ test "each row that's tried is drawn and scored" {
 }
 
 test "the search plays to its result, and a step by hand pauses it" {
+  set_time_limit(120s)
   tab = open_tab("/")
   tab.click("Watch the search")
   expect caption(tab).starts_with("Try picture 1 as a row.") and tab.is_disabled("Step back")

@@ -1,0 +1,51 @@
+// Every picture's size in the best layout.
+import browser
+import icons { Icon }
+import extra/data_table
+import ../album
+import ../rules/layout { Layout }
+import ../rules/sizes
+import ./proof_sheet { Thumbnail }
+
+pub view Result(best: Layout) {
+  live listed = sizes.list(album.gallery, best)
+  live columns = [
+    data_table.column("number", "Picture", width: 110),
+    data_table.column("name", "Name"),
+    data_table.column("proportions", "Proportions", sortable: false, width: 110),
+    figure("row", "Row"),
+    figure("width", "Width"),
+    figure("height", "Height"),
+    figure("left", "Left"),
+    figure("top", "Top"),
+  ]
+
+  live table = data_table.table(@listed, size => "{size.number}", @columns, is_paged: false)
+
+  <section class="panel">
+    <header>
+      <hgroup>
+        <h2>"Every picture's size"</h2>
+        <p id="extent">
+          "In pixels, on the best route. The whole gallery is {album.gallery.width} × {best.height()}."
+        </p>
+      </hgroup>
+      <button on.click={Files.download(File([sizes.as_csv(@listed)], "picture-sizes.csv"))}>
+        <Icon name={icons.download}/>"Download CSV"
+      </button>
+    </header>
+    <data_table.Table id="sizes" class="figures" table={@table} label="Sizes" cards={false}>
+      view cell(size, field) {
+        if field == "number" and album.gallery.pictures.get(size.number - 1) is some(picture) {
+          <span class="picture"><span>"{size.number}"</span><Thumbnail picture={picture}/></span>
+        } else {
+          "{@table.cell_text(size, field)}"
+        }
+      }
+    </data_table.Table>
+  </section>
+}
+
+fn figure(field: Str, label: Str) -> data_table.Column {
+  data_table.column(field, label, width: 80, numeric: true)
+}
