@@ -33,6 +33,8 @@ main {
   gap: 0.5rem 1rem;
 }
 
+.tools { display: flex; gap: 0.25rem }
+
 h1 { font-size: 1.75rem; line-height: 1.15 }
 h2 { font-family: var(--font-heading); font-size: 1.2rem; line-height: 1.25 }
 hgroup p { margin: 0 }

@@ -1,11 +1,11 @@
 // The gallery that's being worked on, which is saved in the browser, and its history.
 import storage
 import extra/undo
-import ./examples
+import ./examples { Example }
 import ./rules/gallery { Gallery }
 import ./rules/layout
 
-live saved = storage.slot("gallery", examples.coast(), on.outside_change: forget_history())
+live saved = storage.slot("gallery", Example.coast.gallery(), on.outside_change: forget_history())
 
 var history = undo.History<Gallery>.new(max_steps: 200)
 

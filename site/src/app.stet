@@ -1,7 +1,9 @@
 import uploads
+import widgets/shortcuts
 import widgets/toasts
 import widgets/tooltips
 import ./album
+import ./commands
 import ./rules/layout { Layout }
 import ./rules/pins
 import ./stepper
@@ -19,7 +21,11 @@ import ./views/transport { Transport }
 import ./words
 
 view Page() {
-  <main>
+  var listener = shortcuts.Listener()
+
+  <main
+    on.keydown={if @listener.press(event, commands.all) is some(chosen) { commands.run(chosen) }}
+  >
     <Masthead/>
     <uploads.DropZone class="panel inputs" on.files={adding.add_files(value)}>
       <AddPictures/>
@@ -64,7 +70,7 @@ view Search(best: Layout, simple: Layout) {
 view NoPictures() {
   <div class="panel empty">
     <h2>"No pictures yet"</h2>
-    <p>"Type their proportions above, such as 3:2, 2:3, 16:9, or choose some files."</p>
+    <p>"Type their proportions above, such as 3:2, choose some files, or open an example."</p>
   </div>
 }
 

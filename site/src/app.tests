@@ -1,5 +1,6 @@
 import test_tabs { css, open_tab }
-import ./driver { margins, totals }
+import ./driver { add, margins, tiles, totals }
+import ./examples { Example }
 
 with test_tabs
 
@@ -19,4 +20,47 @@ test "the pictures are drawn to scale" {
   in_pixels = [shell.x - paper.x, shell.width, shell.height, keeper.y - paper.y, keeper.width]
   expect in_pixels.map(length => (length * 1000.0 / paper.width).round())
     == [832.0, 168.0, 168.0, 176.0, 152.0]
+}
+
+test "each example opens at its result" {
+  tab = open_tab("/")
+  for example in Example.all {
+    for button in ["Step back", "Start from…", example.title] { tab.click(button) }
+    expect tiles(tab, "best").size == example.gallery().pictures.size
+    expect tab.texts(css(".counter")) == ["Result"]
+  }
+}
+
+test "starting afresh can be undone" {
+  tab = open_tab("/")
+  add(tab, "Otter 3:2")
+  for button in ["Start from…", "An empty gallery"] { tab.click(button) }
+  expect tab.is_visible("No pictures yet")
+  expect tab.is_visible("Undo brings back the gallery that you had.")
+  for key in ["p", "left", "shift+left", "shift+right", "ctrl+z"] { tab.press(key) }
+  expect tiles(tab, "best").last() == "16 Otter"
+}
+
+test "the keys step through the search, but not from a field or a slider" {
+  tab = open_tab("/")
+  for key in ["shift+left", "shift+left", "right", "right", "left"] { tab.press(key) }
+  expect tab.texts(css(".counter")) == ["120 of 135"]
+  tab.press_in("New pictures' proportions", "left")
+  tab.press_in("Gap slider", "right")
+  expect tab.texts(css(".counter")) == ["120 of 135"] and tab.value("Gap") == "9"
+  tab.press_in("Step", "right")
+  expect tab.texts(css(".counter")) == ["121 of 135"]
+}
+
+test "the page fits a phone, at the result and in the search" {
+  tab = open_tab("/")
+  tab.resize(360, 740)
+  expect not tab.overflows_horizontally(css("html"))
+  tab.click("Step back")
+  expect not tab.overflows_horizontally(css("html"))
+}
+
+test "no run of clicks and typing breaks the page" {
+  set_time_limit(180s)
+  open_tab("/").run_random_steps(120)
 }

@@ -35,6 +35,8 @@ view Measurement(setting: Setting) {
       value={@pixels}
       on.input={set(setting, value, gesture: setting.name)}
       on.change={album.end_gesture()}
+      // The arrows move this slider, and not the search.
+      on.keydown={if event.key.starts_with("Arrow") { event.stop_propagation() }}
     />
   </div>
 }
