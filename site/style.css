@@ -38,7 +38,7 @@ main {
 h1 { font-size: 1.75rem; line-height: 1.15 }
 h2 { font-family: var(--font-heading); font-size: 1.2rem; line-height: 1.25 }
 hgroup p { margin: 0 }
-.masthead hgroup { display: flex; flex-flow: row wrap; align-items: baseline; gap: 0 1rem }
+.masthead hgroup { display: flex; flex: 1 1 22rem; flex-flow: row wrap; align-items: baseline; gap: 0 1rem }
 
 .panel {
   display: grid;
@@ -51,6 +51,7 @@ hgroup p { margin: 0 }
   background: var(--card);
 }
 
+.panel > p { margin: 0 }
 .panel hgroup p { font-size: 0.8rem }
 
 .panel.inputs {
@@ -71,12 +72,8 @@ hgroup p { margin: 0 }
   gap: 0.7rem;
 }
 
-.closing {
-  display: grid;
-  grid-template-columns: minmax(0, 2fr) minmax(20rem, 0.835fr);
-  align-items: start;
-  gap: 0.7rem;
-}
+.closing { align-items: start }
+.closing > section { grid-column: span 2 }
 
 /* A stand-in for a photograph. Its sun is always round, which shows that nothing is squashed. */
 .print {
@@ -94,23 +91,28 @@ hgroup p { margin: 0 }
 
 @media (width < 62rem) {
   .bench { grid-template-columns: repeat(2, minmax(0, 1fr)) }
-  .closing { grid-template-columns: minmax(0, 1fr) }
   .bench > aside { grid-column: 1 / -1 }
 }
 
 @media (width < 40rem) {
   main { padding-inline: 0.6rem }
   .panel { padding-inline: 0.55rem }
+  .panel.inputs { display: flex; flex-wrap: wrap }
   .bench { gap: 0.5rem }
+  .figures { margin-inline: 0; padding-inline: 0 }
 }
 
 @media (prefers-reduced-motion: reduce) {
   * { transition: none !important }
 }
 
-/* Both tables are dense. The one of attempts marks the row on trial and the row that leads. */
-.figures { max-height: 34rem; font-size: 0.85rem }
-.figures :is(th, td) { height: auto; padding: 0.2rem 0.4rem; white-space: nowrap }
-.figures button { height: auto; min-height: 0; padding: 0; font-size: inherit }
-.figures tr:has(.leader) { --row-background: color-mix(in oklab, var(--best) 16%, var(--card)) }
-.figures tr:has(.on-trial) { outline: 2px solid var(--trying); outline-offset: -2px }
+/* Both tables are dense, and their columns are as wide as their figures need. */
+.figures { --row-background: var(--card); max-height: 34rem; font-size: 0.85rem }
+.figures table { width: 100%; min-width: 0 !important; table-layout: auto }
+.figures :is(col, th) { width: auto !important }
+.figures td { height: auto; padding-block: 0.2rem; white-space: nowrap }
+.figures td button { height: auto; min-height: 0; padding: 0; font-size: inherit }
+
+#attempts :is(th, td) { padding-inline: 0.25rem }
+#attempts tr:has(.leader) { --row-background: color-mix(in oklab, var(--best) 16%, var(--card)) }
+#attempts tr:has(.on-trial) { outline: 2px solid var(--trying); outline-offset: -2px }

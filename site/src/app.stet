@@ -38,7 +38,7 @@ view Page() {
       <Filmstrip/>
       if album.best is some(best) and album.simple is some(simple) {
         <Search best={best} simple={simple}/>
-        <div class="closing"><Result best={best}/><Explainer/></div>
+        <div class="bench closing"><Result best={best}/><Explainer/></div>
       } else {
         <NoLayout/>
       }

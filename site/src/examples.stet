@@ -34,7 +34,8 @@ fn coast() -> Gallery {
 fn wedding() -> Gallery {
   list = """
     Chapel 3:2, Dress 2:3, Rings 1:1, Guests 16:9, Ada 2:3, Sam 2:3, Vows 3:2, Kiss 4:5,
-    Confetti 3:2, Tables 2:1, Toast 3:2, Cake 4:5, Band 3:2, Dance 2:3, Lights 16:9, Taxi 3:2
+    Confetti 3:2, Tables 2:1, Toast 3:2, Cake 4:5, Band 3:2, Dance 2:3, Lights 16:9, Taxi 3:2,
+    Moon 4:3
     """
 
   var gallery = Gallery { pictures: pictures(list), favorite: 7 }

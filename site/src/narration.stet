@@ -30,7 +30,7 @@ fn of_attempt(gallery: Gallery, attempt: Attempt, leader: Attempt) -> Caption {
 
   before = (attempt.total - attempt.score).with_commas()
   sum = if attempt.row.start == 0 {
-    "No rows come before it"
+    "With no rows before it, that's the total"
   } else {
     "With {before} for the best route to picture {attempt.row.start}, that makes "
       + attempt.total.with_commas()

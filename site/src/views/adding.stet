@@ -28,7 +28,7 @@ pub view AddPictures() {
       aria-invalid={not @problem.is_empty()}
       aria-describedby="entry-problem"
       autocomplete="off"
-      placeholder="Heron 2:3, 16:9, 6000x4000"
+      placeholder="Proportions: 3:2, Heron 2:3, 16:9"
       value={edit @typed}
       on.input={@problem = ""}
     />

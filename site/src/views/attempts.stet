@@ -41,7 +41,7 @@ pub view Attempts(frame: Frame) {
 
   live has_favorite = album.favorite is some(index) and index < frame.end
   live columns = [
-    data_table.column("pictures", "Row", sortable: false, width: 52),
+    data_table.column("pictures", "Row", sortable: false),
     figure("height", "Height"),
     figure("score", "Score"),
     figure("before", "+ Before"),
@@ -95,5 +95,5 @@ fn favorite_height(attempt: Attempt) -> Int? {
 }
 
 fn figure(field: Str, label: Str) -> data_table.Column {
-  data_table.column(field, label, sortable: false, width: 54, numeric: true)
+  data_table.column(field, label, sortable: false, numeric: true)
 }

@@ -48,7 +48,12 @@ pub view Comparison(best: Layout, simple: Layout) {
 }
 
 fn ending_at(stop: Int) -> Text {
-  if stop == 0 { "No rows yet" } else { "If {stop} were the last" }
+  if stop == 0 { return "No rows yet" }
+  if stop == album.gallery.pictures.size {
+    "With every picture"
+  } else {
+    "If picture {stop} were the last"
+  }
 }
 
 view Heading(title: Str, note: Str, total: Int) {

@@ -1,6 +1,7 @@
 h2 { overflow-wrap: anywhere }
 h3 { margin: 0.2rem 0 -0.2rem; font-size: 0.95rem }
 p { line-height: 1.4 }
+.span { white-space: nowrap }
 p button { display: inline; height: auto; min-height: 0; padding: 0; font: inherit }
 
 figure { margin: 0 }
@@ -65,13 +66,7 @@ figcaption { margin: 0; color: var(--muted-foreground); font-size: 0.8rem }
 
 ul { display: grid; gap: 0.3rem; margin: 0; padding: 0; list-style: none; outline: none }
 li { min-width: 0; margin: 0 }
-li button { width: 100%; font-variant-numeric: tabular-nums }
+li button { width: 100%; height: auto; padding-block: 0.35rem; font-variant-numeric: tabular-nums }
 li small { min-width: 5.6rem; color: var(--muted-foreground); font-weight: 400; text-align: right }
 
-.action {
-  flex: 1;
-  overflow: hidden;
-  text-align: left;
-  text-overflow: ellipsis;
-  white-space: nowrap;
-}
+.action { flex: 1; overflow-wrap: anywhere; text-align: left; white-space: normal }

@@ -39,7 +39,8 @@ view Reason(turn: Turn, total: Int) {
 
   <p id="reason">
     "Just before picture {turn.after.stop} it was {turn.before.height} px tall, in the row "
-    "{words.span(turn.before.row)}. Keeping that row would "
+    <span class="span">{words.span(turn.before.row)}</span>
+    ". Keeping that row would "
     if @extra == 0 { "only tie. " } else { "add {@extra.with_commas()} to the total. " }
     <StepBack stop={turn.after.stop}/>
   </p>
@@ -71,7 +72,7 @@ view History(sightings: List<Sighting>) {
       }
     </div>
     <figcaption>
-      "Its height as each picture arrives. The line is {album.gallery.row_height} px."
+      "Its height as each picture arrives, against {album.gallery.row_height} px"
     </figcaption>
   </figure>
 }

@@ -52,3 +52,9 @@ test "any picture can be the favorite, until it's removed" {
   for button in ["Edit list", "Remove C", "Done"] { tab.click(button) }
   expect tab.is_visible("★ Have a favorite?")
 }
+
+test "if her own pin made it small, the remedy is to remove that" {
+  tab = open_with("A 1:1 B 1:1 C 1:1 D 1:1 E 1:1 F 1:1")
+  for button in ["Keep C with D", "Make A the favorite"] { tab.click(button) }
+  expect tab.texts(css("#remedies li"))[0] == "Remove the pin after C 200 px score −3,589"
+}

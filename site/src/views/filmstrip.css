@@ -86,6 +86,10 @@ li { position: relative; margin: 0 }
 .legend .end { margin-left: auto }
 .legend button { height: auto; min-height: 0; padding: 0; font-size: inherit }
 
+@media (width < 40rem) {
+  .legend .end { margin-left: 0 }
+}
+
 .key::before {
   content: "";
   width: 1rem;

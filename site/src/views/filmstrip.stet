@@ -9,7 +9,7 @@ import ./proof_sheet { Thumbnail }
 import ./route_map { SearchArcs, SimpleArcs, Stops }
 
 // The least width of a picture's cell, which is what it has whenever the strip scrolls.
-const cell_width = 80
+const cell_width = 76
 
 pub view Filmstrip() {
   live count = album.gallery.pictures.size

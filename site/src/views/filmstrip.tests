@@ -25,7 +25,9 @@ test "a place has one pin at a time, and all can be cleared" {
   for pin in ["Break after Bay", "Keep Bay with Puffin", "Break after Nets"] { tab.click(pin) }
   expect tab.attribute("Break after Bay", "aria-pressed") == "false"
   expect tab.attribute("Keep Bay with Puffin", "aria-pressed") == "true"
+  expect tab.count(css("#best .pin")) == 2
   tab.click("Clear 2 pins")
+  expect tab.count(css("#best .pin")) == 0
   expect tab.count(css(".pins [aria-pressed=true]")) == 0
 }
 

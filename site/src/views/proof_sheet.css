@@ -8,7 +8,10 @@
   --px: calc((100cqw - var(--margin)) / var(--span));
   --glide: 380ms cubic-bezier(0.3, 0, 0.2, 1);
   position: relative;
+  width: calc(var(--width) * var(--px) + var(--margin));
   height: calc(var(--room) * var(--px));
+  margin-inline: auto;
+  transition: width var(--glide);
 }
 
 .paper {
@@ -77,6 +80,25 @@
   white-space: nowrap;
 }
 
+.pin {
+  position: absolute;
+  top: calc(var(--y) * var(--px));
+  left: calc(var(--x) * var(--px));
+  display: grid;
+  place-items: center;
+  width: 18px;
+  height: 18px;
+  translate: -50% -50%;
+  border-radius: 50%;
+  background: var(--foreground);
+  color: var(--card);
+  font-size: 9px;
+  pointer-events: none;
+  transition: left var(--glide), top var(--glide);
+}
+
+.pin.apart { translate: -115% -50% }
+
 .outline {
   width: calc(var(--width) * var(--px));
   container-type: normal;
@@ -99,7 +121,8 @@
 }
 
 @container (height < 26px) {
-  .margin span { opacity: 0 }
+  .tile b { top: 2px; left: 2px; font-size: 0.62rem }
+  .margin span { font-size: 0 }
 }
 
 @container (height < 13px) or (width < 14px) {
@@ -111,4 +134,9 @@
   flex: none;
   width: min(var(--thumbnail-width), var(--thumbnail-height) * var(--ratio));
   aspect-ratio: var(--ratio);
+}
+
+@media (width < 40rem) {
+  .stage { --margin: 2.5rem }
+  .margin { left: calc(var(--width) * var(--px) + 2px); padding-left: 3px; font-size: 0.62rem }
 }

@@ -1,6 +1,7 @@
 // A layout drawn to scale, with each row's height and score in the margin.
+import icons { Icon }
 import ../album
-import ../rules/gallery { Gallery, Picture }
+import ../rules/gallery { Gallery, Picture, Pin }
 import ../rules/layout { Layout, Rating, rate }
 import ../rules/row { Row }
 import ../rules/tiles { Tile }
@@ -12,7 +13,7 @@ pub fn hue(picture: Picture) -> Int { (picture.id.floor_mod(360) * 137 + 110) % 
 // `room` is the height to leave for the drawing, in the gallery's pixels. `trying` is outlined.
 pub view ProofSheet(gallery: Gallery, layout: Layout, room: Int, trying: Row? = none) {
   // A long gallery is drawn at down to half size, so that more of it is in sight at once.
-  live usual_span = (room * 4 / 5).clamp(gallery.width, gallery.width * 2)
+  live usual_span = (room * 3 / 4).clamp(gallery.width, gallery.width * 2)
 
   // A step that's taller than the room is drawn smaller, so that the page doesn't jump about.
   live tallest = max(room, layout.height())
@@ -23,6 +24,9 @@ pub view ProofSheet(gallery: Gallery, layout: Layout, room: Int, trying: Row? = 
       <div class="paper"></div>
       for index, tile in layout.tiles key gallery.pictures[index].id {
         <Print gallery={gallery} index={index} tile={tile}/>
+      }
+      for index, tile in layout.tiles key index {
+        <PinMark pin={gallery.pictures[index].pin} tile={tile}/>
       }
       for number, row in layout.route.rows key number {
         <Margin rating={rate(gallery, row)} top={layout.tiles[row.start].y}/>
@@ -57,6 +61,19 @@ view Print(gallery: Gallery, index: Int, tile: Tile) {
     " "
     <span>{words.name(gallery, index)}</span>
   </button>
+}
+
+view PinMark(pin: Pin, tile: Tile) {
+  if pin == :free { return }
+
+  <span
+    class="pin"
+    class.apart={pin == :apart}
+    style.--x={tile.right()}
+    style.--y={tile.y + tile.height / 2}
+  >
+    <Icon name={if pin == :apart { icons.scissors } else { icons.link }}/>
+  </span>
 }
 
 view Margin(rating: Rating, top: Int) {

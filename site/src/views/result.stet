@@ -10,12 +10,12 @@ import ./proof_sheet { Thumbnail }
 pub view Result(best: Layout) {
   live listed = sizes.list(album.gallery, best)
   live columns = [
-    data_table.column("number", "Picture", width: 110),
+    data_table.column("number", "No."),
     data_table.column("name", "Name"),
-    data_table.column("proportions", "Proportions", sortable: false, width: 110),
-    figure("row", "Row"),
     figure("width", "Width"),
     figure("height", "Height"),
+    data_table.column("proportions", "Proportions", sortable: false, numeric: true),
+    figure("row", "Row"),
     figure("left", "Left"),
     figure("top", "Top"),
   ]
@@ -47,5 +47,5 @@ pub view Result(best: Layout) {
 }
 
 fn figure(field: Str, label: Str) -> data_table.Column {
-  data_table.column(field, label, width: 80, numeric: true)
+  data_table.column(field, label, numeric: true)
 }

@@ -13,10 +13,10 @@ fn two_rows() -> test_tabs.BrowserTab {
 test "the result lists every picture's size and place" {
   tab = two_rows()
   expect cells(tab, "sizes", 8) == [
-    "1 | Heron | 2:3 | 1 | 122 | 183 | 0 | 0",
-    "2 | =Otter | 3:2 | 1 | 275 | 183 | 132 | 0",
-    "3 |  | 1:1 | 1 | 183 | 183 | 417 | 0",
-    "4 | Bay | 6000×2000 | 2 | 600 | 200 | 0 | 193",
+    "1 | Heron | 122 | 183 | 2:3 | 1 | 0 | 0",
+    "2 | =Otter | 275 | 183 | 3:2 | 1 | 132 | 0",
+    "3 |  | 183 | 183 | 1:1 | 1 | 417 | 0",
+    "4 | Bay | 600 | 200 | 6000×2000 | 2 | 0 | 193",
   ]
   expect tab.has_text(css("#extent"), "600 × 393")
 }

@@ -46,5 +46,5 @@
 }
 
 @media (width < 75rem) {
-  .settings { grid-column: 1 / -1 }
+  .settings { grid-column: 1 / -1; order: 2; width: 100% }
 }
