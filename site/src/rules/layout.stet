@@ -3,7 +3,7 @@ import ./gallery { Gallery }
 import ./greedy { fill_as_you_go }
 import ./route { Route, is_layout, is_route, total_score }
 import ./row { Row, falls_short, height, score, stretch }
-import ./search { best_route }
+import ./search { best_route, keeps_no_pairs }
 import ./tiles { Tile, are_placed, is_drawn, place }
 
 pub data Layout { route: Route = Route {}, tiles: List<Tile> = [] }
@@ -18,6 +18,9 @@ pub fn best(gallery: Gallery) -> Layout? {
       result is some(layout) and layout.route.total <= total_score(gallery, other)
     }
   }
+
+  // Only pictures that she keeps together can leave her with no result.
+  claim if keeps_no_pairs(gallery) { result is not none }
 
   of(gallery, try best_route(gallery))
 }

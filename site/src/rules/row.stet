@@ -85,6 +85,9 @@ pub fn is_allowed(gallery: Gallery, row: Row) -> Bool {
 pub fn stretch(actual: Int, preferred: Int) -> Int {
   require 0 <= actual <= 200_000 and 1 <= preferred <= 2000
   claim 0 <= result <= 20_000_000
+  spec low = min(actual, preferred)
+  spec high = max(actual, preferred)
+  claim if actual >= 1 { 2 * ((100 + result) * low - 100 * high).abs() <= low }
 
   (smaller, larger) = (max(min(actual, preferred), 1), max(actual, preferred))
   (200 * (larger - smaller) + smaller) / (2 * smaller)

@@ -4,6 +4,8 @@ import ./gallery { Gallery }
 import ./route { Route, is_layout, is_route, total_score }
 import ./row { Row, Stop, is_allowed, score }
 
+part proofs/search
+
 // A row that was tried, with its own score and the total of the route that ends with it.
 pub data Attempt { row: Row, score: Int, total: Int }
 
@@ -16,6 +18,8 @@ pub fn best_route(gallery: Gallery) -> Route? {
       result is some(best) and best.total <= total_score(gallery, other)
     }
   }
+
+  claim if keeps_no_pairs(gallery) { result is not none }
 
   best_routes(gallery)[gallery.pictures.size]
 }
@@ -35,6 +39,10 @@ pub fn best_routes(gallery: Gallery) -> List<Route?> {
     }
   }
 
+  claim if keeps_no_pairs(gallery) {
+    every found in result { found is not none }
+  }
+
   var routes: List<Route?> = [Route {}]
   for end in 1..gallery.pictures.size + 1 {
     invariant routes.size == end and is_settled(gallery, routes)
@@ -42,6 +50,11 @@ pub fn best_routes(gallery: Gallery) -> List<Route?> {
       if found is some(best) { is_route(gallery, best, stop) }
     }
 
+    invariant if keeps_no_pairs(gallery) {
+      every found in routes { found is not none }
+    }
+
+    prove if keeps_no_pairs(gallery) { is_allowed(gallery, Row { start: end - 1, end }) }
     routes.push(best_route_to(gallery, routes, end))
   }
 
@@ -108,37 +121,6 @@ fn best_route_to(gallery: Gallery, routes: [Route?], end: Stop) -> Route? {
   (try winner(attempts(gallery, routes, end))).route(routes)
 }
 
-// Whether `kept` is at least as good as taking the route `before` and then this row.
-spec fn beats(gallery: Gallery, kept: Route?, before: Route?, row: Row) -> Bool {
-  if before is some(first) and is_allowed(gallery, row) {
-    kept is some(best) and best.total <= first.total + score(gallery, row)
-  } else {
-    true
-  }
-}
-
-// Whether there's no row that would improve any of these routes.
-spec fn is_settled(gallery: Gallery, routes: [Route?]) -> Bool {
-  1 <= routes.size <= gallery.pictures.size + 1
-    and routes[0] is some(empty)
-    and empty.total == 0
-    and every end in 1..routes.size {
-      every start in 0..end {
-        beats(gallery, routes[end], routes[start], Row { start, end })
-      }
-    }
-}
-
-// If no one row improves a route then no layout does, as taking off its rows one by one shows.
-proof fn nothing_is_better(gallery: Gallery, routes: [Route?], other: [Row], stop: Int) {
-  require is_settled(gallery, routes) and 0 <= stop < routes.size
-  claim if is_layout(gallery, other, stop) {
-    routes[stop] is some(best) and best.total <= total_score(gallery, other)
-  }
-
-  if is_layout(gallery, other, stop) and other.last() is some(last) {
-    prove is_layout(gallery, other[..other.size - 1], last.start)
-    nothing_is_better(gallery, routes, other[..other.size - 1], last.start)
-    prove beats(gallery, routes[stop], routes[last.start], last)
-  }
+pub spec fn keeps_no_pairs(gallery: Gallery) -> Bool {
+  every picture in gallery.pictures { picture.pin != :together }
 }

@@ -1,0 +1,37 @@
+// Why the search in search.stet finds the lowest total.
+part of search
+
+// Whether `kept` is at least as good as taking the route `before` and then this row.
+spec fn beats(gallery: Gallery, kept: Route?, before: Route?, row: Row) -> Bool {
+  if before is some(first) and is_allowed(gallery, row) {
+    kept is some(best) and best.total <= first.total + score(gallery, row)
+  } else {
+    true
+  }
+}
+
+// Whether there's no row that would improve any of these routes.
+spec fn is_settled(gallery: Gallery, routes: [Route?]) -> Bool {
+  1 <= routes.size <= gallery.pictures.size + 1
+    and routes[0] is some(empty)
+    and empty.total == 0
+    and every end in 1..routes.size {
+      every start in 0..end {
+        beats(gallery, routes[end], routes[start], Row { start, end })
+      }
+    }
+}
+
+// If no one row improves a route then no layout does, as taking off its rows one by one shows.
+proof fn nothing_is_better(gallery: Gallery, routes: [Route?], other: [Row], stop: Int) {
+  require is_settled(gallery, routes) and 0 <= stop < routes.size
+  claim if is_layout(gallery, other, stop) {
+    routes[stop] is some(best) and best.total <= total_score(gallery, other)
+  }
+
+  if is_layout(gallery, other, stop) and other.last() is some(last) {
+    prove is_layout(gallery, other[..other.size - 1], last.start)
+    nothing_is_better(gallery, routes, other[..other.size - 1], last.start)
+    prove beats(gallery, routes[stop], routes[last.start], last)
+  }
+}
