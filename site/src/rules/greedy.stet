@@ -9,8 +9,6 @@ pub fn fill_as_you_go(gallery: Gallery) -> Route? {
 
   var route = Route {}, start: Stop = 0
   while start < gallery.pictures.size {
-    invariant start <= gallery.pictures.size and is_route(gallery, route, start)
-
     row = try next_row(gallery, start)
     route.add(row, score(gallery, row))
     start = row.end

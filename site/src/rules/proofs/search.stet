@@ -30,8 +30,6 @@ proof fn nothing_is_better(gallery: Gallery, routes: [Route?], other: [Row], sto
   }
 
   if is_layout(gallery, other, stop) and other.last() is some(last) {
-    prove is_layout(gallery, other[..other.size - 1], last.start)
     nothing_is_better(gallery, routes, other[..other.size - 1], last.start)
-    prove beats(gallery, routes[stop], routes[last.start], last)
   }
 }

@@ -11,12 +11,6 @@ proof fn last_edge_is_the_margin(gallery: Gallery, row: Row) {
   } else {
     edge(gallery, row, row.end) == room(gallery, row)
   }
-
-  whole_is_exact(scale(gallery, row))
-}
-
-proof fn whole_is_exact(row_scale: Scale) {
-  claim row_scale.apply(row_scale.per) == row_scale.pixels
 }
 
 // Two rounded edges are less than a pixel from the exact width, and the height is within a half.
@@ -33,6 +27,7 @@ proof fn rounding_keeps_shape(row_scale: Scale, before: Int, shape: Shape, wide:
   claim (wide - 1) * shape.height <= (tall + 1) * shape.width
   claim (tall - 1) * shape.width <= (wide + 1) * shape.height
 
+  // These are the two errors of rounding, each multiplied by `per`.
   prove (wide - 1) * per < aspect * pixels < (wide + 1) * per
   prove (2 * tall - 1) * per <= 2 * square * pixels < (2 * tall + 1) * per
   not_too_wide(shape.width, shape.height, aspect, pixels, per, wide, tall)
@@ -54,9 +49,7 @@ proof fn not_too_wide(
   claim (wide - 1) * down <= (tall + 1) * across
 
   prove (wide - 1) * per * down <= aspect * pixels * down
-  prove aspect * down * pixels <= across * square * pixels
   prove square * pixels * across <= (tall + 1) * per * across
-  prove ((wide - 1) * down) * per <= ((tall + 1) * across) * per
 }
 
 proof fn not_too_tall(
@@ -74,8 +67,8 @@ proof fn not_too_tall(
   claim (tall - 1) * across <= (wide + 1) * down
 
   prove (2 * tall - 1) * per * across <= 2 * square * pixels * across
-  prove across * square * pixels <= (aspect + 1) * down * pixels
   prove aspect * pixels * down <= (wide + 1) * per * down
+
+  // What was dropped from the aspect comes to less than half a pixel of height.
   prove 2 * down * pixels <= 320_000 * across <= per * across
-  prove ((tall - 1) * across) * per <= ((wide + 1) * down) * per
 }
