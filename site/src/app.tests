@@ -20,6 +20,7 @@ test "the pictures are drawn to scale" {
   in_pixels = [shell.x - paper.x, shell.width, shell.height, keeper.y - paper.y, keeper.width]
   expect in_pixels.map(length => (length * 1000.0 / paper.width).round())
     == [832.0, 168.0, 168.0, 176.0, 152.0]
+  expect tab.bounding_boxes(css("#best .margin"))[1].y == keeper.y
 }
 
 test "each example opens at its result" {

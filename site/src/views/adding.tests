@@ -1,6 +1,6 @@
 import codec
 import test_tabs { becomes_true, css, open_tab }
-import ../driver { add, margins, open_with, tiles }
+import ../driver { add, margins, open_with, tiles, totals }
 
 with test_tabs
 
@@ -39,4 +39,12 @@ test "files give their names and proportions, and one that isn't a picture is sk
   expect becomes_true(5s, () => tiles(tab, "best") == ["1 Low tide"])
   expect margins(tab, "best") == ["200 px 0"]
   expect tab.is_visible("“notes.png” couldn't be read as a picture.")
+}
+
+test "the largest gallery is laid out and can be stepped through" {
+  set_time_limit(120s)
+  tab = open_with("1:1 ".repeat(100))
+  expect tiles(tab, "best").size == 100 and totals(tab) == ["1,089", "40,000"]
+  tab.click("Step back")
+  expect tab.texts(css(".counter")) == ["5150 of 5150"]
 }

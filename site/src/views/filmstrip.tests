@@ -40,3 +40,13 @@ test "pictures that can't fit together are named, and can be unlinked" {
   tab.click("Keep B with C")
   expect margins(tab, "best") == ["200 px 0", "200 px 0", "50 px 90,000"]
 }
+
+test "thumbnails have their pictures' shapes, and a pair's mark is where the two meet" {
+  tab = open_with("A 2:1 B 1:2")
+  tab.click("Keep A with B")
+  expect tab.bounding_boxes(css(".frame .thumbnail")).map(box => box.width / box.height)
+    == [2.0, 0.5]
+  seam = tab.bounding_box(css("#best .tile", text: "2 B"))
+  mark = tab.bounding_box(css("#best .pin"))
+  expect mark.x < seam.x < mark.x + mark.width and seam.y < mark.y < seam.y + seam.height
+}

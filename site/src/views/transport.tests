@@ -74,3 +74,9 @@ test "a pin leaves the search at the same picture, and a new picture ends it" {
   add(tab, "1:1")
   expect tab.texts(css(".counter")) == ["Result"] and tab.is_visible("Watch the search")
 }
+
+test "the caption names the awkward row when a forced break puts it in the middle" {
+  tab = open_with("1:1 1:1 1:1 D 1:1 3:1")
+  tab.click("Break after D")
+  expect caption(tab).contains("and its row of picture 4 ends up 3.00× too tall.")
+}
