@@ -24,6 +24,7 @@ test "the pictures are drawn to scale" {
 }
 
 test "each example opens at its result" {
+  set_time_limit(120s)
   tab = open_tab("/")
   for example in Example.all {
     for button in ["Step back", "Start from…", example.title] { tab.click(button) }

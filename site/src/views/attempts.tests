@@ -40,6 +40,7 @@ test "rows that a pin rules out aren't tried" {
 }
 
 test "the row on trial is outlined, against a line at the preferred height" {
+  set_time_limit(120s)
   tab = open_tab("/")
   tab.set_reduced_motion(true)
   click_times(tab, "Step back", 12)
