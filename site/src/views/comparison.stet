@@ -1,6 +1,8 @@
 // The best route beside fill-as-you-go.
 import ../album
+import ../rules/ending { ending_at }
 import ../rules/layout { Layout }
+import ../rules/row { Stop }
 import ../stepper
 import ./proof_sheet { ProofSheet }
 
@@ -15,7 +17,7 @@ pub view Comparison(best: Layout, simple: Layout) {
   <section id="best" class="panel" class.trying={@trying is not none}>
     <Heading
       title={if @trying is none { "Best route" } else { "Trying a route" }}
-      note={if @is_done { "Weighs every row" } else { ending_at(@reach) }}
+      note={if @is_done { "Weighs every row" } else { note_at(@reach) }}
       total={stepper.route.total}
     />
     <ProofSheet
@@ -47,12 +49,11 @@ pub view Comparison(best: Layout, simple: Layout) {
   </section>
 }
 
-fn ending_at(stop: Int) -> Text {
-  if stop == 0 { return "No rows yet" }
-  if stop == album.gallery.pictures.size {
-    "With every picture"
-  } else {
-    "If picture {stop} were the last"
+fn note_at(stop: Stop) -> Text {
+  match ending_at(album.gallery, stop) {
+    :no_rows => "No rows yet"
+    :as_if_last => "If picture {stop} were the last"
+    :every_picture => "With every picture"
   }
 }
 
