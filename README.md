@@ -37,6 +37,12 @@ server. The gallery is saved in the browser.
 - **Limits.** A gallery has up to 100 pictures, each no longer than 20:1 either way. The page is 200
   to 8000 px wide, the preferred height is 40 to 2000, and the gap is up to 100.
 
+## Partway through the search
+
+- **The note over a route** that stops short of the last picture is "If picture N were the last"
+  while *Stretch the last row* is on. With it off, the note is "With a break after picture N",
+  because a row that has more to follow is stretched, and a last row might not be.
+
 ## The rules
 
 These are **proved** of the finished layouts, for every gallery within those limits. The claims are
@@ -55,6 +61,14 @@ cover calls that return, and that none panics is only tested.
   There's a result whenever there's such a layout, and always if no pair is kept together.
 
 The first four hold for fill-as-you-go too.
+
+This is **proved** of the steps, in the same terms. That the page shows what those functions return
+is only tested.
+
+- **"If picture N were the last" is true of a route that the search has kept.** It's a best layout
+  for a gallery of just those pictures, with the same row heights and total
+  ([ending.stet](site/src/rules/ending.stet)). That it's the very one that such a gallery gets, even
+  when several tie, is only tested.
 
 These are **only tested:**
 

@@ -1,10 +1,12 @@
 // What the page may say of a route that has got as far as some picture.
 import ./gallery { Gallery }
-import ./route { is_route }
-import ./row { Stop, scale }
+import ./route { is_layout, is_route, total_score }
+import ./row { Row, Stop, is_allowed, scale, score }
 import ./search { best_route, best_routes }
 
-pub type Ending = no_rows | as_if_last | every_picture
+part proofs/ending
+
+pub type Ending = no_rows | as_if_last | at_break | every_picture
 
 pub fn ending_at(gallery: Gallery, stop: Stop) -> Ending {
   require stop <= gallery.pictures.size
@@ -12,14 +14,22 @@ pub fn ending_at(gallery: Gallery, stop: Stop) -> Ending {
   // A route that's shown as if its last picture were the gallery's is a best layout of just those
   // pictures: it has the same total, and its rows are the same size there.
   spec alone = first_pictures(gallery, stop)
-  claim if result == :as_if_last and best_routes(gallery)[stop] is some(kept) {
+  claim if result == :as_if_last
+      and best_routes(gallery) returns routes
+      and best_route(alone) returns best
+      and routes[stop] is some(kept) {
     is_route(alone, kept, stop)
-      and best_route(alone)?.total == kept.total
+      and best?.total == kept.total
       and every row in kept.rows { scale(alone, row) == scale(gallery, row) }
   }
 
   if stop == 0 { return :no_rows }
-  if stop == gallery.pictures.size { :every_picture } else { :as_if_last }
+  if stop == gallery.pictures.size { return :every_picture }
+
+  // A row with more to follow is always stretched, which a last row is only if she asks for that.
+  if not gallery.fills_last_row { return :at_break }
+  proof best_is_the_same_alone(gallery, stop)
+  :as_if_last
 }
 
 // A gallery of just the first pictures, with the same settings and pins.

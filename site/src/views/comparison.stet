@@ -53,6 +53,7 @@ fn note_at(stop: Stop) -> Text {
   match ending_at(album.gallery, stop) {
     :no_rows => "No rows yet"
     :as_if_last => "If picture {stop} were the last"
+    :at_break => "With a break after picture {stop}"
     :every_picture => "With every picture"
   }
 }
