@@ -1,5 +1,5 @@
 import test_tabs { BrowserTab, css, open_tab }
-import ../driver { margins, totals }
+import ../driver { margins, open_with, totals }
 
 with test_tabs
 
@@ -9,6 +9,9 @@ fn go_to_choice(tab: BrowserTab, picture: Int) {
 
 // The title and the note over the search's route.
 fn heading(tab: BrowserTab) -> List<Text> { tab.texts(css("#best hgroup > *")) }
+
+// What each total is called.
+fn labels(tab: BrowserTab) -> List<Text> { tab.texts(css(".total small")) }
 
 test "the note says that a picture could be the last only while the last row is stretched" {
   tab = open_tab("/")
@@ -34,7 +37,7 @@ test "where no row can end, the note is about the route that's in view" {
   for button in ["Stretch the last row", "Keep Shell with Boats"] { tab.click(button) }
   go_to_choice(tab, 4)
   expect heading(tab) == ["Best route", "With a break after picture 3"]
-  expect totals(tab) == ["9", "9"]
+  expect totals(tab) == ["9", "9"] and labels(tab) == ["total score", "total score"]
   tab.click("Keep Stairs with Bay")
   go_to_choice(tab, 1)
   expect heading(tab) == ["Best route", "No rows yet"]
@@ -45,8 +48,36 @@ test "the last picture's choice has every picture, in a last row that isn't stre
   tab.click("Stretch the last row")
   go_to_choice(tab, 15)
   expect heading(tab) == ["Best route", "With every picture"]
-  expect totals(tab) == ["90", "90"]
+  expect totals(tab) == ["90", "90"] and labels(tab) == ["total score", "total score"]
   for side in ["best", "simple"] {
     expect margins(tab, side) == ["205 px 9", "211 px 36", "206 px 9", "211 px 36", "200 px 0"]
   }
+}
+
+test "a row that's still filling has no figures, and the total says that it's left out" {
+  tab = open_tab("/")
+  go_to_choice(tab, 5)
+  expect heading(tab) == ["Best route", "If picture 5 were the last"]
+  expect margins(tab, "simple") == ["205 px 9", "filling"]
+  expect totals(tab) == ["2,209", "9"] and labels(tab) == ["total score", "finished rows only"]
+  go_to_choice(tab, 1)
+  expect margins(tab, "simple") == ["filling"]
+  expect totals(tab)[1] == "0" and labels(tab)[1] == "finished rows only"
+}
+
+test "a row is finished as soon as all its pictures are there" {
+  tab = open_tab("/")
+  go_to_choice(tab, 7)
+  expect margins(tab, "simple") == ["205 px 9", "211 px 36"]
+  expect totals(tab) == ["45", "45"] and labels(tab) == ["total score", "total score"]
+  go_to_choice(tab, 15)
+  expect margins(tab, "simple").last() == "458 px 16,641"
+  expect totals(tab) == ["879", "16,731"] and labels(tab) == ["total score", "total score"]
+}
+
+// The panorama already overfills its row, but the sliver after it makes that no worse.
+test "an unfinished row adds nothing to the total, even if it's already too short" {
+  tab = open_with("20:1 1:20")
+  go_to_choice(tab, 1)
+  expect totals(tab) == ["321,489", "0"] and margins(tab, "simple") == ["filling"]
 }
