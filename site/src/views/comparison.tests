@@ -1,5 +1,9 @@
+import json
 import test_tabs { BrowserTab, css, open_tab }
 import ../driver { margins, open_with, totals }
+import ../rules/greedy { fill_as_you_go }
+import ../rules/helpers { Sketch }
+import ../rules/row { height, score }
 
 with test_tabs
 
@@ -80,4 +84,31 @@ test "an unfinished row adds nothing to the total, even if it's already too shor
   tab = open_with("20:1 1:20")
   go_to_choice(tab, 1)
   expect totals(tab) == ["321,489", "0"] and margins(tab, "simple") == ["filling"]
+}
+
+test "at each choice only finished rows are scored, and like totals favor the search" (
+  sketch: Sketch,
+) {
+  set_time_limit(300s)
+  gallery = sketch.gallery(6)
+  whole = fill_as_you_go(gallery) else return
+  tab = open_tab("/")
+  tab.store(:local, "gallery", json.encode(gallery))
+  for picture in 1..=gallery.pictures.size {
+    go_to_choice(tab, picture)
+    figures = totals(tab).filter_map(total => total.replace(",", "").to_int())
+    if labels(tab) == ["total score", "total score"] { expect figures[0] <= figures[1] }
+
+    shown = tab.count(css("#simple .tile"))
+    finished = whole.rows.filter(row => row.end <= shown)
+    is_filling = whole.rows.any(row => row.start < shown < row.end)
+    var expected = finished.map(row => {
+      "{height(gallery, row)} px {score(gallery, row).with_commas()}"
+    })
+
+    if is_filling { expected.push("filling") }
+    expect margins(tab, "simple") == expected
+    expect figures[1] == finished.sum(row => score(gallery, row))
+    expect labels(tab)[1] == if is_filling { "finished rows only" } else { "total score" }
+  }
 }
