@@ -42,6 +42,9 @@ server. The gallery is saved in the browser.
 - **The note over a route** that stops short of the last picture is "If picture N were the last"
   while *Stretch the last row* is on. With it off, the note is "With a break after picture N",
   because a row that has more to follow is stretched, and a last row might not be.
+- **A row of fill as you go is unfinished** while the step shows some of its pictures and not all.
+  Its margin reads "filling", it adds nothing to the total, and that total is labeled "finished rows
+  only". The gallery's last row is finished once all its pictures are there, stretched or not.
 
 ## The rules
 
@@ -62,13 +65,16 @@ cover calls that return, and that none panics is only tested.
 
 The first four hold for fill-as-you-go too.
 
-This is **proved** of the steps, in the same terms. That the page shows what those functions return
-is only tested.
+These are **proved** of the steps, in the same terms. That the page shows what those functions
+return, with the right words, is only tested.
 
 - **"If picture N were the last" is true of a route that the search has kept.** It's a best layout
   for a gallery of just those pictures, with the same row heights and total
   ([ending.stet](site/src/rules/ending.stet)). That it's the very one that such a gallery gets, even
   when several tie, is only tested.
+- **Fill as you go's total counts its finished rows, and no others.** When it has no unfinished row,
+  the route that the search keeps for that picture never has a higher total
+  ([progress.stet](site/src/rules/progress.stet)).
 
 These are **only tested:**
 

@@ -1,6 +1,7 @@
 // Which step of the search is showing, and its playback.
 import ./album
-import ./rules/replay { Frame, Replay, Step, cut_short, while_filling }
+import ./rules/progress { cut_short }
+import ./rules/replay { Frame, Replay, Step }
 import ./rules/route { Route }
 
 pub table Speed | label: Str | times: Int {
@@ -31,8 +32,7 @@ pub live decided = match @step {
 // The search's route at this step, and fill-as-you-go's up to the same picture.
 pub live route = @frame?.route else album.best?.route else Route {}
 live whole_simple = album.simple?.route else Route {}
-pub live simple_gallery = while_filling(album.gallery, @whole_simple, @route.end())
-pub live simple_route = cut_short(@simple_gallery, @whole_simple, @route.end())
+pub live simple = cut_short(album.gallery, @whole_simple, @route.end())
 
 live picture_ids = album.gallery.pictures.map(picture => picture.id)
 

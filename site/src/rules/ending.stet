@@ -1,5 +1,5 @@
 // What the page may say of a route that has got as far as some picture.
-import ./gallery { Gallery }
+import ./gallery { Gallery, first_pictures }
 import ./route { is_layout, is_route, total_score }
 import ./row { Row, Stop, is_allowed, scale, score }
 import ./search { best_route, best_routes }
@@ -30,11 +30,4 @@ pub fn ending_at(gallery: Gallery, stop: Stop) -> Ending {
   if not gallery.fills_last_row { return :at_break }
   proof best_is_the_same_alone(gallery, stop)
   :as_if_last
-}
-
-// A gallery of just the first pictures, with the same settings and pins.
-fn first_pictures(gallery: Gallery, count: Stop) -> Gallery {
-  require count <= gallery.pictures.size
-
-  Gallery { ..gallery, pictures: gallery.pictures[..count] }
 }

@@ -31,3 +31,10 @@ pub Gallery is Json
 pub fn Gallery.index_of(self, id: Int) -> Int? {
   Int(try @pictures.find_where(picture => picture.id == id))
 }
+
+// A gallery of just the first pictures, with the same settings and pins.
+pub fn first_pictures(gallery: Gallery, count: Size) -> Gallery {
+  require count <= gallery.pictures.size
+
+  Gallery { ..gallery, pictures: gallery.pictures[..count] }
+}

@@ -1,7 +1,7 @@
 // The search as a list of steps, to walk through in either direction.
 import ./gallery { Gallery }
 import ./route { Route }
-import ./row { Row, Stop, score }
+import ./row { Stop }
 import ./search { Attempt, attempts, best_routes, winner }
 
 // At each picture the search tries its rows one by one. Then, with no `attempt`, it keeps the best.
@@ -53,22 +53,4 @@ pub fn Replay.frame(self, step: Step) -> Frame {
 
   (tried, trying) = (all[..number + 1], all[number])
   Frame { end: step.end, tried, trying, leader: winner(tried), route: trying.route(@routes) }
-}
-
-// The route as it would be if the pictures ran out at this stop.
-pub fn cut_short(gallery: Gallery, whole: Route, stop: Stop) -> Route {
-  var route = Route {}
-  for row in whole.rows {
-    if row.start >= stop { break }
-    part = Row { start: row.start, end: min(row.end, stop) }
-    route.add(part, score(gallery, part))
-  }
-
-  route
-}
-
-// The gallery as fill-as-you-go sees it at this stop. A row that's still open isn't stretched yet.
-pub fn while_filling(gallery: Gallery, whole: Route, stop: Stop) -> Gallery {
-  if whole.rows.any(row => row.end == stop) { return gallery }
-  Gallery { ..gallery, pictures: gallery.pictures[..stop], fills_last_row: false }
 }

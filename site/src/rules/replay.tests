@@ -1,6 +1,8 @@
 import ./greedy { fill_as_you_go }
 import ./helpers { Sketch, gallery_of }
 import ./layout
+import ./progress { cut_short }
+import ./row { score }
 import ./search { best_route }
 
 fn squares(count: Int) -> Gallery { gallery_of(List.filled(count, (1, 1))) }
@@ -34,10 +36,11 @@ test "the steps end at the result, and each can be drawn both ways" (sketch: Ske
     stop = frame.route.end()
     beside = cut_short(gallery, simple, stop)
     expect layout.of(gallery, frame.route).tiles.size == stop
-    expect layout.of(gallery, beside).tiles.size == stop
-    filling = while_filling(gallery, simple, stop)
-    expect layout.of(filling, cut_short(filling, simple, stop)).tiles.size == stop
-    if step.attempt is none { expect frame.route.total <= beside.total }
+    expect beside.layout(gallery).tiles.size == stop
+
+    // The kept route is no worse even than ending the unfinished row here.
+    ended = beside.finished.total + (beside.unfinished.map(row => score(gallery, row)) else 0)
+    if step.attempt is none { expect frame.route.total <= ended }
   }
 
   if replay.steps.last() is some(last) { expect replay.frame(last).route == best_route(gallery) }

@@ -19,6 +19,7 @@ pub view Comparison(best: Layout, simple: Layout) {
       title={if @trying is none { "Best route" } else { "Trying a route" }}
       note={if @is_done { "Weighs every row" } else { note_at(@reach) }}
       total={stepper.route.total}
+      label="total score"
     />
     <ProofSheet
       gallery={album.gallery}
@@ -37,14 +38,14 @@ pub view Comparison(best: Layout, simple: Layout) {
           "{@reach.with_noun("picture", "pictures")} so far"
         }
       }
-      total={stepper.simple_route.total}
+      total={stepper.simple.finished.total}
+      label={if stepper.simple.unfinished is none { "total score" } else { "finished rows only" }}
     />
     <ProofSheet
-      gallery={stepper.simple_gallery}
-      layout={
-        if @is_done { simple } else { layout.of(stepper.simple_gallery, stepper.simple_route) }
-      }
+      gallery={album.gallery}
+      layout={if @is_done { simple } else { stepper.simple.layout(album.gallery) }}
       room={@room}
+      unfinished={stepper.simple.unfinished}
     />
   </section>
 }
@@ -58,9 +59,9 @@ fn note_at(stop: Stop) -> Text {
   }
 }
 
-view Heading(title: Str, note: Str, total: Int) {
+view Heading(title: Str, note: Str, total: Int, label: Str) {
   <header>
     <hgroup><h2>{title}</h2><p>{note}</p></hgroup>
-    <p class="total"><b>{total.with_commas()}</b><small>"total score"</small></p>
+    <p class="total"><b>{total.with_commas()}</b><small>{label}</small></p>
   </header>
 }

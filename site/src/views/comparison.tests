@@ -1,5 +1,5 @@
 import json
-import test_tabs { BrowserTab, css, open_tab }
+import test_tabs { BrowserTab, css, open_blank_tab, open_tab }
 import ../driver { margins, open_with, totals }
 import ../rules/greedy { fill_as_you_go }
 import ../rules/helpers { Sketch }
@@ -89,11 +89,12 @@ test "an unfinished row adds nothing to the total, even if it's already too shor
 test "at each choice only finished rows are scored, and like totals favor the search" (
   sketch: Sketch,
 ) {
-  set_time_limit(300s)
+  set_time_limit(120s)
   gallery = sketch.gallery(6)
   whole = fill_as_you_go(gallery) else return
-  tab = open_tab("/")
+  tab = open_blank_tab()
   tab.store(:local, "gallery", json.encode(gallery))
+  tab.visit("/")
   for picture in 1..=gallery.pictures.size {
     go_to_choice(tab, picture)
     figures = totals(tab).filter_map(total => total.replace(",", "").to_int())

@@ -11,7 +11,14 @@ import ../words
 pub fn hue(picture: Picture) -> Int { (picture.id.floor_mod(360) * 137 + 110) % 360 }
 
 // `room` is the height to leave for the drawing, in the gallery's pixels. `trying` is outlined.
-pub view ProofSheet(gallery: Gallery, layout: Layout, room: Int, trying: Row? = none) {
+// `unfinished` is a row after the layout's route, which has tiles but no figures yet.
+pub view ProofSheet(
+  gallery: Gallery,
+  layout: Layout,
+  room: Int,
+  trying: Row? = none,
+  unfinished: Row? = none,
+) {
   // A long gallery is drawn at down to half size, so that more of it is in sight at once.
   live usual_span = (room * 3 / 4).clamp(gallery.width, gallery.width * 2)
 
@@ -30,6 +37,10 @@ pub view ProofSheet(gallery: Gallery, layout: Layout, room: Int, trying: Row? = 
       }
       for number, row in layout.route.rows key number {
         <Margin rating={rate(gallery, row)} top={layout.tiles[row.start].y}/>
+      }
+      if unfinished is some(row) {
+        first = layout.tiles[row.start]
+        <div class="margin filling" style.--y={first.y} style.--h={first.height}>"filling"</div>
       }
       if trying is some(row) {
         first = layout.tiles[row.start]

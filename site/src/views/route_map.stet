@@ -29,7 +29,8 @@ pub view SimpleArcs() {
     preserveAspectRatio="none"
     aria-hidden="true"
   >
-    for row in stepper.simple_route.rows key row { <path class="simple" d={arc(row)}/> }
+    for row in stepper.simple.finished.rows key row { <path class="simple" d={arc(row)}/> }
+    if stepper.simple.unfinished is some(row) { <path class="simple" d={arc(row)}/> }
   </svg>
 }
 

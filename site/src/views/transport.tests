@@ -23,7 +23,7 @@ test "stepping back shows the last picture changing the first row" {
   tab.click("Previous picture")
   expect margins(tab, "best") == ["205 px 9", "211 px 36", "206 px 9", "183 px 81"]
   expect totals(tab) == ["135", "90"] and tiles(tab, "simple").size == 14
-  expect margins(tab, "simple") == ["205 px 9", "211 px 36", "206 px 9", "211 px 36", "200 px 0"]
+  expect margins(tab, "simple") == ["205 px 9", "211 px 36", "206 px 9", "211 px 36", "filling"]
 }
 
 test "each row that's tried is drawn and scored" {
