@@ -43,8 +43,9 @@ server. The gallery is saved in the browser.
   while *Stretch the last row* is on. With it off, the note is "With a break after picture N",
   because a row that has more to follow is stretched, and a last row might not be.
 - **A row of fill as you go is unfinished** while the step shows some of its pictures and not all.
-  Its margin reads "filling", it adds nothing to the total, and that total is labeled "finished rows
-  only". The gallery's last row is finished once all its pictures are there, stretched or not.
+  It has a dashed outline and a dashed arc, and its margin reads "filling". It adds nothing to the
+  total, which is then labeled "finished rows only". The gallery's last row is finished once all its
+  pictures are there, stretched or not.
 
 ## The rules
 

@@ -30,5 +30,10 @@ h2, .total b { color: var(--own) }
 
 @media (width < 40rem) {
   header { flex-direction: column }
-  .total { display: flex; align-items: baseline; gap: 0.4rem }
+  .total { text-align: left }
+}
+
+/* The longest note wraps here. Leaving room for that keeps the two layouts level. */
+@media (width < 26rem) {
+  hgroup p { min-height: 2lh }
 }

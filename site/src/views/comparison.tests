@@ -1,6 +1,6 @@
 import json
-import test_tabs { BrowserTab, css, open_blank_tab, open_tab }
-import ../driver { margins, open_with, totals }
+import test_tabs { BrowserTab, css, open_blank_tab, open_tab, wait }
+import ../driver { arcs, enter, margins, open_with, totals }
 import ../rules/greedy { fill_as_you_go }
 import ../rules/helpers { Sketch }
 import ../rules/row { height, score }
@@ -84,6 +84,36 @@ test "an unfinished row adds nothing to the total, even if it's already too shor
   tab = open_with("20:1 1:20")
   go_to_choice(tab, 1)
   expect totals(tab) == ["321,489", "0"] and margins(tab, "simple") == ["filling"]
+}
+
+test "an unfinished row is outlined across the page, and its arc is marked" {
+  tab = open_tab("/")
+  go_to_choice(tab, 5)
+  wait(1s)
+  outline = tab.bounding_box(css("#simple .unfinished"))
+  shell = tab.bounding_box(css("#simple .tile", text: "4 Shell"))
+  expect (outline.x, outline.y, outline.height) == (shell.x, shell.y, shell.height)
+  expect outline.width == tab.bounding_box(css("#simple .paper")).width
+  expect arcs(tab, "simple") == ["1–3", "4–5"] and arcs(tab, "unfinished") == ["4–5"]
+  go_to_choice(tab, 7)
+  expect tab.count(css(".unfinished")) == 0
+}
+
+test "on a phone the words fit beside a long total and a thin row, and the layouts stay level" {
+  tab = open_tab("/")
+  tab.resize(320, 740)
+  enter(tab, "Row height", "40")
+  for button in ["Stretch the last row", "Break after Stairs"] { tab.click(button) }
+  go_to_choice(tab, 3)
+  wait(1s)
+  expect totals(tab)[1] == "9,150,625" and labels(tab)[1] == "finished rows only"
+  expect tab.is_visible("filling")
+  for part in ["#simple header", "#simple .filling"] {
+    expect not tab.overflows_horizontally(css(part))
+  }
+
+  papers = tab.bounding_boxes(css(".paper"))
+  expect papers[0].y == papers[1].y
 }
 
 test "at each choice only finished rows are scored, and like totals favor the search" (

@@ -23,7 +23,8 @@
 
 .tile,
 .margin,
-.outline {
+.outline,
+.unfinished {
   position: absolute;
   top: calc(var(--y) * var(--px));
   height: calc(var(--h) * var(--px));
@@ -110,6 +111,26 @@
 .preferred {
   height: calc(var(--h) * var(--px));
   border-bottom: 2px dashed var(--trying);
+}
+
+/* This lies behind a row that's still filling, so the room that's left in it shows as hatching. */
+.unfinished {
+  width: calc(var(--width) * var(--px));
+  outline: 2px dashed var(--simple);
+  background: repeating-linear-gradient(
+    135deg,
+    color-mix(in oklab, var(--simple) 35%, transparent) 0 2px,
+    transparent 2px 7px
+  );
+}
+
+/* Unlike a row's figures, this word stays however thin the row is, and hangs below if it has to. */
+.margin.filling {
+  align-content: safe center;
+  border-color: transparent;
+  color: var(--simple);
+  font-size: 0.7rem;
+  font-weight: 600;
 }
 
 .margin b { color: var(--foreground) }

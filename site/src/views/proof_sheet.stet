@@ -25,10 +25,14 @@ pub view ProofSheet(
   // A step that's taller than the room is drawn smaller, so that the page doesn't jump about.
   live tallest = max(room, layout.height())
   live span = @usual_span * @tallest / room
+  live filling = unfinished.map(row => layout.tiles[row.start])
 
   <div class="stage">
     <div class="sheet" style.--span={@span} style.--width={gallery.width} style.--room={@tallest}>
       <div class="paper"></div>
+      if @filling is some(first) {
+        <div class="unfinished" style.--y={first.y} style.--h={first.height}></div>
+      }
       for index, tile in layout.tiles key gallery.pictures[index].id {
         <Print gallery={gallery} index={index} tile={tile}/>
       }
@@ -38,8 +42,7 @@ pub view ProofSheet(
       for number, row in layout.route.rows key number {
         <Margin rating={rate(gallery, row)} top={layout.tiles[row.start].y}/>
       }
-      if unfinished is some(row) {
-        first = layout.tiles[row.start]
+      if @filling is some(first) {
         <div class="margin filling" style.--y={first.y} style.--h={first.height}>"filling"</div>
       }
       if trying is some(row) {

@@ -12,6 +12,7 @@ path {
 .chosen { stroke: var(--best); stroke-width: 2.5 }
 .trying { stroke: var(--trying); stroke-width: 3 }
 .simple { stroke: var(--simple); stroke-width: 2 }
+.unfinished { stroke-dasharray: 3 5 }
 
 .stops {
   position: relative;

@@ -30,7 +30,7 @@ pub view SimpleArcs() {
     aria-hidden="true"
   >
     for row in stepper.simple.finished.rows key row { <path class="simple" d={arc(row)}/> }
-    if stepper.simple.unfinished is some(row) { <path class="simple" d={arc(row)}/> }
+    if stepper.simple.unfinished is some(row) { <path class="simple unfinished" d={arc(row)}/> }
   </svg>
 }
 
