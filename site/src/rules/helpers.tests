@@ -1,3 +1,4 @@
+import random
 import ./gallery { Gallery, Gap, PageWidth, Picture, Pin, RowHeight }
 import ./shape { Shape }
 
@@ -34,5 +35,56 @@ pub fn Sketch.gallery(self, at_most: Size) -> Gallery {
     row_height: @row_height,
     gap: @gap,
     fills_last_row: @fills_last_row,
+  }
+}
+
+// With `:few_shapes` routes often tie, and with `:cramped` many rows don't fit.
+pub type Shoot = cameras | any_sides | few_shapes | cramped
+
+const camera_sizes: List<(Int, Int)> = [
+  (4032, 3025), (4032, 3024), (6016, 4016), (4080, 3072), (4624, 3472), (7952, 5304), (2556, 1179),
+  (1920, 1080), (3001, 2999), (13_632, 2988),
+]
+
+// A Sketch tends to have few pictures, many pins and an extreme page. This is more like real work.
+pub fn drawn_gallery(shoot: Shoot, seed: Int, at_most: Int) -> Gallery {
+  var rng = random.new(seed), pictures = List<Picture>()
+  pin_chance = if shoot == :cramped { 0.5 } else { 0.15 * rng.float() }
+  for id in 0..at_most - rng.below(at_most / 2) {
+    pin: Pin = if not rng.chance(pin_chance) {
+      :free
+    } else if rng.chance(0.7) {
+      :together
+    } else {
+      :apart
+    }
+
+    pictures.push(Picture { id, name: "", shape: drawn_shape(shoot, edit rng), pin })
+  }
+
+  (width, row_height, gap) = match shoot {
+    :cameras => (320 + rng.below(2240), 80 + rng.below(320), rng.below(20))
+    :any_sides => (200 + rng.below(7801), 40 + rng.below(1961), rng.below(101))
+    :few_shapes => (500 + 100 * rng.below(3), 200, 0)
+    :cramped => (200 + rng.below(100), 40 + rng.below(60), 20 + rng.below(81))
+  }
+
+  Gallery { pictures, width, row_height, gap, fills_last_row: rng.chance(0.5) }
+}
+
+fn drawn_shape(shoot: Shoot, edit rng: random.Rng) -> Shape {
+  (long, short) = match shoot {
+    :few_shapes => return Shape { width: 1 + rng.below(3), height: 1 }
+    :cameras => camera_sizes[rng.below(camera_sizes.size)]
+    :any_sides | :cramped => {
+      side = 1 + rng.below(100_000)
+      (side, side - rng.below(side - side.ceil_div(20) + 1))
+    }
+  }
+
+  if rng.chance(0.3) {
+    Shape { width: short, height: long }
+  } else {
+    Shape { width: long, height: short }
   }
 }

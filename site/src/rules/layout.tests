@@ -1,0 +1,53 @@
+import ./helpers { Shoot, Sketch, drawn_gallery, gallery_of }
+import ./model { Rows, best_of, best_rows, every_layout, rows_of }
+import ./shape { Shape }
+
+// Each row of the result, with its height and its score.
+fn chosen(gallery: Gallery) -> Rows? {
+  layout = try best(gallery)
+  rows = rows_of(gallery, layout)
+  expect layout.route.total == model.total(rows)
+  rows
+}
+
+test "the result is the best of all sets of breaks" (shoot: Shoot, seed: Int) {
+  gallery = drawn_gallery(shoot, seed, 11)
+  expect chosen(gallery) == best_of(every_layout(gallery))
+}
+
+test "the result is the model's for a gallery of full size" (shoot: Shoot, seed: Int) {
+  set_time_limit(120s)
+  gallery = drawn_gallery(shoot, seed, 100)
+  expect chosen(gallery) == best_rows(gallery)
+}
+
+test "the result is the model's for extreme sides and pages" (sketch: Sketch, shapes: List<Shape>) {
+  var gallery = sketch.gallery(30)
+  for index in 0..min(shapes.size, gallery.pictures.size) {
+    gallery.pictures[index].shape = shapes[index]
+  }
+
+  expect chosen(gallery) == best_rows(gallery)
+}
+
+// The seeds are fixed, because about one row in two million is like the first in the next test.
+test "cameras' exact proportions give the very same rows, heights and scores" {
+  set_time_limit(120s)
+  for seed in 0..100 {
+    gallery = drawn_gallery(:cameras, seed, 100)
+    expect chosen(gallery) == best_rows(gallery, aspects: :exact)
+  }
+}
+
+test "a size that's within a millionth of a line can fall on its other side" {
+  // This row's exact height is 578.4999987 px.
+  shapes = [(4032, 3025), (4032, 3025), (1179, 2556)]
+  near_a_half = Gallery { ..gallery_of(shapes), width: 1809, row_height: 578 }
+  expect chosen(near_a_half)?.map(it => it.height) == [579]
+
+  // On a page of 200 px, the sliver's exact width is 1 px.
+  var sliver = Gallery { ..gallery_of([(1, 17), (199, 17)]), width: 200 }
+  sliver.pictures[0].pin = :together
+  expect chosen(sliver) is none
+  expect chosen(Gallery { ..sliver, width: 201 })?.map(it => it.height) == [17]
+}

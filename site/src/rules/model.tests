@@ -1,0 +1,95 @@
+// A slow, plain model of README.md's rules. It shares the types with the code, and nothing else.
+import ./gallery { Gallery }
+import ./layout { Layout, rate }
+
+// README.md has aspects rounded down to whole 72,072,000ths. `:exact` leaves that out.
+pub type Aspects = measured | exact
+
+pub data PlainRow { start: Int, end: Int, height: Int, score: Int }
+pub type Rows = List<PlainRow>
+
+pub fn total(rows: [PlainRow]) -> Int { rows.sum(row => row.score) }
+
+// What the code made of a gallery, in the model's terms.
+pub fn rows_of(gallery: Gallery, layout: Layout) -> Rows {
+  layout.route.rows.map(row => PlainRow {
+    start: row.start,
+    end: row.end,
+    height: layout.tiles[row.start].height,
+    score: rate(gallery, row).score,
+  })
+}
+
+// Returns none if a pin or a lack of room rules the row out. Measured aspects are whole numbers
+// that are far below 2^53, so with those no error of a float's can tip a rounding.
+pub fn plain_row(
+  gallery: Gallery,
+  start: Int,
+  end: Int,
+  aspects: Aspects = :measured,
+) -> PlainRow? {
+  pictures = gallery.pictures[start..end]
+  is_last = end == gallery.pictures.size
+  for at, picture in pictures {
+    ends_row = at + 1 == pictures.size
+    if picture.pin == :apart and not ends_row { return none }
+    if picture.pin == :together and ends_row and not is_last { return none }
+  }
+
+  unit = 72_072_000.0
+  widths = pictures.map(picture => {
+    width = F64(picture.shape.width) * unit / F64(picture.shape.height)
+    if aspects == :measured { width.floor() } else { width }
+  })
+
+  (room, span) = (F64(gallery.width - gallery.gap * (pictures.size - 1)), widths.sum())
+  exact = unit * room / span
+  if is_last and not gallery.fills_last_row and exact > F64(gallery.row_height) {
+    return PlainRow { start, end, height: gallery.row_height, score: 0 }
+  }
+
+  if exact < 1.0 or widths.any(width => width * room / span < 1.0) { return none }
+  height = nearest(exact)
+  (low, high) = (min(height, gallery.row_height), max(height, gallery.row_height))
+  percent = nearest(F64(100 * (high - low)) / F64(low))
+  PlainRow { start, end, height, score: percent * percent }
+}
+
+fn nearest(value: F64) -> Int { value.round().to_int() else panic("it's a row's figure") }
+
+// Tries every set of breaks, so it's only for a dozen pictures or so.
+pub fn every_layout(gallery: Gallery, start: Int = 0) -> List<Rows> {
+  if start == gallery.pictures.size { return [[]] }
+  var found = List<Rows>()
+  for end in start + 1..=gallery.pictures.size {
+    first = plain_row(gallery, start, end) else continue
+    for rest in every_layout(gallery, start: end) { found.push([first] + rest) }
+  }
+
+  found
+}
+
+// The lowest total wins, then the shortest last row, then the shortest row before it, and so on.
+pub fn best_of(layouts: [Rows]) -> Rows? {
+  layouts.min_by(rows => (total(rows), rows.reversed().map(row => row.end - row.start)))
+}
+
+// For any number of pictures. It works up from the last picture, where the search works down.
+pub fn best_rows(gallery: Gallery, aspects: Aspects = :measured) -> Rows? {
+  count = gallery.pictures.size
+  var best_from: List<Rows?> = List.filled(count + 1, none)
+  best_from[count] = Rows()
+  for start in reverse 0..count {
+    var choices = List<Rows>()
+    for end in start + 1..=count {
+      if best_from[end] is some(rest)
+          and plain_row(gallery, start, end, aspects: aspects) is some(first) {
+        choices.push([first] + rest)
+      }
+    }
+
+    best_from[start] = best_of(choices)
+  }
+
+  best_from[0]
+}
