@@ -1,6 +1,7 @@
 // A route together with its tiles, which is what the page draws.
 import ./gallery { Gallery }
 import ./greedy { fill_as_you_go }
+import ./meaning { is_acceptable, row_height, search_follows_the_rules, sum_of_scores }
 import ./route { Route, is_layout, is_route, total_score }
 import ./row { Row, falls_short, height, score, stretch }
 import ./search { best_route, keeps_no_pairs }
@@ -19,16 +20,31 @@ pub fn best(gallery: Gallery) -> Layout? {
     }
   }
 
+  // The same holds by the rules as they're written, which share no code with the search.
+  claim if result is some(layout) { is_rightly_scored(gallery, layout) }
+  claim every other: List<Row> {
+    if is_acceptable(gallery, other) {
+      result is some(layout) and layout.route.total <= sum_of_scores(gallery, other)
+    }
+  } by {
+    search_follows_the_rules(gallery, other)
+  }
+
   // Only pictures that she keeps together can leave her with no result.
   claim if keeps_no_pairs(gallery) { result is not none }
 
-  of(gallery, try best_route(gallery))
+  found = try best_route(gallery)
+  proof search_follows_the_rules(gallery, found.rows)
+  of(gallery, found)
 }
 
 pub fn simple(gallery: Gallery) -> Layout? {
   claim if result is some(layout) { shows_all(gallery, layout) }
+  claim if result is some(layout) { is_rightly_scored(gallery, layout) }
 
-  of(gallery, try fill_as_you_go(gallery))
+  found = try fill_as_you_go(gallery)
+  proof search_follows_the_rules(gallery, found.rows)
+  of(gallery, found)
 }
 
 // Whether every picture has a tile that keeps the rules, in the row that was scored for it.
@@ -37,6 +53,16 @@ pub spec fn shows_all(gallery: Gallery, layout: Layout) -> Bool {
     and layout.tiles.size == gallery.pictures.size
     and are_placed(gallery, layout.tiles)
     and every number, row in layout.route.rows { is_drawn(gallery, row, number, layout.tiles) }
+}
+
+// Whether the rules accept the rows, and give them the heights that they have and that total.
+pub spec fn is_rightly_scored(gallery: Gallery, layout: Layout) -> Bool {
+  is_acceptable(gallery, layout.route.rows)
+    and layout.route.total == sum_of_scores(gallery, layout.route.rows)
+    and layout.tiles.size == gallery.pictures.size
+    and every cut in layout.route.rows {
+      every index in cut.start..cut.end { layout.tiles[index].height == row_height(gallery, cut) }
+    }
 }
 
 // The route may stop short of the last picture.

@@ -1,0 +1,103 @@
+// README.md's rules for a row, written out a second time for claims to use. These call nothing that
+// the search calls, so a slip in row.stet can't change them too. Keep the two apart.
+import ./gallery { Gallery, Picture }
+import ./route { is_layout, total_score }
+import ./row { Row, fits, height, honors_pins, is_allowed, score }
+
+part proofs/meaning
+
+// Aspects are measured in whole parts, of which a square has this many.
+pub const parts = 72_072_000
+
+pub spec fn measured(picture: Picture) -> Int { picture.shape.width * parts / picture.shape.height }
+
+pub spec fn pictures_of(gallery: Gallery, cut: Row) -> [Picture] {
+  gallery.pictures[min(cut.start, gallery.pictures.size)..min(cut.end, gallery.pictures.size)]
+}
+
+pub spec fn span(gallery: Gallery, cut: Row) -> Int { pictures_of(gallery, cut).sum(measured) }
+
+pub spec fn less_gaps(gallery: Gallery, cut: Row) -> Int {
+  gallery.width - gallery.gap * (cut.end - cut.start - 1)
+}
+
+// Whether this is a last row that would be too tall if it were stretched, and needn't be.
+pub spec fn is_left_short(gallery: Gallery, cut: Row) -> Bool {
+  cut.end == gallery.pictures.size
+    and not gallery.fills_last_row
+    and less_gaps(gallery, cut) * parts > gallery.row_height * span(gallery, cut)
+}
+
+// Whether each picture gets a pixel each way when the row fills the width.
+pub spec fn has_room(gallery: Gallery, cut: Row) -> Bool {
+  less_gaps(gallery, cut) * parts >= span(gallery, cut)
+    and every picture in pictures_of(gallery, cut) {
+      less_gaps(gallery, cut) * measured(picture) >= span(gallery, cut)
+    }
+}
+
+// The whole number that's nearest to a fraction. A half goes up.
+pub spec fn nearest(above: Int, below: Int) -> Int {
+  claim if above >= 0 and below > 0 {
+    (2 * result - 1) * below <= 2 * above < (2 * result + 1) * below
+  }
+
+  if below <= 0 { 0 } else { (2 * above + below) / (2 * below) }
+}
+
+pub spec fn row_height(gallery: Gallery, cut: Row) -> Int {
+  if is_left_short(gallery, cut) { return gallery.row_height }
+  nearest(less_gaps(gallery, cut) * parts, span(gallery, cut))
+}
+
+// The percentage by which the larger of two heights exceeds the smaller, squared.
+pub spec fn penalty(actual: Int, preferred: Int) -> Int {
+  percent = nearest(100 * (actual - preferred).abs(), min(actual, preferred))
+  percent * percent
+}
+
+pub spec fn sum_of_scores(gallery: Gallery, rows: [Row]) -> Int {
+  rows.sum(cut => penalty(row_height(gallery, cut), gallery.row_height))
+}
+
+// Whether a row ends at each forced break, and none ends between a pair that's kept together.
+pub spec fn keeps_pins(gallery: Gallery, rows: [Row]) -> Bool {
+  every cut in rows {
+    every index, picture in gallery.pictures {
+      (if picture.pin == :apart { not (cut.start <= index and index + 1 < cut.end) })
+        and if picture.pin == :together and index + 1 < gallery.pictures.size {
+          cut.end != index + 1
+        }
+    }
+  }
+}
+
+// Whether these rows hold all the pictures in order, fit, and honor her pins.
+pub spec fn is_acceptable(gallery: Gallery, rows: [Row]) -> Bool {
+  (rows.last()?.end else 0) == gallery.pictures.size
+    and (every i, cut in rows {
+      cut.start == if i == 0 { 0 } else { rows[i - 1].end }
+    })
+    and (every cut in rows { cut.end <= gallery.pictures.size and has_room(gallery, cut) })
+    and keeps_pins(gallery, rows)
+}
+
+// The search allows just the layouts that the rules do, and measures and scores them as they say.
+pub proof fn search_follows_the_rules(gallery: Gallery, rows: [Row]) {
+  claim is_layout(gallery, rows, gallery.pictures.size) == is_acceptable(gallery, rows)
+  claim if is_acceptable(gallery, rows) {
+    total_score(gallery, rows) == sum_of_scores(gallery, rows)
+      and every cut in rows { height(gallery, cut) == row_height(gallery, cut) }
+  }
+
+  prove every cut in rows {
+    if cut.end <= gallery.pictures.size {
+      fits(gallery, cut) == has_room(gallery, cut)
+        and if has_room(gallery, cut) { height(gallery, cut) == row_height(gallery, cut) }
+    }
+  } by {
+    row_follows_the_rules(gallery, cut)
+  }
+
+  if is_acceptable(gallery, rows) { totals_agree(gallery, rows) }
+}
