@@ -1,6 +1,6 @@
 // What the page may say of a route that has got as far as some picture.
 import ./gallery { Gallery, first_pictures }
-import ./route { is_layout, is_route, total_score }
+import ./route { is_layout, is_route, total_score, wins_tie }
 import ./row { Row, Stop, is_allowed, scale, score }
 import ./search { best_route, best_routes }
 
@@ -11,15 +11,15 @@ pub type Ending = no_rows | as_if_last | at_break | every_picture
 pub fn ending_at(gallery: Gallery, stop: Stop) -> Ending {
   require stop <= gallery.pictures.size
 
-  // A route that's shown as if its last picture were the gallery's is a best layout of just those
-  // pictures: it has the same total, and its rows are the same size there.
+  // A route that's shown as if its last picture were the gallery's is the very one that just those
+  // pictures get, even if others tie with it, and its rows are the same size there.
   spec alone = first_pictures(gallery, stop)
   claim if result == :as_if_last
       and best_routes(gallery) returns routes
       and best_route(alone) returns best
       and routes[stop] is some(kept) {
     is_route(alone, kept, stop)
-      and best?.total == kept.total
+      and best == kept
       and every row in kept.rows { scale(alone, row) == scale(gallery, row) }
   }
 

@@ -2,7 +2,7 @@
 import ./gallery { Gallery }
 import ./greedy { fill_as_you_go }
 import ./meaning { is_acceptable, row_height, search_follows_the_rules, sum_of_scores }
-import ./route { Route, is_layout, is_route, total_score }
+import ./route { Route, is_layout, is_route, total_score, wins_tie }
 import ./row { Row, falls_short, height, score, stretch }
 import ./search { best_route, keeps_no_pairs }
 import ./tiles { Tile, are_placed, is_drawn, place }
@@ -25,6 +25,15 @@ pub fn best(gallery: Gallery) -> Layout? {
   claim every other: List<Row> {
     if is_acceptable(gallery, other) {
       result is some(layout) and layout.route.total <= sum_of_scores(gallery, other)
+    }
+  } by {
+    search_follows_the_rules(gallery, other)
+  }
+
+  // Of layouts that tie, it's the one with the shortest last row, and so on up.
+  claim every other: List<Row> {
+    if is_acceptable(gallery, other) and result?.route.total == sum_of_scores(gallery, other) {
+      result is some(layout) and wins_tie(layout.route.rows, other)
     }
   } by {
     search_follows_the_rules(gallery, other)

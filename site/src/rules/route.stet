@@ -30,6 +30,21 @@ pub spec fn is_route(gallery: Gallery, route: Route, count: Int) -> Bool {
   is_layout(gallery, route.rows, count) and route.total == total_score(gallery, route.rows)
 }
 
+// Of two layouts of the same pictures, whether `rows` has the shorter last row. If those are the
+// same then the rows before them decide, and so on up. It's also true of a layout and itself.
+pub spec fn wins_tie(rows: [Row], other: [Row]) -> Bool {
+  mine = rows.last() else return true
+  theirs = other.last() else return true
+  mine.end - mine.start < theirs.end - theirs.start
+    or (mine == theirs and wins_tie(rows[..rows.size - 1], other[..other.size - 1]))
+}
+
+// Whether the route has a lower total than that other layout, or else ties with it and wins.
+pub spec fn is_preferred(gallery: Gallery, route: Route, other: [Row]) -> Bool {
+  route.total < total_score(gallery, other)
+    or (route.total == total_score(gallery, other) and wins_tie(route.rows, other))
+}
+
 pub fn Route.end(self) -> Stop { @rows.last()?.end else 0 }
 
 // The number of the first row that both routes have, and that isn't the same in each.

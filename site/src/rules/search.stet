@@ -1,7 +1,7 @@
 // The search for the best row breaks. The best route to a stop is the best route to some earlier
 // stop and then one more row, so it's enough to try each row that ends there.
 import ./gallery { Gallery }
-import ./route { Route, is_layout, is_route, total_score }
+import ./route { Route, is_layout, is_preferred, is_route, total_score }
 import ./row { Row, Stop, is_allowed, score }
 
 part proofs/search
@@ -15,7 +15,7 @@ pub fn best_route(gallery: Gallery) -> Route? {
   claim if result is some(best) { is_route(gallery, best, count) }
   claim every other: List<Row> {
     if is_layout(gallery, other, count) {
-      result is some(best) and best.total <= total_score(gallery, other)
+      result is some(best) and is_preferred(gallery, best, other)
     }
   }
 
@@ -34,7 +34,7 @@ pub fn best_routes(gallery: Gallery) -> List<Route?> {
   claim every stop in 0..result.size {
     every other: List<Row> {
       if is_layout(gallery, other, stop) {
-        result[stop] is some(best) and best.total <= total_score(gallery, other)
+        result[stop] is some(best) and is_preferred(gallery, best, other)
       }
     }
   }
@@ -61,7 +61,7 @@ pub fn best_routes(gallery: Gallery) -> List<Route?> {
   prove every stop in 0..routes.size {
     every other: List<Row> {
       if is_layout(gallery, other, stop) {
-        routes[stop] is some(best) and best.total <= total_score(gallery, other)
+        routes[stop] is some(best) and is_preferred(gallery, best, other)
       }
     }
   } by {
@@ -86,6 +86,10 @@ pub fn attempts(gallery: Gallery, routes: [Route?], end: Stop) -> List<Attempt> 
     if routes[start] is not none and is_allowed(gallery, Row { start, end }) {
       any attempt in result { attempt.row.start == start }
     }
+  }
+
+  claim every later in 0..result.size {
+    every earlier in 0..later { result[earlier].row.start > result[later].row.start }
   }
 
   var tried = List<Attempt>()

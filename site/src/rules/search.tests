@@ -56,3 +56,9 @@ test "the best total is the lowest of all sets of breaks" (sketch: Sketch) {
   gallery = sketch.gallery(9)
   expect best_route(gallery)?.total == lowest_total(gallery, 0)
 }
+
+test "of routes that tie, the shortest last row wins, and then the shortest row before it" {
+  expect breaks(gallery_of([(3, 1), (1, 1), (3, 1)])) == [2, 3]
+  expect breaks(gallery_of([(3, 1), (1, 1), (3, 1), (3, 1)])) == [2, 3, 4]
+  expect breaks(gallery_of(List.filled(10, (1, 1)))) == [4, 7, 10]
+}

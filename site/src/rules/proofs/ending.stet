@@ -38,7 +38,7 @@ proof fn best_is_the_same_alone(gallery: Gallery, stop: Stop) {
       and best_route(alone) returns best
       and routes[stop] is some(kept) {
     is_route(alone, kept, stop)
-      and best?.total == kept.total
+      and best == kept
       and every row in kept.rows { scale(alone, row) == scale(gallery, row) }
   }
 
@@ -46,6 +46,19 @@ proof fn best_is_the_same_alone(gallery: Gallery, stop: Stop) {
       and best_route(alone) returns best
       and routes[stop] is some(kept) {
     rows_are_the_same_alone(gallery, stop, kept.rows, stop)
-    if best is some(found) { rows_are_the_same_alone(gallery, stop, found.rows, stop) }
+    if best is some(found) {
+      rows_are_the_same_alone(gallery, stop, found.rows, stop)
+      only_one_wins(gallery, kept.rows, found.rows, stop)
+    }
+  }
+}
+
+proof fn only_one_wins(gallery: Gallery, rows: [Row], other: [Row], count: Int) {
+  require is_layout(gallery, rows, count) and is_layout(gallery, other, count)
+  require wins_tie(rows, other) and wins_tie(other, rows)
+  claim rows == other
+
+  if rows.last() is some(last) {
+    only_one_wins(gallery, rows[..rows.size - 1], other[..other.size - 1], last.start)
   }
 }

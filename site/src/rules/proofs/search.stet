@@ -1,10 +1,17 @@
 // Why the search in search.stet finds the lowest total.
 part of search
 
-// Whether `kept` is at least as good as taking the route `before` and then this row.
+// Whether `kept` is the route `before` and then this row, or has a lower total, or ties with that
+// and has a shorter last row.
 spec fn beats(gallery: Gallery, kept: Route?, before: Route?, row: Row) -> Bool {
   if before is some(first) and is_allowed(gallery, row) {
-    kept is some(best) and best.total <= first.total + score(gallery, row)
+    kept is some(best)
+      and best.rows.last() is some(last)
+      and last.end == row.end
+      and best.total <= first.total + score(gallery, row)
+      and (best.total < first.total + score(gallery, row)
+        or last.start > row.start
+        or best.rows == first.rows + [row])
   } else {
     true
   }
@@ -26,7 +33,7 @@ spec fn is_settled(gallery: Gallery, routes: [Route?]) -> Bool {
 proof fn nothing_is_better(gallery: Gallery, routes: [Route?], other: [Row], stop: Int) {
   require is_settled(gallery, routes) and 0 <= stop < routes.size
   claim if is_layout(gallery, other, stop) {
-    routes[stop] is some(best) and best.total <= total_score(gallery, other)
+    routes[stop] is some(best) and is_preferred(gallery, best, other)
   }
 
   if is_layout(gallery, other, stop) and other.last() is some(last) {
