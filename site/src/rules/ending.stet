@@ -1,8 +1,9 @@
 // What the page may say of a route that has got as far as some picture.
 import ./gallery { Gallery, first_pictures }
-import ./route { is_layout, is_route, total_score, wins_tie }
+import ./route { Route, is_layout, is_route, total_score, wins_tie }
 import ./row { Row, Stop, is_allowed, scale, score }
 import ./search { best_route, best_routes }
+import ./tiles { place, rows_decide_tiles }
 
 part proofs/ending
 
@@ -21,6 +22,19 @@ pub fn ending_at(gallery: Gallery, stop: Stop) -> Ending {
     is_route(alone, kept, stop)
       and best == kept
       and every row in kept.rows { scale(alone, row) == scale(gallery, row) }
+  }
+
+  // Any route that's shown so, even one that's only being tried, would have the same total and the
+  // same tiles in that gallery.
+  claim every shown: Route {
+    if result == :as_if_last
+        and is_route(gallery, shown, stop)
+        and place(gallery, shown.rows) returns here
+        and place(alone, shown.rows) returns there {
+      is_route(alone, shown, stop) and here == there
+    }
+  } by {
+    tiles_are_the_same_alone(gallery, stop, shown.rows)
   }
 
   if stop == 0 { return :no_rows }

@@ -57,3 +57,12 @@ pub fn Route.parts_from(self, other: Route) -> Int? {
 }
 
 pub fn Route.row_of(self, index: Int) -> Row? { @rows.first_where(row => row.has(index)) }
+
+pub proof fn some_row_has(gallery: Gallery, rows: [Row], count: Int, index: Int) {
+  require is_layout(gallery, rows, count) and 0 <= index < count
+  claim any row in rows { row.start <= index < row.end }
+
+  if rows.last() is some(last) and index < last.start {
+    some_row_has(gallery, rows[..rows.size - 1], last.start, index)
+  }
+}

@@ -1,6 +1,6 @@
 // Turns rows into whole pixels: where each picture goes, and its size.
 import ./gallery { Gallery, Pin }
-import ./route { is_layout }
+import ./route { is_layout, some_row_has }
 import ./row {
   Row, Scale, falls_short, height, is_allowed, scale, aspect_before, max_total_aspect, room,
   total_aspect,
@@ -62,7 +62,7 @@ pub fn place(gallery: Gallery, rows: [Row]) -> List<Tile> {
   spec is_valid = is_layout(gallery, rows, count)
   claim if is_valid { result.size == count and are_placed(gallery, result) }
 
-  // The tiles are in the rows that were asked for, at the heights that those were scored by.
+  // The tiles are in the rows that were asked for, at the scale that those were scored by.
   claim if is_valid {
     every number, row in rows { is_drawn(gallery, row, number, result) }
   }
@@ -100,7 +100,9 @@ pub spec fn are_placed(gallery: Gallery, tiles: [Tile]) -> Bool {
 
 pub spec fn is_drawn(gallery: Gallery, row: Row, number: Int, tiles: [Tile]) -> Bool {
   row.end <= tiles.size <= gallery.pictures.size and every i in row.start..row.end {
-    tiles[i].row == number and tiles[i].height == height(gallery, row)
+    tiles[i].row == number
+      and tiles[i].height == height(gallery, row)
+      and tiles[i].width == edge(gallery, row, i + 1) - edge(gallery, row, i)
   }
 }
 
@@ -113,6 +115,10 @@ fn place_row(gallery: Gallery, row: Row, number: Int, top: Int) -> List<Tile> {
   }
 
   claim every i, tile in result { is_uncropped(tile, gallery.pictures[row.start + i].shape) }
+  claim every i, tile in result {
+    tile.width == edge(gallery, row, row.start + i + 1) - edge(gallery, row, row.start + i)
+  }
+
   claim every i in 1..result.size { is_beside(gallery, result[i - 1], result[i]) }
 
   proof last_edge_is_the_margin(gallery, row)

@@ -62,3 +62,17 @@ proof fn only_one_wins(gallery: Gallery, rows: [Row], other: [Row], count: Int) 
     only_one_wins(gallery, rows[..rows.size - 1], other[..other.size - 1], last.start)
   }
 }
+
+proof fn tiles_are_the_same_alone(gallery: Gallery, stop: Stop, rows: [Row]) {
+  require gallery.fills_last_row and 1 <= stop < gallery.pictures.size
+  require is_layout(gallery, rows, stop)
+
+  spec alone = first_pictures(gallery, stop)
+  claim is_layout(alone, rows, stop) and total_score(alone, rows) == total_score(gallery, rows)
+  claim if place(gallery, rows) returns here and place(alone, rows) returns there { here == there }
+
+  rows_are_the_same_alone(gallery, stop, rows, stop)
+  if place(gallery, rows) returns here and place(alone, rows) returns there {
+    rows_decide_tiles(gallery, alone, rows, stop, here, there)
+  }
+}

@@ -72,3 +72,35 @@ proof fn not_too_tall(
   // What was dropped from the aspect comes to less than half a pixel of height.
   prove 2 * down * pixels <= 320_000 * across <= per * across
 }
+
+// Once the rows and the pictures' sizes are settled, the rules leave only one place for each tile.
+pub proof fn rows_decide_tiles(
+  one: Gallery,
+  other: Gallery,
+  rows: [Row],
+  count: Int,
+  these: [Tile],
+  those: [Tile],
+) {
+  require one.gap == other.gap and is_layout(one, rows, count) and is_layout(other, rows, count)
+  require these.size == count and those.size == count
+  require are_placed(one, these) and are_placed(other, those)
+  require every number, row in rows {
+    is_drawn(one, row, number, these)
+      and is_drawn(other, row, number, those)
+      and height(one, row) == height(other, row)
+      and every i in row.start..row.end + 1 { edge(one, row, i) == edge(other, row, i) }
+  }
+
+  claim these == those
+
+  prove every i in 0..count {
+    these[i].row == those[i].row
+      and these[i].width == those[i].width
+      and these[i].height == those[i].height
+  } by {
+    some_row_has(one, rows, count, i)
+  }
+
+  prove every i in 0..count { these[i] == those[i] }
+}
