@@ -1,4 +1,6 @@
-import ./helpers { Sketch, gallery_of }
+import ./helpers { Shoot, Sketch, drawn_gallery, gallery_of }
+import ./layout
+import ./model { filled_rows, rows_of }
 import ./search { best_route }
 
 fn breaks(gallery: Gallery) -> List<Int>? {
@@ -28,5 +30,16 @@ test "it finds a layout whenever the search does, and never a better one" (sketc
   match (fill_as_you_go(gallery), best_route(gallery)) {
     (some(simple), some(best)) => expect best.total <= simple.total
     (simple, best) => expect simple is none and best is none
+  }
+}
+
+test "it takes a picture that leaves the score as it was" {
+  // The row goes from double the preferred height to half of it.
+  expect breaks(gallery_of([(3, 2), (9, 2), (3, 1)])) == [2, 3]
+}
+
+test "it breaks where the model does" (shoot: Shoot, seed: Int, sketch: Sketch) {
+  for gallery in [drawn_gallery(shoot, seed, 100), sketch.gallery(30)] {
+    expect layout.simple(gallery).map(it => rows_of(gallery, it)) == filled_rows(gallery)
   }
 }

@@ -93,3 +93,24 @@ pub fn best_rows(gallery: Gallery, aspects: Aspects = :measured) -> Rows? {
 
   best_from[0]
 }
+
+// Each row takes the next picture, or run of kept pictures, unless that's ruled out or scores
+// worse.
+pub fn filled_rows(gallery: Gallery) -> Rows? {
+  var rows = Rows(), start = 0
+  for at, picture in gallery.pictures {
+    end = at + 1
+    if picture.pin == :together and end < gallery.pictures.size { continue }
+    if edit rows.last() is some(open)
+        and plain_row(gallery, open.start, end) is some(longer)
+        and longer.score <= open.score {
+      open = longer
+    } else {
+      rows.push(try plain_row(gallery, start, end))
+    }
+
+    start = end
+  }
+
+  rows
+}
