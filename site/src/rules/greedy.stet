@@ -2,6 +2,7 @@
 import ./gallery { Gallery }
 import ./route { Route, is_route }
 import ./row { Row, Stop, is_allowed, score }
+import ./runs { run_around, runs_fit }
 
 // Makes each row as good as it can be, and never looks back. It honors the same pins as the search.
 pub fn fill_as_you_go(gallery: Gallery) -> Route? {
@@ -10,8 +11,12 @@ pub fn fill_as_you_go(gallery: Gallery) -> Route? {
     every row in route.rows { stops_in_time(gallery, row) }
   }
 
+  // It never paints itself into a corner.
+  claim if runs_fit(gallery) { result is not none }
+
   var route = Route {}, start: Stop = 0
   while start < gallery.pictures.size {
+    prove if runs_fit(gallery) { may_end(gallery, start, run_around(gallery, start).end) }
     row = try next_row(gallery, start)
     route.add(row, score(gallery, row))
     start = row.end
@@ -50,6 +55,10 @@ pub spec fn may_end(gallery: Gallery, start: Stop, end: Int) -> Bool {
 fn next_row(gallery: Gallery, start: Stop) -> Row? {
   claim if result is some(row) { row.start == start and is_allowed(gallery, row) }
   claim if result is some(row) { stops_in_time(gallery, row) }
+
+  claim if result is none {
+    every end in start + 1..gallery.pictures.size + 1 { not may_end(gallery, start, end) }
+  }
 
   var taken: Row? = none
   for end in start + 1..gallery.pictures.size + 1 {

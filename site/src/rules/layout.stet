@@ -2,8 +2,10 @@
 import ./gallery { Gallery }
 import ./greedy { fill_as_you_go }
 import ./meaning { is_acceptable, row_height, search_follows_the_rules, sum_of_scores }
+import ./pins { overfull_run }
 import ./route { Route, is_layout, is_route, total_score, wins_tie }
 import ./row { Row, falls_short, height, score, stretch }
+import ./runs { runs_fit, runs_fit_in_a_layout }
 import ./search { best_route, keeps_no_pairs }
 import ./tiles { Tile, are_placed, is_drawn, place }
 
@@ -41,8 +43,10 @@ pub fn best(gallery: Gallery) -> Layout? {
 
   // Only pictures that she keeps together can leave her with no result.
   claim if keeps_no_pairs(gallery) { result is not none }
+  claim (result is not none) == runs_fit(gallery)
 
   found = try best_route(gallery)
+  proof runs_fit_in_a_layout(gallery, found.rows)
   proof search_follows_the_rules(gallery, found.rows)
   of(gallery, found)
 }
@@ -50,10 +54,20 @@ pub fn best(gallery: Gallery) -> Layout? {
 pub fn simple(gallery: Gallery) -> Layout? {
   claim if result is some(layout) { shows_all(gallery, layout) }
   claim if result is some(layout) { is_rightly_scored(gallery, layout) }
+  claim (result is not none) == runs_fit(gallery)
 
   found = try fill_as_you_go(gallery)
+  proof runs_fit_in_a_layout(gallery, found.rows)
   proof search_follows_the_rules(gallery, found.rows)
   of(gallery, found)
+}
+
+// The page shows both layouts, or else names pictures that won't fit. It's never left with neither.
+pub proof fn there_are_two_layouts_or_a_reason(gallery: Gallery) {
+  claim if best(gallery) returns searched and simple(gallery) returns filled {
+    (searched is none) == (filled is none)
+      and (searched is none) == (overfull_run(gallery) is not none)
+  }
 }
 
 // Whether every picture has a tile that keeps the rules, in the row that was scored for it.

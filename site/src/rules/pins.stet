@@ -1,6 +1,7 @@
 // Forcing a break, and keeping a pair together.
 import ./gallery { Gallery, Pin }
 import ./row { Row, fits }
+import ./runs { is_run, may_break, runs_fit }
 
 // Sets the pin between this picture and the next.
 pub fn with_pin(gallery: Gallery, index: Int, pin: Pin) -> Gallery {
@@ -30,8 +31,17 @@ pub fn count(gallery: Gallery) -> Int { gallery.pictures.count(picture => pictur
 
 // The first run of pictures that are kept together and can't fit in one row.
 pub fn overfull_run(gallery: Gallery) -> Row? {
+  claim (result is none) == runs_fit(gallery)
+  claim if result is some(run) { is_run(gallery, run) and not fits(gallery, run) }
+
   var start = 0
   for index, picture in gallery.pictures {
+    invariant 0 <= start <= index and may_break(gallery, start)
+    invariant every stop in start + 1..index + 1 { not may_break(gallery, stop) }
+    invariant every run: Row {
+      if is_run(gallery, run) and run.start < start { fits(gallery, run) }
+    }
+
     if picture.pin == :together and index + 1 < gallery.pictures.size { continue }
     run = Row { start, end: index + 1 }
     if not fits(gallery, run) { return run }

@@ -3,6 +3,7 @@
 import ./gallery { Gallery }
 import ./route { Route, is_layout, is_preferred, is_route, total_score }
 import ./row { Row, Stop, is_allowed, score }
+import ./runs { may_break, run_around, runs_fit }
 
 part proofs/search
 
@@ -20,6 +21,7 @@ pub fn best_route(gallery: Gallery) -> Route? {
   }
 
   claim if keeps_no_pairs(gallery) { result is not none }
+  claim if runs_fit(gallery) { result is not none }
 
   best_routes(gallery)[gallery.pictures.size]
 }
@@ -43,6 +45,11 @@ pub fn best_routes(gallery: Gallery) -> List<Route?> {
     every found in result { found is not none }
   }
 
+  // If there's a layout at all, a stop has no route only when it's between a pair that's kept.
+  claim if runs_fit(gallery) {
+    every stop, found in result { (found is not none) == may_break(gallery, stop) }
+  }
+
   var routes: List<Route?> = [Route {}]
   for end in 1..gallery.pictures.size + 1 {
     invariant routes.size == end and is_settled(gallery, routes)
@@ -52,6 +59,15 @@ pub fn best_routes(gallery: Gallery) -> List<Route?> {
 
     invariant if keeps_no_pairs(gallery) {
       every found in routes { found is not none }
+    }
+
+    invariant if runs_fit(gallery) {
+      every stop, found in routes { (found is not none) == may_break(gallery, stop) }
+    }
+
+    spec run = run_around(gallery, end - 1)
+    prove if runs_fit(gallery) and may_break(gallery, end) {
+      run.end == end and is_allowed(gallery, run)
     }
 
     prove if keeps_no_pairs(gallery) { is_allowed(gallery, Row { start: end - 1, end }) }
