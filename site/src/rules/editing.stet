@@ -1,6 +1,6 @@
 // Changes to a gallery's list of pictures.
 import ./entry { Entry }
-import ./gallery { Gallery, Picture, max_pictures }
+import ./gallery { Gallery, Picture, Pin, max_pictures }
 
 // Returns none if they wouldn't all fit.
 pub fn with_entries(gallery: Gallery, entries: [Entry]) -> Gallery? {
@@ -21,14 +21,19 @@ pub fn without(gallery: Gallery, id: Int) -> Gallery {
 // A pin is about two neighbors. It goes when they're parted, and doesn't pass to another pair.
 pub fn rearranged(gallery: Gallery, take pictures: List<Picture>) -> Gallery {
   for index in 0..pictures.size {
-    next = pictures.get(index + 1)?.id
-    if next is none or next != id_after(gallery, pictures[index].id) { pictures[index].pin = :free }
+    pictures[index].pin = match pictures.get(index + 1) {
+      some(next) => pin_between(gallery, pictures[index].id, next.id)
+      none => :free
+    }
   }
 
   has_favorite = pictures.any(picture => picture.id == gallery.favorite)
   Gallery { ..gallery, pictures, favorite: if has_favorite { gallery.favorite } else { none } }
 }
 
-fn id_after(gallery: Gallery, id: Int) -> Int? {
-  gallery.pictures.get((try gallery.index_of(id)) + 1)?.id
+// Two pictures that have swapped places are still neighbors.
+fn pin_between(gallery: Gallery, one_id: Int, other_id: Int) -> Pin {
+  one = gallery.index_of(one_id) else return :free
+  other = gallery.index_of(other_id) else return :free
+  if (one - other).abs() == 1 { gallery.pictures[min(one, other)].pin } else { :free }
 }

@@ -19,6 +19,12 @@ test "a pair that's moved together keeps its pin" {
     == [:free, :together, :free, :free]
 }
 
+test "a pair that's swapped is still a pair, and keeps its pin" {
+  [a, b, c, d] = pinned().pictures else panic("there are four")
+  expect rearranged(pinned(), [b, a, d, c]).pictures.map(it => it.pin)
+    == [:together, :free, :apart, :free]
+}
+
 test "a favorite that's removed isn't the favorite any more" {
   expect without(pinned(), 1).favorite is none
   expect without(pinned(), 0).favorite == 1

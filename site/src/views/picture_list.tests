@@ -1,5 +1,5 @@
-import test_tabs { role }
-import ../driver { enter, margins, open_with, tiles }
+import test_tabs { BrowserTab, css, role }
+import ../driver { add, enter, margins, open_with, tiles }
 
 with test_tabs
 
@@ -39,4 +39,40 @@ test "pictures can be put in another order" {
   tab.press("space")
   tab.click("Done")
   expect tiles(tab, "best") == ["1 Otter", "2 Heron", "3 Reeds"]
+}
+
+// The pins that are set, as the filmstrip names them.
+fn pins_set(tab: BrowserTab) -> List<Text> {
+  List
+    .filled_by(tab.count(css(".frames li")), i => {
+      pressed = css(".frames li:nth-child({i + 1}) .pins [aria-pressed=true]")
+      if tab.count(pressed) == 0 { none } else { tab.attribute(pressed, "aria-label") }
+    })
+    .filter_map(label => label)
+}
+
+fn move_down(tab: BrowserTab, name: Str) {
+  tab.click("Edit list")
+  tab.press_in(role(:button, "Move {name}"), "space")
+  for key in ["down", "space"] { tab.press(key) }
+  tab.click("Done")
+}
+
+test "a pin stays while its pictures are neighbors, and goes when they're parted" {
+  set_time_limit(120s)
+  tab = open_with("A 1:1 B 1:1 C 1:1 D 1:1 E 1:1")
+  for button in ["Keep A with B", "Break after D", "Edit list"] { tab.click(button) }
+  enter(tab, "Name of A", "Z")
+  enter(tab, "Proportions of D", "3:2")
+  tab.click("Done")
+  add(tab, "F 1:1")
+  expect pins_set(tab) == ["Keep Z with B", "Break after D"]
+  move_down(tab, "Z")
+  expect pins_set(tab) == ["Keep B with Z", "Break after D"]
+  move_down(tab, "Z")
+  expect pins_set(tab) == ["Break after D"]
+  for button in ["Edit list", "Remove E", "Done"] { tab.click(button) }
+  expect pins_set(tab) == []
+  for button in ["Undo", "Undo"] { tab.click(button) }
+  expect pins_set(tab) == ["Keep B with Z", "Break after D"]
 }
