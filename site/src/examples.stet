@@ -70,3 +70,11 @@ fn pictures(list: Str) -> List<Picture> {
     shape: entries[id].shape,
   })
 }
+
+// What's proved of editing holds from any gallery whose pictures have their own ids.
+test "no two pictures of an example share an id" {
+  for example in Example.all {
+    ids = example.gallery().pictures.map(picture => picture.id)
+    expect Set.of(ids).size == ids.size
+  }
+}

@@ -4,6 +4,21 @@ import ./gallery { Gallery, Picture, Pin, max_pictures }
 
 // Returns none if they wouldn't all fit.
 pub fn with_entries(gallery: Gallery, entries: [Entry]) -> Gallery? {
+  spec count = gallery.pictures.size
+  claim (result is none) == (count + entries.size > max_pictures)
+  claim if result is some(after) {
+    after.pictures.size == count + entries.size
+      and are_same_but_for_pins(after.pictures[..count], gallery.pictures)
+      and every i, entry in entries {
+        after.pictures[count + i].name == entry.name
+          and after.pictures[count + i].shape == entry.shape
+      }
+  }
+
+  claim if result is some(after) and have_own_ids(gallery.pictures) {
+    have_own_ids(after.pictures) and pins_follow(gallery.pictures, after.pictures)
+  }
+
   if gallery.pictures.size + entries.size > max_pictures { return none }
   first_id = (gallery.pictures.map(picture => picture.id).max() else -1) + 1
   var pictures = gallery.pictures
@@ -15,12 +30,33 @@ pub fn with_entries(gallery: Gallery, entries: [Entry]) -> Gallery? {
 }
 
 pub fn without(gallery: Gallery, id: Int) -> Gallery {
+  claim are_same_but_for_pins(result.pictures, gallery.pictures.filter(picture => picture.id != id))
+  claim if have_own_ids(gallery.pictures) {
+    have_own_ids(result.pictures) and pins_follow(gallery.pictures, result.pictures)
+  }
+
   rearranged(gallery, gallery.pictures.filter(picture => picture.id != id))
 }
 
 // A pin is about two neighbors. It goes when they're parted, and doesn't pass to another pair.
 pub fn rearranged(gallery: Gallery, take pictures: List<Picture>) -> Gallery {
+  claim are_same_but_for_pins(result.pictures, old pictures)
+  claim if have_own_ids(old pictures) { have_own_ids(result.pictures) }
+  claim if have_own_ids(gallery.pictures) { pins_follow(gallery.pictures, result.pictures) }
+  claim result == Gallery { ..gallery, pictures: result.pictures, favorite: result.favorite }
+  claim result.favorite
+    == if any picture in old pictures { picture.id == gallery.favorite } {
+      gallery.favorite
+    } else {
+      none
+    }
+
   for index in 0..pictures.size {
+    invariant are_same_but_for_pins(pictures, old pictures)
+    invariant if have_own_ids(gallery.pictures) {
+      every done in 0..index { pin_follows(gallery.pictures, pictures, done) }
+    }
+
     pictures[index].pin = match pictures.get(index + 1) {
       some(next) => pin_between(gallery, pictures[index].id, next.id)
       none => :free
@@ -36,4 +72,40 @@ fn pin_between(gallery: Gallery, one_id: Int, other_id: Int) -> Pin {
   one = gallery.index_of(one_id) else return :free
   other = gallery.index_of(other_id) else return :free
   if (one - other).abs() == 1 { gallery.pictures[min(one, other)].pin } else { :free }
+}
+
+// Pins and the favorite follow a picture by its id, so no two may share one.
+pub spec fn have_own_ids(pictures: [Picture]) -> Bool {
+  every later in 0..pictures.size {
+    every earlier in 0..later { pictures[earlier].id != pictures[later].id }
+  }
+}
+
+pub spec fn are_same_but_for_pins(these: [Picture], those: [Picture]) -> Bool {
+  these.size == those.size
+    and every i, picture in these { picture == Picture { ..those[i], pin: picture.pin } }
+}
+
+pub spec fn pins_follow(before: [Picture], after: [Picture]) -> Bool {
+  every index in 0..after.size { pin_follows(before, after, index) }
+}
+
+// Whether this picture and the next have the pin that they had, if they were neighbors before, and
+// none otherwise.
+pub spec fn pin_follows(before: [Picture], after: [Picture], index: Int) -> Bool {
+  require 0 <= index < after.size
+
+  (every was in 0..before.size {
+    if is_same_pair(before, was, after, index) { after[index].pin == before[was].pin }
+  })
+    and (after[index].pin == :free
+      or any was in 0..before.size { is_same_pair(before, was, after, index) })
+}
+
+// Whether the same two pictures stand at both places, in either order.
+pub spec fn is_same_pair(before: [Picture], was: Int, after: [Picture], now: Int) -> Bool {
+  0 <= was < before.size - 1
+    and 0 <= now < after.size - 1
+    and ((before[was].id == after[now].id and before[was + 1].id == after[now + 1].id)
+      or (before[was].id == after[now + 1].id and before[was + 1].id == after[now].id))
 }

@@ -1,4 +1,5 @@
 // Forcing a break, and keeping a pair together.
+import ./editing { are_same_but_for_pins }
 import ./gallery { Gallery, Pin }
 import ./row { Row, fits }
 import ./runs { is_run, may_break, runs_fit }
@@ -6,6 +7,11 @@ import ./runs { is_run, may_break, runs_fit }
 // Sets the pin between this picture and the next.
 pub fn with_pin(gallery: Gallery, index: Int, pin: Pin) -> Gallery {
   require 0 <= index < gallery.pictures.size - 1
+  claim result == Gallery { ..gallery, pictures: result.pictures }
+  claim are_same_but_for_pins(result.pictures, gallery.pictures)
+  claim every i, picture in result.pictures {
+    picture.pin == if i == index { pin } else { gallery.pictures[i].pin }
+  }
 
   var pinned = gallery
   pinned.pictures[index].pin = pin
@@ -22,6 +28,10 @@ pub fn with_row(gallery: Gallery, row: Row) -> Gallery {
 }
 
 pub fn without_pins(gallery: Gallery) -> Gallery {
+  claim result == Gallery { ..gallery, pictures: result.pictures }
+  claim are_same_but_for_pins(result.pictures, gallery.pictures)
+  claim every picture in result.pictures { picture.pin == :free }
+
   var cleared = gallery
   for edit picture in cleared.pictures { picture.pin = :free }
   cleared
