@@ -1,8 +1,9 @@
 // Why one picture came out the size that it did, and what would make it larger.
 import ./gallery { Gallery, Pin }
 import ./pins
-import ./route { Route }
+import ./route { Route, is_layout, is_route, total_score }
 import ./row { Row, Stop, height }
+import ./runs { runs_fit }
 import ./search { best_route }
 
 // The picture's row and height on the best route to one stop.
@@ -10,6 +11,23 @@ pub data Sighting { stop: Stop, row: Row, height: Int }
 
 // `routes` has the best route to each stop.
 pub fn history(gallery: Gallery, routes: [Route?], index: Int) -> List<Sighting> {
+  claim if are_routes(gallery, routes) {
+    every sighting in result {
+      sighting.stop < routes.size
+        and routes[sighting.stop] is some(kept)
+        and kept.rows.has(sighting.row)
+        and sighting.row.has(index)
+        and pins.is_possible(gallery, sighting.row)
+        and sighting.height == height(gallery, sighting.row)
+    }
+  }
+
+  prove every stop, found in routes {
+    if found is some(kept) and is_route(gallery, kept, stop) {
+      every it in kept.rows { pins.is_possible(gallery, it) }
+    }
+  }
+
   routes.filter_map(found => {
     route = try found
     row = try route.row_of(index)
@@ -17,14 +35,53 @@ pub fn history(gallery: Gallery, routes: [Route?], index: Int) -> List<Sighting>
   })
 }
 
+pub spec fn are_routes(gallery: Gallery, routes: [Route?]) -> Bool {
+  every stop, found in routes {
+    if found is some(kept) { is_route(gallery, kept, stop) }
+  }
+}
+
 // The last time that the picture changed rows. `cost` is the best total that keeps the earlier row.
 pub data Turn { before: Sighting, after: Sighting, cost: Int }
 
 pub fn last_turn(gallery: Gallery, sightings: [Sighting]) -> Turn? {
+  spec is_valid = runs_fit(gallery)
+    and every sighting in sightings { pins.is_possible(gallery, sighting.row) }
+
+  // The page only says that nothing has changed the picture's row if nothing has.
+  claim if is_valid {
+    (result is none) == every sighting in sightings { sighting.row == sightings[0].row }
+  }
+
+  claim if result is some(turn) {
+    turn.before.row != turn.after.row and any at in 1..sightings.size {
+      sightings[at - 1] == turn.before
+        and sightings[at] == turn.after
+        and every later in at..sightings.size { sightings[later].row == turn.after.row }
+    }
+  }
+
+  // Some layout that honors her pins keeps the earlier row for that cost, and none does for less.
+  claim if is_valid and result is some(turn) {
+    any rows: List<Row> {
+      keeps(gallery, rows, turn.before.row) and total_score(gallery, rows) == turn.cost
+    }
+  }
+
+  claim every rows: List<Row> {
+    if is_valid and result is some(turn) and keeps(gallery, rows, turn.before.row) {
+      turn.cost <= total_score(gallery, rows)
+    }
+  }
+
   final = try sightings.last()
   at = try sightings.find_last_where(sighting => sighting.row != final.row)
   kept = try best_route(pins.with_row(gallery, sightings[at].row))
   Turn { before: sightings[at], after: sightings[at + 1], cost: kept.total }
+}
+
+pub spec fn keeps(gallery: Gallery, rows: [Row], earlier: Row) -> Bool {
+  is_layout(gallery, rows, gallery.pictures.size) and rows.has(earlier)
 }
 
 // A change to the pin after the picture at `index`, with the height and the total that it leads to.

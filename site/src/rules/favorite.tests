@@ -1,5 +1,6 @@
-import ./helpers { Sketch, gallery_of }
+import ./helpers { Shoot, Sketch, drawn_gallery, gallery_of }
 import ./layout
+import ./model { PlainRow, best_rows, every_layout }
 import ./search { best_routes }
 
 fn seven_squares() -> Gallery { gallery_of(List.filled(7, (1, 1))) }
@@ -34,5 +35,83 @@ test "a remedy does just what it says" (sketch: Sketch, choice: u8) {
       else panic("a remedy leaves a layout")
     expect after.route.total == remedy.total and after.tiles[favorite].height == remedy.height
     expect remedy.height > before.tiles[favorite].height
+  }
+}
+
+fn row_with(rows: [PlainRow], index: Int) -> PlainRow {
+  rows.first_where(it => it.start <= index < it.end) else panic("each picture is in a row")
+}
+
+// The model's route to a stop is its best layout of those pictures, with a stretched last row.
+fn plain_history(gallery: Gallery, index: Int) -> List<(Int, PlainRow)> {
+  var seen = List<(Int, PlainRow)>()
+  for stop in index + 1..=gallery.pictures.size {
+    var so_far = gallery
+    if stop < gallery.pictures.size {
+      if gallery.pictures[stop - 1].pin == :together { continue }
+      so_far = Gallery { ..gallery, pictures: gallery.pictures[..stop], fills_last_row: true }
+    }
+
+    if best_rows(so_far) is some(rows) { seen.push((stop, row_with(rows, index))) }
+  }
+
+  seen
+}
+
+test "each picture's history, and the cost of keeping its earlier row, are the model's" (
+  shoot: Shoot,
+  seed: Int,
+) {
+  gallery = drawn_gallery(shoot, seed, 10)
+  layouts = every_layout(gallery)
+  if layouts.is_empty() { return }
+  for index in 0..gallery.pictures.size {
+    sightings = history(gallery, best_routes(gallery), index)
+    seen = plain_history(gallery, index)
+    expect sightings.map(it => (Int(it.stop), Int(it.row.start), Int(it.row.end), it.height))
+      == seen.map(((stop, it)) => (stop, it.start, it.end, it.height))
+
+    expected = seen.find_last_where(((_, it)) => it != seen[seen.size - 1].1).map(at => {
+      keeping = layouts.filter(rows => rows.has(seen[at].1))
+      cost = keeping.map(rows => model.total(rows)).min() else panic("a kept route can be finished")
+      Turn { before: sightings[at], after: sightings[at + 1], cost }
+    })
+
+    expect last_turn(gallery, sightings) == expected
+  }
+}
+
+test "no single pin within four places does better than those that are offered" (
+  shoot: Shoot,
+  seed: Int,
+  choice: u8,
+) {
+  gallery = drawn_gallery(shoot, seed, 16)
+  favorite = Int(choice) % gallery.pictures.size
+  height_now = row_with(best_rows(gallery) else return, favorite).height
+  offers = remedies(gallery, favorite, height_now)
+  var enlarging = List<Remedy>()
+  for index in max(favorite - 4, 0)..min(favorite + 4, gallery.pictures.size - 1) {
+    for pin in Pin.all {
+      var pinned = copy gallery
+      pinned.pictures[index].pin = pin
+      rows = best_rows(pinned) else continue
+      remedy = Remedy {
+        index,
+        pin,
+        height: row_with(rows, favorite).height,
+        total: model.total(rows),
+      }
+
+      if remedy.height > height_now { enlarging.push(remedy) }
+    }
+  }
+
+  expect offers.all(offer => enlarging.has(offer))
+  expect enlarging.all(
+    it => offers.any(offer => offer.height >= it.height and offer.total <= it.total)
+  )
+  for at in 1..offers.size {
+    expect offers[at].height > offers[at - 1].height and offers[at].total > offers[at - 1].total
   }
 }

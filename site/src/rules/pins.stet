@@ -1,8 +1,11 @@
 // Forcing a break, and keeping a pair together.
 import ./editing { are_same_but_for_pins }
 import ./gallery { Gallery, Pin }
-import ./row { Row, fits }
+import ./route { is_layout, some_row_has, total_score }
+import ./row { Row, fits, is_allowed, score, total_aspect }
 import ./runs { is_run, may_break, runs_fit }
+
+part proofs/pins
 
 // Sets the pin between this picture and the next.
 pub fn with_pin(gallery: Gallery, index: Int, pin: Pin) -> Gallery {
@@ -20,11 +23,34 @@ pub fn with_pin(gallery: Gallery, index: Int, pin: Pin) -> Gallery {
 
 // Pins the pictures so that every layout has this row.
 pub fn with_row(gallery: Gallery, row: Row) -> Gallery {
+  require row.end <= gallery.pictures.size
+  claim is_pinned_to(gallery, row, result)
+
+  // It rules out just the layouts that lack the row, and no score changes.
+  spec count = gallery.pictures.size
+  claim every rows: List<Row> {
+    if is_possible(gallery, row) {
+      is_layout(result, rows, count) == (is_layout(gallery, rows, count) and rows.has(row))
+        and total_score(result, rows) == total_score(gallery, rows)
+    }
+  } by {
+    only_layouts_with_the_row_are_left(gallery, row, result, rows)
+  }
+
+  claim if is_possible(gallery, row) and runs_fit(gallery) { runs_fit(result) } by {
+    runs_still_fit(gallery, row, result)
+  }
+
   var pinned = gallery
   if row.start > 0 { pinned.pictures[row.start - 1].pin = :apart }
   for index in row.start..row.end - 1 { pinned.pictures[index].pin = :together }
   if row.end < gallery.pictures.size { pinned.pictures[row.end - 1].pin = :apart }
   pinned
+}
+
+// Whether the row is allowed, and doesn't start between a pair that's kept together.
+pub spec fn is_possible(gallery: Gallery, row: Row) -> Bool {
+  is_allowed(gallery, row) and may_break(gallery, row.start)
 }
 
 pub fn without_pins(gallery: Gallery) -> Gallery {
