@@ -27,11 +27,8 @@ pub fn ending_at(gallery: Gallery, stop: Stop) -> Ending {
   // Any route that's shown so, even one that's only being tried, would have the same total and the
   // same tiles in that gallery.
   claim every shown: Route {
-    if result == :as_if_last
-        and is_route(gallery, shown, stop)
-        and place(gallery, shown.rows) returns here
-        and place(alone, shown.rows) returns there {
-      is_route(alone, shown, stop) and here == there
+    if result == :as_if_last and is_route(gallery, shown, stop) {
+      is_route(alone, shown, stop) and place(alone, shown.rows) == place(gallery, shown.rows)
     }
   } by {
     tiles_are_the_same_alone(gallery, stop, shown.rows)

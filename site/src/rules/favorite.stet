@@ -4,7 +4,7 @@ import ./pins
 import ./route { Route, is_layout, is_route, total_score }
 import ./row { Row, Stop, height }
 import ./runs { runs_fit }
-import ./search { best_route }
+import ./search { are_routes, best_route }
 
 // The picture's row and height on the best route to one stop.
 pub data Sighting { stop: Stop, row: Row, height: Int }
@@ -33,12 +33,6 @@ pub fn history(gallery: Gallery, routes: [Route?], index: Int) -> List<Sighting>
     row = try route.row_of(index)
     Sighting { stop: route.end(), row, height: height(gallery, row) }
   })
-}
-
-pub spec fn are_routes(gallery: Gallery, routes: [Route?]) -> Bool {
-  every stop, found in routes {
-    if found is some(kept) { is_route(gallery, kept, stop) }
-  }
 }
 
 // The last time that the picture changed rows. `cost` is the best total that keeps the earlier row.

@@ -13,6 +13,8 @@ pub data Layout { route: Route = Route {}, tiles: List<Tile> = [] }
 
 // The page's result, with all of its rules in one place.
 pub fn best(gallery: Gallery) -> Layout? {
+  claim never panics
+  claim terminates
   claim if result is some(layout) { shows_all(gallery, layout) }
 
   // There's a result whenever the pins can be honored, and no layout that honors them scores lower.
@@ -52,6 +54,8 @@ pub fn best(gallery: Gallery) -> Layout? {
 }
 
 pub fn simple(gallery: Gallery) -> Layout? {
+  claim never panics
+  claim terminates
   claim if result is some(layout) { shows_all(gallery, layout) }
   claim if result is some(layout) { is_rightly_scored(gallery, layout) }
   claim (result is not none) == runs_fit(gallery)
@@ -89,7 +93,7 @@ pub spec fn is_rightly_scored(gallery: Gallery, layout: Layout) -> Bool {
 }
 
 // The route may stop short of the last picture.
-pub fn of(gallery: Gallery, route: Route) -> Layout {
+pub inline fn of(gallery: Gallery, route: Route) -> Layout {
   Layout { route, tiles: place(gallery, route.rows) }
 }
 

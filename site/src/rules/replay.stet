@@ -11,6 +11,9 @@ pub data Step { end: Stop, attempt: Int? = none }
 pub data Replay { routes: List<Route?>, tried: List<List<Attempt>>, steps: List<Step> }
 
 pub fn Replay.new(gallery: Gallery) -> Replay {
+  claim never panics
+  claim terminates
+
   routes = best_routes(gallery)
   tried = List.filled_by(routes.size, end => attempts(gallery, routes, end))
   var steps = List<Step>()

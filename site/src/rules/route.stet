@@ -1,10 +1,10 @@
 // A route is a choice of row breaks. This file says which routes count, and what each one scores.
 import ./gallery { Gallery }
-import ./row { Row, Stop, is_allowed, score }
+import ./row { Row, Stop, is_allowed, max_score, score }
 
 pub data Route { rows: List<Row> = [], total: Int = 0 }
 
-pub fn Route.add(edit self, next: Row, next_score: Int) {
+pub inline fn Route.add(edit self, next: Row, next_score: Int) {
   @rows.push(next)
   @total += next_score
 }
@@ -19,6 +19,8 @@ pub spec fn is_layout(gallery: Gallery, rows: [Row], count: Int) -> Bool {
 }
 
 pub spec fn total_score(gallery: Gallery, rows: [Row]) -> Int {
+  claim 0 <= result <= rows.size * max_score
+
   if rows.size == 0 { return 0 }
   last = rows[rows.size - 1]
   total_score(gallery, rows[..rows.size - 1])
@@ -64,5 +66,15 @@ pub proof fn some_row_has(gallery: Gallery, rows: [Row], count: Int, index: Int)
 
   if rows.last() is some(last) and index < last.start {
     some_row_has(gallery, rows[..rows.size - 1], last.start, index)
+  }
+}
+
+// So a total is far from overflowing.
+pub proof fn rows_are_few(gallery: Gallery, rows: [Row], count: Int) {
+  about is_layout(gallery, rows, count)
+  claim if is_layout(gallery, rows, count) { rows.size <= count <= gallery.pictures.size }
+
+  if is_layout(gallery, rows, count) and rows.last() is some(last) {
+    rows_are_few(gallery, rows[..rows.size - 1], last.start)
   }
 }

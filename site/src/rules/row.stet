@@ -4,6 +4,9 @@ import ./shape { max_elongation, square }
 
 pub const max_total_aspect = max_pictures * max_elongation * square
 
+// No stretch is over 20,000,000 percent.
+pub const max_score = 20_000_000 * 20_000_000
+
 // A place between two pictures, named by how many pictures come before it.
 pub type Stop = Int where 0 <= it <= max_pictures
 
@@ -54,6 +57,7 @@ pub fn scale(gallery: Gallery, row: Row) -> Scale {
 
 pub fn height(gallery: Gallery, row: Row) -> Int {
   require row.end <= gallery.pictures.size
+  claim 0 <= result <= 200_000
 
   scale(gallery, row).apply(square)
 }
@@ -96,6 +100,7 @@ pub fn stretch(actual: Int, preferred: Int) -> Int {
 // The stretch is squared, so that one bad row costs more than several that are a little off.
 pub fn score(gallery: Gallery, row: Row) -> Int {
   require row.end <= gallery.pictures.size
+  claim 0 <= result <= max_score
 
   percent = stretch(height(gallery, row), gallery.row_height)
   percent * percent

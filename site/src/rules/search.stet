@@ -90,6 +90,7 @@ pub fn best_routes(gallery: Gallery) -> List<Route?> {
 // Tries each allowed row that ends at `end` and starts where a route has got to, shortest first.
 pub fn attempts(gallery: Gallery, routes: [Route?], end: Stop) -> List<Attempt> {
   require end <= routes.size and end <= gallery.pictures.size
+  proved require are_routes(gallery, routes)
   claim every attempt in result {
     attempt.row.end == end
       and is_allowed(gallery, attempt.row)
@@ -123,7 +124,7 @@ pub fn attempts(gallery: Gallery, routes: [Route?], end: Stop) -> List<Attempt> 
 // Of attempts that tie, the first is kept.
 pub fn winner(tried: [Attempt]) -> Attempt? { tried.min_by(attempt => attempt.total) }
 
-pub fn Attempt.route(self, routes: [Route?]) -> Route {
+pub inline fn Attempt.route(self, routes: [Route?]) -> Route {
   var route = routes[@row.start] else panic("a row is only tried from a stop that has a route")
   route.add(@row, @score)
   route
@@ -131,10 +132,7 @@ pub fn Attempt.route(self, routes: [Route?]) -> Route {
 
 fn best_route_to(gallery: Gallery, routes: [Route?], end: Stop) -> Route? {
   require end == routes.size and 1 <= end <= gallery.pictures.size
-  proved require every stop, found in routes {
-    if found is some(best) { is_route(gallery, best, stop) }
-  }
-
+  proved require are_routes(gallery, routes)
   claim if result is some(best) { is_route(gallery, best, end) }
   claim every start in 0..end { beats(gallery, result, routes[start], Row { start, end }) }
 
@@ -143,4 +141,11 @@ fn best_route_to(gallery: Gallery, routes: [Route?], end: Stop) -> Route? {
 
 pub spec fn keeps_no_pairs(gallery: Gallery) -> Bool {
   every picture in gallery.pictures { picture.pin != :together }
+}
+
+// Whether each of these is a route to its own stop.
+pub spec fn are_routes(gallery: Gallery, routes: [Route?]) -> Bool {
+  every stop, found in routes {
+    if found is some(kept) { is_route(gallery, kept, stop) }
+  }
 }

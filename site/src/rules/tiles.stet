@@ -1,5 +1,5 @@
 // Turns rows into whole pixels: where each picture goes, and its size.
-import ./gallery { Gallery, Pin }
+import ./gallery { Gallery, Pin, max_pictures }
 import ./route { is_layout, some_row_has }
 import ./row {
   Row, Scale, falls_short, height, is_allowed, scale, aspect_before, max_total_aspect, room,
@@ -13,7 +13,7 @@ part proofs/tiles
 pub data Tile { row: Int, x: Int, y: Int, width: Int, height: Int }
 
 pub fn Tile.right(self) -> Int { @x + @width }
-pub fn Tile.bottom(self) -> Int { @y + @height }
+pub inline fn Tile.bottom(self) -> Int { @y + @height }
 
 // Whether moving each side by at most a pixel would give the tile exactly this shape.
 pub spec fn is_uncropped(tile: Tile, shape: Shape) -> Bool {
@@ -58,6 +58,9 @@ pub spec fn ends_well(gallery: Gallery, tile: Tile, count: Int) -> Bool {
 
 // Gives a tile to each picture that the rows hold, in the pictures' order.
 pub fn place(gallery: Gallery, rows: [Row]) -> List<Tile> {
+  require rows.size <= max_pictures and every row in rows { is_allowed(gallery, row) }
+  claim never panics
+
   spec count = rows.last()?.end else 0
   spec is_valid = is_layout(gallery, rows, count)
   claim if is_valid { result.size == count and are_placed(gallery, result) }
@@ -77,6 +80,11 @@ pub fn place(gallery: Gallery, rows: [Row]) -> List<Tile> {
     invariant if is_valid and number > 0 { tiles[tiles.size - 1].row == number - 1 }
     invariant if is_valid {
       every i in 0..number { is_drawn(gallery, rows[i], i, tiles) }
+    }
+
+    // This is far from overflowing.
+    invariant every tile in tiles {
+      0 <= tile.y and 0 <= tile.height and tile.y + tile.height <= number * 1_000_000
     }
 
     top = if tiles.last() is some(above) { above.bottom() + gallery.gap } else { 0 }

@@ -69,10 +69,8 @@ proof fn tiles_are_the_same_alone(gallery: Gallery, stop: Stop, rows: [Row]) {
 
   spec alone = first_pictures(gallery, stop)
   claim is_layout(alone, rows, stop) and total_score(alone, rows) == total_score(gallery, rows)
-  claim if place(gallery, rows) returns here and place(alone, rows) returns there { here == there }
+  claim place(alone, rows) == place(gallery, rows)
 
   rows_are_the_same_alone(gallery, stop, rows, stop)
-  if place(gallery, rows) returns here and place(alone, rows) returns there {
-    rows_decide_tiles(gallery, alone, rows, stop, here, there)
-  }
+  rows_decide_tiles(gallery, alone, rows, stop, place(gallery, rows), place(alone, rows))
 }
