@@ -14,6 +14,10 @@ pub fn Replay.new(gallery: Gallery) -> Replay {
   claim never panics
   claim terminates
 
+  // What's replayed is the search that gave the result.
+  claim result.routes == best_routes(gallery) and result.tried.size == gallery.pictures.size + 1
+  claim every end, rows in result.tried { rows == attempts(gallery, result.routes, end) }
+
   routes = best_routes(gallery)
   tried = List.filled_by(routes.size, end => attempts(gallery, routes, end))
   var steps = List<Step>()

@@ -1,8 +1,9 @@
 import ./greedy { fill_as_you_go }
-import ./helpers { Sketch, gallery_of }
+import ./helpers { Shoot, Sketch, drawn_gallery, gallery_of }
 import ./layout
+import ./model { plain_row }
 import ./progress { cut_short }
-import ./row { score }
+import ./row { Row, score }
 import ./search { best_route }
 
 fn squares(count: Int) -> Gallery { gallery_of(List.filled(count, (1, 1))) }
@@ -44,4 +45,39 @@ test "the steps end at the result, and each can be drawn both ways" (sketch: Ske
   }
 
   if replay.steps.last() is some(last) { expect replay.frame(last).route == best_route(gallery) }
+}
+
+test "the steps try each row that the model allows, and keep the first with the lowest total" (
+  shoot: Shoot,
+  seed: Int,
+) {
+  gallery = drawn_gallery(shoot, seed, 14)
+  replay = Replay(gallery)
+  var lowest: List<Int?> = [0], expected = List<Step>()
+  for end in 1..=gallery.pictures.size {
+    var leader: Attempt? = none, count = 0
+    for start in reverse 0..end {
+      before = lowest[start] else continue
+      plain = plain_row(gallery, start, end) else continue
+      attempt = Attempt { row: Row { start, end }, score: plain.score, total: before + plain.score }
+      if attempt.total < (leader?.total else Int.max_value()) { leader = attempt }
+      step = Step { end, attempt: count }
+      frame = replay.frame(step)
+      expect frame.trying == attempt and frame.leader == leader and frame.tried.size == count + 1
+      expect frame.route.rows.last() == attempt.row and frame.route.total == attempt.total
+      expected.push(step)
+      count += 1
+    }
+
+    choice = replay.frame(Step { end })
+    expect choice.leader == leader
+    if leader is some(kept) {
+      expect choice.route.rows.last() == kept.row and choice.route.total == kept.total
+    }
+
+    expected.push(Step { end })
+    lowest.push(leader?.total)
+  }
+
+  expect replay.steps == expected
 }

@@ -3,6 +3,7 @@ import csv
 import fields
 import ./gallery { Gallery }
 import ./layout { Layout }
+import ./tiles { Tile }
 
 // Its number and its row count from 1, as they do on the page.
 pub data PictureSize {
@@ -19,6 +20,19 @@ pub data PictureSize {
 pub PictureSize is fields.Fields
 
 pub fn list(gallery: Gallery, layout: Layout) -> List<PictureSize> {
+  claim result.size == layout.tiles.size
+  claim every index, size in result {
+    size.number == index + 1
+      and size.name == gallery.pictures[index].name
+      and layout.tiles[index] == Tile {
+        row: size.row - 1,
+        x: size.left,
+        y: size.top,
+        width: size.width,
+        height: size.height,
+      }
+  }
+
   List.filled_by(layout.tiles.size, index => {
     (picture, tile) = (gallery.pictures[index], layout.tiles[index])
     PictureSize {

@@ -1,5 +1,9 @@
-import test_tabs { css, role }
-import ../driver { cells, enter, open_with }
+import json
+import test_tabs { css, open_blank_tab, role }
+import ../driver { cells, enter, margins, open_with, totals }
+import ../rules/gallery { Gallery }
+import ../rules/helpers { drawn_gallery }
+import ../rules/model { best_rows, filled_rows }
 
 with test_tabs
 
@@ -41,4 +45,51 @@ test "the download is in the pictures' order, however the table is sorted" {
     "3,,1,183,183,417,0",
     "4,Bay,2,600,200,0,193",
   ]
+}
+
+// Each picture's number, width, height, row, left and top. The table only draws the lines in view.
+fn scroll_through_sizes(tab: test_tabs.BrowserTab) -> List<List<Int>> {
+  var lines = List<List<Int>>()
+  for _ in 0..10 {
+    for line in cells(tab, "sizes", 8) {
+      figures = line.split('|').list().filter_map(cell => cell.trim().to_int())
+      if not lines.has(figures) { lines.push(figures) }
+    }
+
+    tab.scroll_by(css("#sizes"), 0.0, 400.0)
+  }
+
+  lines
+}
+
+// The page runs as JavaScript, and the sums behind a real gallery pass 32 bits by far.
+test "a hundred pictures of real sizes are listed in the model's rows, which fill the width" {
+  set_time_limit(120s)
+  gallery = Gallery { ..drawn_gallery(:cameras, 16, 100), fills_last_row: true }
+  expect gallery.pictures.size == 100 and gallery.pictures.any(it => it.pin != :free)
+  best = best_rows(gallery) else panic("it has a layout")
+  simple = filled_rows(gallery) else panic("it has a layout")
+  tab = open_blank_tab()
+  tab.store(:local, "gallery", json.encode(gallery))
+  tab.visit("/")
+  expect totals(tab) == [best, simple].map(rows => model.total(rows).with_commas())
+  for (side, rows) in [("best", best), ("simple", simple)] {
+    expect margins(tab, side) == rows.map(row => "{row.height} px {row.score.with_commas()}")
+  }
+
+  listed = scroll_through_sizes(tab)
+  expect listed.size == 100
+  var top = 0
+  for number, row in best {
+    var left = 0
+    for index in row.start..row.end {
+      (width, shape) = (listed[index][1], gallery.pictures[index].shape)
+      expect listed[index] == [index + 1, width, row.height, number + 1, left, top]
+      expect (width * shape.height - row.height * shape.width).abs() <= shape.width + shape.height
+      left += width + gallery.gap
+    }
+
+    expect left - gallery.gap == gallery.width
+    top += row.height + gallery.gap
+  }
 }
