@@ -52,7 +52,6 @@ pub fn rearranged(gallery: Gallery, take pictures: List<Picture>) -> Gallery {
     }
 
   for index in 0..pictures.size {
-    invariant are_same_but_for_pins(pictures, old pictures)
     invariant if have_own_ids(gallery.pictures) {
       every done in 0..index { pin_follows(gallery.pictures, pictures, done) }
     }

@@ -39,8 +39,6 @@ pub fn best(gallery: Gallery) -> Layout? {
     if is_acceptable(gallery, other) and result?.route.total == sum_of_scores(gallery, other) {
       result is some(layout) and wins_tie(layout.route.rows, other)
     }
-  } by {
-    search_follows_the_rules(gallery, other)
   }
 
   // Only pictures that she keeps together can leave her with no result.

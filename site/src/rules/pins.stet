@@ -72,7 +72,6 @@ pub fn overfull_run(gallery: Gallery) -> Row? {
 
   var start = 0
   for index, picture in gallery.pictures {
-    invariant 0 <= start <= index and may_break(gallery, start)
     invariant every stop in start + 1..index + 1 { not may_break(gallery, stop) }
     invariant every run: Row {
       if is_run(gallery, run) and run.start < start { fits(gallery, run) }

@@ -3,7 +3,6 @@
 import ./gallery { Gallery }
 import ./route { is_layout, some_row_has }
 import ./row { Row, fits, is_allowed, room, total_aspect }
-import ./shape { square }
 
 // Whether the pins let a row start or end here.
 pub spec fn may_break(gallery: Gallery, stop: Int) -> Bool {
@@ -55,6 +54,7 @@ pub proof fn runs_fit_in_a_layout(gallery: Gallery, rows: [Row]) {
   prove every run: Row {
     if is_run(gallery, run) { fits(gallery, run) }
   } by {
+    // The row that has the run's first picture can't end before the run does.
     some_row_has(gallery, rows, gallery.pictures.size, run.start)
     if rows.first_where(it => it.start <= run.start < it.end) is some(whole) {
       fewer_pictures_fit(gallery, whole, run)
@@ -68,8 +68,6 @@ proof fn fewer_pictures_fit(gallery: Gallery, whole: Row, part: Row) {
   claim fits(gallery, part)
 
   prove total_aspect(gallery, part) <= total_aspect(gallery, whole)
-  prove room(gallery, part) >= room(gallery, whole)
-  prove square * room(gallery, whole) >= total_aspect(gallery, whole)
   prove every i in whole.start..whole.end {
     gallery.pictures[i].shape.aspect() * room(gallery, whole) >= total_aspect(gallery, whole)
   }

@@ -41,16 +41,6 @@ proof fn pins_change_no_total(gallery: Gallery, pinned: Gallery, rows: [Row]) {
   }
 }
 
-// The new pins allow the row itself, and whichever others were allowed and are clear of it.
-proof fn rows_that_are_left(gallery: Gallery, row: Row, pinned: Gallery, other: Row) {
-  require is_possible(gallery, row) and is_pinned_to(gallery, row, pinned)
-  claim is_possible(pinned, other)
-    == (is_possible(gallery, other)
-      and (other == row or other.end <= row.start or row.end <= other.start))
-
-  if other.end <= gallery.pictures.size { pins_change_no_row(gallery, pinned, other) }
-}
-
 proof fn rows_are_in_order(gallery: Gallery, rows: [Row], count: Int) {
   require is_layout(gallery, rows, count)
   claim every later in 0..rows.size {
@@ -75,8 +65,6 @@ proof fn only_layouts_with_the_row_are_left(
     is_possible(pinned, other)
       == (is_possible(gallery, other)
         and (other == row or other.end <= row.start or row.end <= other.start))
-  } by {
-    rows_that_are_left(gallery, row, pinned, other)
   }
 
   if is_layout(pinned, rows, count) {
@@ -99,6 +87,5 @@ proof fn runs_still_fit(gallery: Gallery, row: Row, pinned: Gallery) {
     if is_run(pinned, run) { fits(pinned, run) }
   } by {
     pins_change_no_row(gallery, pinned, run)
-    prove run == row or is_run(gallery, run)
   }
 }

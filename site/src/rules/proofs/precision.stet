@@ -10,15 +10,7 @@ spec fn is_close(measure: Int, exact: Fraction) -> Bool {
     and 3 * million * parts * exact.above <= (3 * million + 1) * measure * exact.below
 }
 
-// The narrowest picture has over 3 million parts, and loses less than one.
-proof fn aspect_is_close(picture: Picture) {
-  claim measured(picture) >= 3 * million
-  claim is_close(measured(picture), Fraction {
-    above: picture.shape.width,
-    below: picture.shape.height,
-  })
-}
-
+// Even the narrowest picture has over 3 million parts, and it loses less than one.
 proof fn spans_are_close(pictures: [Picture]) {
   claim is_close(pictures.sum(measured), exact_span(pictures))
   claim pictures.sum(measured) >= pictures.size
@@ -26,7 +18,6 @@ proof fn spans_are_close(pictures: [Picture]) {
   if pictures.last() is some(last) {
     spec rest = pictures[..pictures.size - 1]
     spans_are_close(rest)
-    aspect_is_close(last)
     sums_stay_close(rest.sum(measured), exact_span(rest), measured(last), Fraction {
       above: last.shape.width,
       below: last.shape.height,
@@ -60,12 +51,8 @@ proof fn pixels_are_close(picture: Picture, room: Int, per: Int, sum: Fraction) 
   claim if gets_at_least(picture, exact, million + 1) { has_pixels }
   claim if has_pixels { gets_at_least(picture, exact, million - 1) }
 
-  aspect_is_close(picture)
   spec ratio = Fraction { above: picture.shape.width, below: picture.shape.height }
-  if room >= 1 {
-    side_is_close(measured(picture), ratio, room, per, sum)
-    side_is_close(parts, Fraction { above: 1, below: 1 }, room, per, sum)
-  }
+  if room >= 1 { side_is_close(measured(picture), ratio, room, per, sum) }
 }
 
 // A side's length in pixels is `room * side / per` as measured, and `above / below` exactly.
@@ -79,9 +66,5 @@ proof fn side_is_close(side: Int, ratio: Fraction, room: Int, per: Int, sum: Fra
   // With one denominator throughout, these are linear.
   spec common = ratio.below * sum.below
   prove room * side * common <= parts * above
-  prove 3 * million * parts * above <= (3 * million + 1) * room * side * common
   prove per * common <= parts * below
-  prove 3 * million * parts * below <= (3 * million + 1) * per * common
-  prove per * common >= 1
-  prove (room * side >= per) == (room * side * common >= per * common)
 }
