@@ -66,10 +66,8 @@ pub fn simple(gallery: Gallery) -> Layout? {
 
 // The page shows both layouts, or else names pictures that won't fit. It's never left with neither.
 pub proof fn there_are_two_layouts_or_a_reason(gallery: Gallery) {
-  claim if best(gallery) returns searched and simple(gallery) returns filled {
-    (searched is none) == (filled is none)
-      and (searched is none) == (overfull_run(gallery) is not none)
-  }
+  claim (best(gallery) is none) == (simple(gallery) is none)
+  claim (best(gallery) is none) == (overfull_run(gallery) is not none)
 }
 
 // Whether every picture has a tile that keeps the rules, in the row that was scored for it.

@@ -10,8 +10,7 @@ part proofs/pins
 // Sets the pin between this picture and the next.
 pub fn with_pin(gallery: Gallery, index: Int, pin: Pin) -> Gallery {
   require 0 <= index < gallery.pictures.size - 1
-  claim result == Gallery { ..gallery, pictures: result.pictures }
-  claim are_same_but_for_pins(result.pictures, gallery.pictures)
+  claim differs_only_in_pins(gallery, result)
   claim every i, picture in result.pictures {
     picture.pin == if i == index { pin } else { gallery.pictures[i].pin }
   }
@@ -48,14 +47,8 @@ pub fn with_row(gallery: Gallery, row: Row) -> Gallery {
   pinned
 }
 
-// Whether the row is allowed, and doesn't start between a pair that's kept together.
-pub spec fn is_possible(gallery: Gallery, row: Row) -> Bool {
-  is_allowed(gallery, row) and may_break(gallery, row.start)
-}
-
 pub fn without_pins(gallery: Gallery) -> Gallery {
-  claim result == Gallery { ..gallery, pictures: result.pictures }
-  claim are_same_but_for_pins(result.pictures, gallery.pictures)
+  claim differs_only_in_pins(gallery, result)
   claim every picture in result.pictures { picture.pin == :free }
 
   var cleared = gallery
@@ -67,6 +60,7 @@ pub fn count(gallery: Gallery) -> Int { gallery.pictures.count(picture => pictur
 
 // The first run of pictures that are kept together and can't fit in one row.
 pub fn overfull_run(gallery: Gallery) -> Row? {
+  claim never panics
   claim (result is none) == runs_fit(gallery)
   claim if result is some(run) { is_run(gallery, run) and not fits(gallery, run) }
 
@@ -84,4 +78,28 @@ pub fn overfull_run(gallery: Gallery) -> Row? {
   }
 
   none
+}
+
+pub spec fn differs_only_in_pins(gallery: Gallery, pinned: Gallery) -> Bool {
+  pinned == Gallery { ..gallery, pictures: pinned.pictures }
+    and are_same_but_for_pins(pinned.pictures, gallery.pictures)
+}
+
+// Whether the row is kept together, with a break on each side, and the other pins are as they were.
+pub spec fn is_pinned_to(gallery: Gallery, row: Row, pinned: Gallery) -> Bool {
+  differs_only_in_pins(gallery, pinned) and every index, picture in pinned.pictures {
+    picture.pin
+      == if index + 1 == row.start or (index + 1 == row.end and row.end < gallery.pictures.size) {
+        Pin.apart
+      } else if row.start <= index < row.end - 1 {
+        Pin.together
+      } else {
+        gallery.pictures[index].pin
+      }
+  }
+}
+
+// Whether the row is allowed, and doesn't start between a pair that's kept together.
+pub spec fn is_possible(gallery: Gallery, row: Row) -> Bool {
+  is_allowed(gallery, row) and may_break(gallery, row.start)
 }

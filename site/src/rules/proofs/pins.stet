@@ -1,24 +1,6 @@
 // Why pinning a row leaves just the layouts that have it.
 part of pins
 
-spec fn differs_only_in_pins(gallery: Gallery, pinned: Gallery) -> Bool {
-  pinned == Gallery { ..gallery, pictures: pinned.pictures }
-    and are_same_but_for_pins(pinned.pictures, gallery.pictures)
-}
-
-spec fn is_pinned_to(gallery: Gallery, row: Row, pinned: Gallery) -> Bool {
-  differs_only_in_pins(gallery, pinned) and every index, picture in pinned.pictures {
-    picture.pin
-      == if index + 1 == row.start or (index + 1 == row.end and row.end < gallery.pictures.size) {
-        Pin.apart
-      } else if row.start <= index < row.end - 1 {
-        Pin.together
-      } else {
-        gallery.pictures[index].pin
-      }
-  }
-}
-
 proof fn pins_change_no_row(gallery: Gallery, pinned: Gallery, row: Row) {
   require differs_only_in_pins(gallery, pinned) and row.end <= gallery.pictures.size
   claim fits(pinned, row) == fits(gallery, row) and score(pinned, row) == score(gallery, row)

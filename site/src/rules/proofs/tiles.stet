@@ -27,10 +27,10 @@ proof fn rounding_keeps_shape(row_scale: Scale, before: Int, shape: Shape, wide:
   claim (wide - 1) * shape.height <= (tall + 1) * shape.width
   claim (tall - 1) * shape.width <= (wide + 1) * shape.height
 
-  // These are the two errors of rounding, each multiplied by `per`. First the width's,
+  // This is the width's error of rounding, multiplied by `per`.
   prove (wide - 1) * per < aspect * pixels < (wide + 1) * per
 
-  // and then the height's.
+  // And this is the height's.
   prove (2 * tall - 1) * per <= 2 * square * pixels < (2 * tall + 1) * per
   not_too_wide(shape.width, shape.height, aspect, pixels, per, wide, tall)
   not_too_tall(shape.width, shape.height, aspect, pixels, per, wide, tall)
