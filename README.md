@@ -10,6 +10,12 @@ server. The gallery is saved in the browser.
     stet test           # runs the tests
     stet prove          # proves the claims
 
+**An open question.** Is a millionth close enough? A picture's width over its height is measured in
+whole 72,072,000ths, rounded down. That's exact for the usual proportions, but not for 4032×3025. So
+a row whose exact height is 578.4999987 px is drawn and scored at 579, and a sliver that would get
+exactly one pixel can be refused. The error is proved to be that small. Having none would take
+exact fractions, with numbers of any size, which would slow the search.
+
 ## Using it
 
 1. **Enter pictures** by their proportions, as in `Heron 2:3, 16:9, 6000x4000, 1.85`, or choose
@@ -27,13 +33,15 @@ server. The gallery is saved in the browser.
 - **The score.** A row's stretch is the percentage by which the larger of its height and the
   preferred height exceeds the smaller, to the nearest whole number. Its score is that squared. So
   half the height is as bad as double. Of routes that tie, the one with the shortest last row wins.
+  If that's the same, the row before it decides, and so on up.
 - **The last row** fills the width too, unless *Stretch the last row* is off. Then one that would be
   too tall stays at the preferred height, falls short of the edge, and scores 0.
 - **Fill as you go** adds pictures to a row until one more would make its score worse. It honors the
   same pins.
 - **A row has to fit,** which means that before rounding each of its pictures gets at least a pixel
   each way. If pictures that are kept together don't, the page names them and shows no layout.
-- **A pin belongs to two neighbors,** and goes if either is removed or they're moved apart.
+- **A pin belongs to two neighbors,** and goes if either is removed or they're moved apart. It stays
+  if they swap places.
 - **Limits.** A gallery has up to 100 pictures, each no longer than 20:1 either way. The page is 200
   to 8000 px wide, the preferred height is 40 to 2000, and the gap is up to 100.
 
@@ -49,10 +57,10 @@ server. The gallery is saved in the browser.
 
 ## The rules
 
-These are **proved** of the finished layouts, for every gallery within those limits. The claims are
-in [layout.stet](site/src/rules/layout.stet), in terms that
-[tiles.stet](site/src/rules/tiles.stet) and [route.stet](site/src/rules/route.stet) define. They
-cover calls that return, and that none panics is only tested.
+### The finished layouts
+
+These are **proved** for every gallery within those limits, and so is that working out either layout
+always ends, without a panic. The claims are in [layout.stet](site/src/rules/layout.stet).
 
 - **Pictures keep their order.** Each has one place, which is one gap to the right of the picture
   before it, or else at the start of the next row.
@@ -61,40 +69,93 @@ cover calls that return, and that none panics is only tested.
 - **Every justified row, with its gaps, fills the width to the exact pixel.** A last row that isn't
   stretched has the preferred height, and never overflows.
 - **Pins are honored.** A forced break starts a new row, and a kept pair is side by side.
-- **The best route has the lowest total score** of all layouts whose rows fit and honor the pins.
-  There's a result whenever there's such a layout, and always if no pair is kept together.
+- **The total is the sum of the rows' scores,** at the heights that they're drawn at.
 
-The first four hold for fill-as-you-go too.
+Those five hold for both layouts.
 
-These are **proved** of the steps, in the same terms. That the page shows what those functions
-return, with the right words, is only tested.
+- **The best route has the lowest total score** of all layouts whose rows fit and honor the pins. Of
+  those that tie, it's the one described above. There's a result whenever there's such a layout, and
+  always if no pair is kept together.
+- **Fill as you go finds a layout just when the search does.** When neither does, there's a run of
+  pictures to name, which are kept together and don't fit in a row.
+- **Fill as you go breaks where it should.** Nothing that a row took made its score worse, and the
+  next picture, with any that are kept with it, would have made it worse or wasn't allowed
+  ([greedy.stet](site/src/rules/greedy.stet)).
 
-- **"If picture N were the last" is true of a route that the search has kept.** It's a best layout
-  for a gallery of just those pictures, with the same row heights and total
-  ([ending.stet](site/src/rules/ending.stet)). That it's the very one that such a gallery gets, even
-  when several tie, is only tested.
+Which layouts count, and each row's height and score, are written out in
+[meaning.stet](site/src/rules/meaning.stet), which shares no code with the search. The search's own
+versions are proved to agree with it. Both go by proportions as they're measured, and
+[precision.stet](site/src/rules/precision.stet) proves how close that is to the exact ones:
+
+- **A stretched row's height is the nearest pixel** to its exact height, or to one that's at most a
+  millionth greater. A last row is judged too tall to stretch within the same margin.
+- **A row fits** if each picture would get 1.000001 px each way, and only if each would get
+  0.999999.
+
+So the total is the lowest by measured proportions. That exact ones give the same breaks is only
+tested, and can be false for a gallery with a row inside those margins.
+
+### The steps and the favorite
+
+These are **proved** of the functions behind them. That the replay is worked out without a panic is
+proved too. The other claims here and under *Editing* cover the calls that return.
+
+- **"If picture N were the last" is true.** Under it, a route that the search has kept is the very
+  one that a gallery of just those pictures gets, even when several tie. That route, or one that's
+  being tried, has the same total and the same tiles there
+  ([ending.stet](site/src/rules/ending.stet)).
+- **The replay has the search's own routes,** and tries every allowed row that starts where a route
+  has got to ([replay.stet](site/src/rules/replay.stet)). If the gallery has a layout, a stop lacks
+  a route only when it's between a kept pair ([search.stet](site/src/rules/search.stet)).
 - **Fill as you go's total counts its finished rows, and no others.** When it has no unfinished row,
   the route that the search keeps for that picture never has a higher total
   ([progress.stet](site/src/rules/progress.stet)).
+- **The cost of keeping the favorite's earlier row** is the lowest total of the layouts that honor
+  the pins and have that row, and there always is one. It's the row before the last change in the
+  favorite's history ([favorite.stet](site/src/rules/favorite.stet)). Each entry in that history is
+  its row and height on a kept route. That none is missing or out of order is only tested.
+- **The list of sizes has one line for each picture,** in order, with its name and its tile's
+  figures ([sizes.stet](site/src/rules/sizes.stet)).
 
-These are **only tested:**
+### Editing
 
-- That the score, the test of whether a row fits, and the pins' effect on which rows may be tried
-  are as described above. The proof of the lowest total shares those with the code, so the search is
-  also compared with a separate model that tries every set of breaks.
-- Where fill-as-you-go breaks, and that it finds a layout whenever the search does.
-- The replay's steps, the captions, the favorite's history and the pins that are offered. Those
-  offers are single pins within four places of the favorite.
-- Reading proportions and files, editing, saving and Undo.
+These are **proved** in [editing.stet](site/src/rules/editing.stet) and
+[pins.stet](site/src/rules/pins.stet).
+
+- **A pin goes just when its two pictures are parted.** Through adding, removing and reordering, two
+  pictures that are still neighbors keep the pin between them, and new neighbors have none.
+- **Setting a pin, or clearing them all, changes nothing else.**
+
+The first is for a gallery in which no two pictures share an id, and those edits are proved to keep
+that so. It's only tested of the examples, and isn't checked when a saved gallery is read. The new
+order after a drag comes from extra/sortable, which is trusted to repeat no picture.
+
+### Checked at run time
+
+A gallery's limits are checked wherever it's changed or read from storage, unless the compiler can
+prove them there. A saved gallery that breaks them gives way to the example.
+
+### Only tested
+
+- That the page calls those functions with the right values, and shows what they return with the
+  right words. That includes subtracting the best total from the favorite's cost.
 - All that's drawn and listed. Page tests read back the figures, arcs, tiles and the CSV.
+- The order of the replay's steps, what each one shows, and the captions.
+- The pins that are offered, which are single pins within four places of the favorite.
+- Reading proportions and files, renaming and reshaping, saving and Undo.
+
+[model.tests](site/src/rules/model.tests) is a separate, plain version of the rules. Both layouts'
+breaks, heights and scores are compared with it on galleries of up to 100 pictures, with sides up to
+100,000, and one such gallery is read back from the page. It checks the steps, the favorite and the
+offers on smaller ones.
 
 ## The code
 
-`site/src/rules/` has the rules, with no vars or views. `album.stet` holds the gallery and
-`stepper.stet` the step that's showing. `views/` draws them, and each view's styles and tests are
-beside it.
+`site/src/rules/` has the rules, with no vars or views, and their longer proofs are in its
+`proofs/`. `album.stet` holds the gallery and `stepper.stet` the step that's showing. `views/` draws
+them, and each view's styles and tests are beside it.
 
-It uses Stet's look, data tables, sortable list, undo history, uploads, icons, dialog, menus, toasts,
-tooltips and shortcuts. It leaves out extra/zoomable and extra/panes, because the two layouts are
-meant to be seen whole and at one scale. The filmstrip isn't an extra/sortable list, since its cells
-have to line up with the arcs, so pictures are reordered under *Edit list*.
+It uses Stet's look, data tables, sortable list, undo history, uploads, icons, dialog, menus,
+toasts, tooltips and shortcuts. It leaves out extra/zoomable and extra/panes, because the two
+layouts are meant to be seen whole and at one scale. The filmstrip isn't an extra/sortable list,
+since its cells have to line up with the arcs, so pictures are reordered under *Edit list*.
