@@ -1,6 +1,6 @@
 import json
 import test_tabs { BrowserTab, open_tab }
-import ./driver { tiles }
+import ./driver { add, enter, tiles }
 import ./rules/gallery { Picture }
 import ./rules/shape { Shape }
 
@@ -21,4 +21,63 @@ test "a click in a tab that missed another's save doesn't erase that gallery" {
   tab.click("Make Bay the favorite")
   tab.reload()
   expect tiles(tab, "best") == ["1 Otter"]
+}
+
+// The ways to change the gallery.
+type Control =
+  | typed
+  | measure
+  | slider
+  | switch
+  | pin
+  | favorite
+  | rename
+  | remove
+  | example
+  | undo
+  | redo
+
+fn work(tab: BrowserTab, control: Control) {
+  match control {
+    :typed => add(tab, "Heron 2:3")
+    :measure => enter(tab, "Page width", "700")
+    :slider => tab.type("Row height slider", "300")
+    :switch => tab.click("Stretch the last row")
+    :pin => tab.click("Keep Boats with Keeper")
+    :favorite => tab.click("Make Bay the favorite")
+    :rename => {
+      tab.click("Edit list")
+      enter(tab, "Name of Bay", "Cove")
+      tab.click("Done")
+    }
+    :remove => for button in ["Edit list", "Remove Bay", "Done"] { tab.click(button) }
+    :example => for button in ["Start from…", "Panoramas on a phone"] { tab.click(button) }
+    :undo => tab.click("Undo")
+    :redo => tab.click("Redo")
+  }
+}
+
+fn stored(tab: BrowserTab) -> Gallery? {
+  json.try_decode<Gallery>(try tab.stored(:local, "gallery"))
+}
+
+test "a change is saved just when it's made to the newest gallery, which the tab then shows" {
+  set_time_limit(120s)
+  for control in Control.all {
+    for has_missed in [false, true] {
+      tab = open_tab("/", browser: "{control.name}-{has_missed}")
+      for button in ["Break after Stairs", "Break after Nets", "Undo"] { tab.click(button) }
+      before = stored(tab)
+      if has_missed { miss_a_save(tab, otter()) }
+      work(tab, control)
+      if has_missed {
+        expect stored(tab) == otter() and tiles(tab, "best") == ["1 Otter"]
+        expect tab.is_disabled("Undo") and tab.is_disabled("Redo")
+      } else {
+        expect stored(tab) != before and stored(tab)?.pictures.size == tiles(tab, "best").size
+      }
+
+      tab.close()
+    }
+  }
 }
