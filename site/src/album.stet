@@ -1,6 +1,7 @@
 // The gallery that's being worked on, which is saved in the browser, and its history.
 import storage
 import extra/undo
+import widgets/toasts
 import ./examples { Example }
 import ./rules/gallery { Gallery }
 import ./rules/layout
@@ -19,12 +20,15 @@ pub live favorite = @gallery.pictures.find_where(picture => picture.id == @galle
 pub live can_undo = @history.can_undo()
 pub live can_redo = @history.can_redo()
 
-// Changes that name the same gesture, such as a slider's drag, are undone together.
-pub fn replace(next: Gallery, gesture: Text? = none) {
-  if next == @gallery { return }
-  if gesture is none or gesture != @open_gesture { @history.record(@gallery) }
+// Changes that name the same gesture, such as a slider's drag, are undone together. Returns false
+// if the change wasn't made, because another tab has saved a newer gallery.
+pub fn replace(next: Gallery, gesture: Text? = none) -> ignorable Bool {
+  if next == @gallery { return true }
+  before = copy @gallery
+  if not save(next) { return false }
+  if gesture is none or gesture != @open_gesture { @history.record(before) }
   @open_gesture = gesture
-  @saved.set(next)
+  true
 }
 
 pub fn change(make_change: fn(edit Gallery)) {
@@ -42,14 +46,32 @@ pub fn end_gesture() { @open_gesture = none }
 
 pub fn undo_change() {
   var earlier = copy @gallery
-  if @history.undo(edit earlier) { @saved.set(earlier) }
+  if @history.undo(edit earlier) { _ = save(earlier) }
   end_gesture()
 }
 
 pub fn redo_change() {
   var later = copy @gallery
-  if @history.redo(edit later) { @saved.set(later) }
+  if @history.redo(edit later) { _ = save(later) }
   end_gesture()
+}
+
+// A tab that's frozen doesn't hear what others save. What she then does in it was meant for the
+// gallery that it shows, so that's neither applied to a newer one nor saved over it.
+fn save(next: Gallery) -> Bool {
+  shown = copy @gallery
+  was_newest = @saved.change((edit newest) => {
+    is_same = newest == shown
+    if is_same { newest = copy next }
+    is_same
+  })
+
+  if not was_newest {
+    forget_history()
+    toasts.show("Another tab had changed the gallery. This is how it is now.", kind: :warning)
+  }
+
+  was_newest
 }
 
 // Undo mustn't erase what was done in another tab.

@@ -1,5 +1,5 @@
 import json
-import test_tabs { BrowserTab, open_tab }
+import test_tabs { BrowserTab, css, open_tab }
 import ./driver { add, enter, tiles }
 import ./rules/gallery { Picture }
 import ./rules/shape { Shape }
@@ -80,4 +80,28 @@ test "a change is saved just when it's made to the newest gallery, which the tab
       tab.close()
     }
   }
+}
+
+test "pictures that were typed for an older gallery stay in the field, to be added again" {
+  tab = open_tab("/")
+  miss_a_save(tab, otter())
+  add(tab, "Heron 2:3")
+  expect tab.is_visible("Another tab had changed the gallery. This is how it is now.")
+  tab.click("Add")
+  expect tiles(tab, "best") == ["1 Otter", "2 Heron"]
+}
+
+test "changes that couldn't be saved aren't taken for another tab's" {
+  tab = open_tab("/")
+  tab.click("Break after Stairs")
+  tab.set_storage_full(true)
+  for button in ["Break after Bay", "Break after Nets", "Break after Mast", "Undo"] {
+    tab.click(button)
+  }
+
+  expect tab.count(css("#best .pin")) == 3
+  tab.set_storage_full(false)
+  tab.click("Redo")
+  tab.reload()
+  expect tab.count(css("#best .pin")) == 4
 }

@@ -80,5 +80,4 @@ fn append(entries: [Entry]) -> Bool {
   }
 
   album.replace(next)
-  true
 }

@@ -50,7 +50,7 @@ view Examples() {
 fn start_from(next: Gallery) {
   is_her_own = not album.gallery.pictures.is_empty()
     and Example.all.all(example => example.gallery().pictures != album.gallery.pictures)
+  if not album.replace(next) { return }
   if is_her_own { toasts.show("Undo brings back the gallery that you had.") }
-  album.replace(next)
   stepper.show_result()
 }
