@@ -1,4 +1,4 @@
-import test_tabs { BrowserTab, css, role }
+import test_tabs { BrowserTab, css, role, wait }
 import ../driver { add, enter, margins, open_with, tiles }
 
 with test_tabs
@@ -28,6 +28,15 @@ test "a name that's half typed is kept when the drawer is closed" {
   tab.click("Edit list")
   tab.type("Name of Heron", "Egret")
   tab.click("Done")
+  expect tiles(tab, "best") == ["1 Egret"]
+}
+
+test "a name that's half typed is kept when Escape closes the drawer" {
+  tab = open_with("Heron 2:3")
+  tab.click("Edit list")
+  tab.type("Name of Heron", "Egret")
+  tab.press("escape")
+  wait(1s)
   expect tiles(tab, "best") == ["1 Egret"]
 }
 
