@@ -1,5 +1,5 @@
 import test_tabs { BrowserTab, css, role, wait }
-import ../driver { add, enter, margins, open_with, tiles }
+import ../driver { add, cells, enter, margins, open_with, tiles }
 
 with test_tabs
 
@@ -38,6 +38,45 @@ test "a name that's half typed is kept when Escape closes the drawer" {
   tab.press("escape")
   wait(1s)
   expect tiles(tab, "best") == ["1 Egret"]
+}
+
+type Exit = done | escape | click_outside | swipe
+
+fn leave(tab: BrowserTab, exit: Exit) {
+  match exit {
+    :done => tab.click("Done")
+    :escape => tab.press("escape")
+    :click_outside => {
+      tab.point_at(css("dialog"), -100.0, 100.0)
+      tab.pointer_down()
+      tab.pointer_up()
+    }
+    :swipe => {
+      tab.finger_down(css("dialog"), 20.0, 400.0)
+      tab.finger_move(css("dialog"), 380.0, 400.0)
+      tab.finger_up()
+    }
+  }
+
+  wait(1s)
+}
+
+test "however the drawer is closed, what was typed in it is kept, and the focus goes back" {
+  set_time_limit(120s)
+  tab = open_with("Heron 2:3")
+  for exit in Exit.all {
+    for (field, text, listed) in [
+      ("Name of Heron", "Egret", "1 | Egret | 600 | 900 | 2:3 | 1 | 0 | 0"),
+      ("Proportions of Heron", "3:1", "1 | Heron | 600 | 200 | 3:1 | 1 | 0 | 0"),
+    ] {
+      tab.click("Edit list")
+      tab.type(field, text)
+      leave(tab, exit)
+      expect tab.count(css("dialog")) == 0 and tab.is_focused("Edit list")
+      expect cells(tab, "sizes", 8) == [listed]
+      tab.click("Undo")
+    }
+  }
 }
 
 test "pictures can be put in another order" {
