@@ -13,16 +13,25 @@ import ./proof_sheet { Thumbnail }
 pub view PictureList() {
   var is_open = false
 
+  // A field only reports what was typed when the focus leaves it, and not when it's removed.
+  action close() {
+    skip if running
+
+    Window.focus("done")
+    await next_draw()
+    @is_open = false
+  }
+
   <button class="ghost" on.click={@is_open = true}><Icon name={icons.list}/>"Edit list"</button>
   if @is_open {
-    <dialog.Sheet side={:right} aria-label="Your pictures" on.close={@is_open = false}>
+    <dialog.Sheet side={:right} aria-label="Your pictures" on.close={close()}>
       <div class="drawer">
         <header>
           <h2>{album.gallery.pictures.size.with_noun("picture", "pictures")}</h2>
           <button disabled={album.gallery.pictures.is_empty()} on.click={rearrange([])}>
             "Remove all"
           </button>
-          <button class="primary" autofocus on.click={@is_open = false}>"Done"</button>
+          <button id="done" class="primary" autofocus on.click={close()}>"Done"</button>
         </header>
         <Sortable
           items={album.gallery.pictures}
