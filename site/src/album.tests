@@ -1,5 +1,5 @@
 import json
-import test_tabs { BrowserTab, css, open_tab }
+import test_tabs { BrowserTab, css, open_blank_tab, open_tab }
 import ./driver { add, enter, tiles }
 import ./rules/gallery { Picture }
 import ./rules/shape { Shape }
@@ -104,4 +104,33 @@ test "changes that couldn't be saved aren't taken for another tab's" {
   tab.click("Redo")
   tab.reload()
   expect tab.count(css("#best .pin")) == 4
+}
+
+// Opens the page on a gallery that was saved by hand. Its pictures have these ids, and are called
+// P1, P2 and so on.
+fn open_with_ids(ids: [Int]) -> BrowserTab {
+  pictures =
+    List.filled_by(ids.size, i => Picture { ..otter().pictures[0], id: ids[i], name: "P{i + 1}" })
+  tab = open_blank_tab()
+  tab.store(:local, "gallery", json.encode(Gallery { pictures }))
+  tab.visit("/")
+  tab
+}
+
+fn remove(tab: BrowserTab, place: Int) {
+  tab.click("Edit list")
+  tab.click(css("dialog li:nth-of-type({place}) .fields button"))
+  tab.click("Done")
+}
+
+test "of two saved pictures that share an id, just the one that she chose is removed" {
+  tab = open_with_ids([4, 4, 5])
+  remove(tab, 2)
+  expect tiles(tab, "best") == ["1 P1", "2 P3"]
+}
+
+test "pictures can be added to a saved gallery that has the largest id" {
+  tab = open_with_ids([Int.max_value()])
+  add(tab, "Heron 2:3")
+  expect tiles(tab, "best") == ["1 P1", "2 Heron"]
 }
