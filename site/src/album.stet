@@ -3,6 +3,7 @@ import storage
 import extra/undo
 import widgets/toasts
 import ./examples { Example }
+import ./rules/editing { have_own_ids }
 import ./rules/gallery { Gallery }
 import ./rules/layout
 
@@ -59,6 +60,7 @@ pub fn redo_change() {
 // A tab that's frozen doesn't hear what others save. What she then does in it was meant for the
 // gallery that it shows, so that's neither applied to a newer one nor saved over it.
 fn save(next: Gallery) -> Bool {
+  if not have_own_ids(next.pictures) { panic("no two pictures share an id") }
   shown = copy @gallery
   was_newest = @saved.change((edit newest) => {
     is_same = newest == shown

@@ -4,6 +4,8 @@ import ./gallery { Gallery, Picture, Pin, max_pictures }
 
 // Returns none if they wouldn't all fit.
 pub fn with_entries(gallery: Gallery, entries: [Entry]) -> Gallery? {
+  claim never panics
+
   spec count = gallery.pictures.size
   claim (result is none) == (count + entries.size > max_pictures)
   claim if result is some(after) {
@@ -74,7 +76,7 @@ fn pin_between(gallery: Gallery, one_id: Int, other_id: Int) -> Pin {
 }
 
 // Pins and the favorite follow a picture by its id, so no two may share one.
-pub spec fn have_own_ids(pictures: [Picture]) -> Bool {
+pub fn have_own_ids(pictures: [Picture]) -> Bool {
   every later in 0..pictures.size {
     every earlier in 0..later { pictures[earlier].id != pictures[later].id }
   }
