@@ -3,7 +3,7 @@ import storage
 import extra/undo
 import widgets/toasts
 import ./examples { Example }
-import ./rules/editing { have_own_ids }
+import ./rules/editing { have_own_ids, with_own_ids }
 import ./rules/gallery { Gallery }
 import ./rules/layout
 
@@ -14,7 +14,7 @@ var history = undo.History<Gallery>.new(max_steps: 200)
 // The control that made the latest change, while more from it should share one step of Undo.
 var open_gesture: Text? = none
 
-pub live gallery = @saved.value
+pub live gallery = with_own_ids(@saved.value)
 pub live best = layout.best(@gallery)
 pub live simple = layout.simple(@gallery)
 pub live favorite = @gallery.pictures.find_where(picture => picture.id == @gallery.favorite)
@@ -61,7 +61,7 @@ pub fn redo_change() {
 // gallery that it shows, so that's neither applied to a newer one nor saved over it.
 fn save(next: Gallery) -> Bool {
   if not have_own_ids(next.pictures) { panic("no two pictures share an id") }
-  shown = copy @gallery
+  shown = copy @saved.value
   was_newest = @saved.change((edit newest) => {
     is_same = newest == shown
     if is_same { newest = copy next }

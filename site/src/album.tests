@@ -135,19 +135,9 @@ test "pictures can be added to a saved gallery that has the largest id" {
   expect tiles(tab, "best") == ["1 P1", "2 Heron"]
 }
 
-// With so few to choose from, ids often repeat.
-table SavedId | number: Int {
-  lowest      | Int.min_value()
-  zero        | 0
-  one         | 1
-  highest     | Int.max_value()
-}
-
-test "whatever ids were saved, an edit changes just the picture that it's about" (
-  ids: (SavedId, SavedId, SavedId),
-) {
-  set_time_limit(120s)
-  tab = open_with_ids([ids.0.number, ids.1.number, ids.2.number])
+test "whichever saved ids repeat, an edit changes just the picture that it's about" {
+  (a, b, c) = (Int.max_value(), 0, Int.min_value())
+  tab = open_with_ids(each([a, a, a], [a, a, b], [a, b, a], [b, a, a], [a, b, c]))
   add(tab, "Heron 2:3")
   remove(tab, 2)
   expect tiles(tab, "best") == ["1 P1", "2 P3", "3 Heron"]

@@ -22,13 +22,43 @@ pub fn with_entries(gallery: Gallery, entries: [Entry]) -> Gallery? {
   }
 
   if gallery.pictures.size + entries.size > max_pictures { return none }
-  first_id = (gallery.pictures.map(picture => picture.id).max() else -1) + 1
   var pictures = gallery.pictures
-  for i, entry in entries {
-    pictures.push(Picture { id: first_id + i, name: entry.name, shape: entry.shape })
+  for entry in entries {
+    pictures.push(Picture { id: unused_id(pictures), name: entry.name, shape: entry.shape })
   }
 
   rearranged(gallery, pictures)
+}
+
+// It's the lowest, since a saved gallery may already have the highest that there is.
+fn unused_id(pictures: [Picture]) -> Int {
+  claim every picture in pictures { picture.id != result }
+
+  taken = pictures.map(picture => picture.id).sorted()
+  var id = 0
+  for at, next in taken {
+    invariant 0 <= id <= at and every earlier in 0..at { taken[earlier] != id }
+
+    if next == id { id += 1 }
+  }
+
+  id
+}
+
+// A saved gallery may have been edited by hand. If any of its ids repeat, they're all given afresh.
+pub fn with_own_ids(gallery: Gallery) -> Gallery {
+  claim never panics
+  claim have_own_ids(result.pictures)
+  claim if have_own_ids(gallery.pictures) { result == gallery }
+  claim result == Gallery { ..gallery, pictures: result.pictures, favorite: result.favorite }
+  claim result.pictures.size == gallery.pictures.size and every i, picture in result.pictures {
+    picture == Picture { ..gallery.pictures[i], id: picture.id }
+  }
+
+  if have_own_ids(gallery.pictures) { return gallery }
+  pictures = List.filled_by(gallery.pictures.size, id => Picture { ..gallery.pictures[id], id })
+  favorite = if gallery.favorite is some(id) { gallery.index_of(id) } else { none }
+  Gallery { ..gallery, pictures, favorite }
 }
 
 pub fn without(gallery: Gallery, id: Int) -> Gallery {

@@ -34,9 +34,15 @@ test "a favorite that's removed isn't the favorite any more" {
 test "pictures are added at the end with new ids, up to the limit" {
   entry = Entry { shape: Shape { width: 3, height: 2 } }
   added = with_entries(without(pinned(), 0), [entry, entry])
-  expect added?.pictures.map(it => it.id) == [1, 2, 3, 4, 5]
+  expect added?.pictures.map(it => it.id) == [1, 2, 3, 0, 4]
   expect with_entries(pinned(), List.filled(96, entry)) is not none
   expect with_entries(pinned(), List.filled(97, entry)) is none
+}
+
+test "when ids that repeat are given afresh, the favorite is still the same picture" {
+  var gallery = Gallery { ..pinned(), favorite: 9 }
+  for index, id in [7, 7, 9, 2] { gallery.pictures[index].id = id }
+  expect with_own_ids(gallery) == Gallery { ..pinned(), favorite: 2 }
 }
 
 type Edit = add | remove(u8) | move(from: u8, to: u8) | pin(u8, Pin)
