@@ -15,6 +15,10 @@ test "the words before the proportions are a name" {
   expect read("2026-05-01 3:2, Jetty X 4:5") == ["2026-05-01=3:2", "Jetty X=4:5"]
 }
 
+test "the numbers of a numbered list aren't pictures" {
+  expect read("1. Heron 2:3 2. Otter 3:2") == ["1. Heron=2:3", "2. Otter=3:2"]
+}
+
 test "what can't be a picture is refused, and quoted" {
   expect read("3:2, Heron") fails EntryError.no_proportions("Heron")
   expect read("1,5") fails EntryError.no_proportions("1")
