@@ -34,6 +34,26 @@ test "a shape's label reads back as that shape" (shape: Shape) {
   expect read_entries(shape.label()) == [Entry { shape }]
 }
 
+// None of these is a number with decimals, or two numbers with a sign between them.
+const name_words: List<Text> = [
+  "Heron", "Île", "No.", "2", "14", "2.", "14.", "3...", "1)", "#4", "2nd", "-", "2026-05-01",
+  "f/2.8", "IMG_12.jpg", "v1.2", "Pier:",
+]
+
+test "a list reads back as just the pictures that were written, whatever they're called" (
+  pictures: List<(List<u8>, Shape, u8)>,
+) {
+  var text = "", written = List<Entry>()
+  for (choices, shape, style) in pictures {
+    name = choices.map(choice => name_words[Int(choice) % name_words.size]).join(" ")
+    sign = [":", "x", " × ", " / ", ": "][style % 5]
+    text.add("{name} {shape.width}{sign}{shape.height}{[" ", ", ", ";"][style % 3]}")
+    written.push(Entry { name, shape })
+  }
+
+  expect read_entries(text) == written
+}
+
 test "no text makes it panic" (pieces: List<u8>, noise: Text) {
   alphabet: List<Text> = ["0", "7", "99999", ".", ":", "×", " ", ",", "-", noise]
   _ = read(pieces.map(piece => alphabet[piece % 10]).join("")) catch _ { return }
