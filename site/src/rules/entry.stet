@@ -82,11 +82,16 @@ fn is_numeric(word: Str) -> Bool {
   word.chars.all(char => char.is_digit() or char == '.' or char == '-' or signs.has("{char}"))
 }
 
-// A whole number by itself belongs to a name, as in "Day 2", and so does a date such as 2026-05-01.
+// A whole number by itself belongs to a name, as in "Day 2" or "2. Otter", and so does a date such
+// as 2026-05-01.
 fn looks_like_proportions(word: Str) -> Bool {
   is_numeric(word)
     and word.bytes.any(byte => byte.is_digit())
-    and (word.has('.') or signs.any(sign => word.contains(sign)))
+    and (has_decimals(word) or signs.any(sign => word.contains(sign)))
+}
+
+fn has_decimals(word: Str) -> Bool {
+  word.cut('.').1 is some(rest) and rest.bytes.any(byte => byte.is_digit())
 }
 
 // Reads "2.39" as 239 over 100. Nine digits are few enough for two such numbers to be multiplied.
