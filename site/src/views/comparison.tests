@@ -116,6 +116,15 @@ test "on a phone the words fit beside a long total and a thin row, and the layou
   expect papers[0].y == papers[1].y
 }
 
+test "a row that's far too tall is drawn so, beside the same picture at the preferred height" {
+  tab = open_with("2:3 3:2 3:2")
+  tab.type("Step", "0")
+  wait(1s)
+  (tried, filling) = (tab.bounding_box(css("#best .tile")), tab.bounding_box(css("#simple .tile")))
+  expect margins(tab, "best") == ["900 px 122,500"]
+  expect (tried.height / filling.height * 2.0).round() == 9.0
+}
+
 test "at each choice only finished rows are scored, and like totals favor the search" (
   sketch: Sketch,
 ) {
