@@ -2,7 +2,7 @@ import json
 import test_tabs { BrowserTab, css, open_blank_tab, open_tab, wait }
 import ../driver { arcs, enter, margins, open_with, totals }
 import ../rules/greedy { fill_as_you_go }
-import ../rules/helpers { Sketch }
+import ../rules/helpers { Shoot, Sketch, drawn_gallery }
 import ../rules/row { height, score }
 
 with test_tabs
@@ -123,6 +123,29 @@ test "a row that's far too tall is drawn so, beside the same picture at the pref
   (tried, filling) = (tab.bounding_box(css("#best .tile")), tab.bounding_box(css("#simple .tile")))
   expect margins(tab, "best") == ["900 px 122,500"]
   expect (tried.height / filling.height * 2.0).round() == 9.0
+}
+
+test "at every step both layouts are drawn whole, and at one scale" {
+  set_time_limit(120s)
+  tab = open_blank_tab()
+  tab.set_reduced_motion(true)
+  tab.store(
+    :local,
+    "gallery",
+    json.encode(drawn_gallery(each(Shoot.cameras, :any_sides), each(0..3), 4)),
+  )
+  tab.visit("/")
+  loop {
+    [left, right] = tab.bounding_boxes(css(".paper")) else panic("there are two layouts")
+    expect (left.width - right.width).abs() < 0.1
+    if tab.count(css(".tile")) > 0 {
+      expect tab.bounding_boxes(css(".tile"))
+        .all(it => it.y + it.height < left.y + left.height + 0.1)
+    }
+
+    if tab.is_disabled("Step back") { break }
+    tab.press("left")
+  }
 }
 
 test "at each choice only finished rows are scored, and like totals favor the search" (
