@@ -13,6 +13,9 @@ pub view Comparison(best: Layout, simple: Layout) {
   live trying = stepper.frame?.trying?.row
   live reach = stepper.route.end()
   live is_done = stepper.frame is none
+  live left = if @is_done { best } else { layout.of(album.gallery, stepper.route) }
+  live right = if @is_done { simple } else { stepper.simple.layout(album.gallery) }
+  live tallest = max(@room, max(@left.height(), @right.height()))
 
   <section id="best" class="panel" class.trying={@trying is not none}>
     <Heading
@@ -23,8 +26,9 @@ pub view Comparison(best: Layout, simple: Layout) {
     />
     <ProofSheet
       gallery={album.gallery}
-      layout={if @is_done { best } else { layout.of(album.gallery, stepper.route) }}
+      layout={@left}
       room={@room}
+      tallest={@tallest}
       trying={@trying}
     />
   </section>
@@ -43,8 +47,9 @@ pub view Comparison(best: Layout, simple: Layout) {
     />
     <ProofSheet
       gallery={album.gallery}
-      layout={if @is_done { simple } else { stepper.simple.layout(album.gallery) }}
+      layout={@right}
       room={@room}
+      tallest={@tallest}
       unfinished={stepper.simple.unfinished}
     />
   </section>

@@ -10,12 +10,14 @@ import ../words
 // Successive ids are far apart on the color wheel, and a picture keeps its color wherever it goes.
 pub fn hue(picture: Picture) -> Int { (picture.id.floor_mod(360) * 137 + 110) % 360 }
 
-// `room` is the height to leave for the drawing, in the gallery's pixels. `trying` is outlined.
+// `room` is the height to leave for the drawing, and `tallest` the height that has to fit in it, both
+// in the gallery's pixels. Sheets that are given the same two have one scale. `trying` is outlined.
 // `unfinished` is a row after the layout's route, which has tiles but no figures yet.
 pub view ProofSheet(
   gallery: Gallery,
   layout: Layout,
   room: Int,
+  tallest: Int,
   trying: Row? = none,
   unfinished: Row? = none,
 ) {
@@ -23,12 +25,11 @@ pub view ProofSheet(
   live usual_span = (room * 3 / 4).clamp(gallery.width, gallery.width * 2)
 
   // A step that's taller than the room is drawn smaller, so that the page doesn't jump about.
-  live tallest = max(room, layout.height())
-  live span = @usual_span * @tallest / room
+  live span = @usual_span * tallest / room
   live filling = unfinished.map(row => layout.tiles[row.start])
 
   <div class="stage">
-    <div class="sheet" style.--span={@span} style.--width={gallery.width} style.--room={@tallest}>
+    <div class="sheet" style.--span={@span} style.--width={gallery.width} style.--room={tallest}>
       <div class="paper"></div>
       if @filling is some(first) {
         <div class="unfinished" style.--y={first.y} style.--h={first.height}></div>
