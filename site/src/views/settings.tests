@@ -1,5 +1,5 @@
 import test_tabs { css, open_tab }
-import ../driver { enter, margins, totals }
+import ../driver { click_times, enter, margins, open_with, tiles, totals }
 
 with test_tabs
 
@@ -41,6 +41,19 @@ test "a slider's drag is one step of Undo" {
   expect tab.value("Page width") == "1000" and tab.is_disabled("Undo")
   tab.click("Redo")
   expect tab.value("Page width") == dragged
+}
+
+test "holding an arrow key on a slider doesn't put her own gallery beyond Undo" {
+  set_time_limit(120s)
+  tab = open_with("Heron 2:3")
+  for button in ["Start from…", "Seven squares, the smallest case"] { tab.click(button) }
+  tab.focus("Page width slider")
+  tab.key_down("right")
+  for _ in 0..200 { tab.key_repeat("right") }
+  tab.key_up("right")
+  expect tab.value("Page width") == "817"
+  click_times(tab, "Undo", 2)
+  expect tiles(tab, "best") == ["1 Heron"]
 }
 
 test "the gallery is saved, and Undo can't erase another tab's work" {
