@@ -1,4 +1,4 @@
-import test_tabs { css, open_tab }
+import test_tabs { BrowserTab, css, open_tab }
 import ../driver { click_times, enter, margins, open_with, tiles, totals }
 
 with test_tabs
@@ -54,6 +54,55 @@ test "holding an arrow key on a slider doesn't put her own gallery beyond Undo" 
   expect tab.value("Page width") == "817"
   click_times(tab, "Undo", 2)
   expect tiles(tab, "best") == ["1 Heron"]
+}
+
+type Slide = drag | touch | held_key | several_keys
+
+// Moves the slider by several values, and then leaves it.
+fn slide(tab: BrowserTab, slider: Str, how: Slide, to: F64) {
+  match how {
+    :drag => {
+      tab.point_at(slider, to - 20.0, 8.0)
+      tab.pointer_down()
+      for x in [to - 10.0, to] { tab.point_at(slider, x, 8.0) }
+      tab.pointer_up()
+    }
+    :touch => {
+      tab.finger_down(slider, to - 20.0, 8.0)
+      tab.finger_move(slider, to, 8.0)
+      tab.finger_up()
+    }
+    :held_key => {
+      tab.focus(slider)
+      tab.key_down("left")
+      for _ in 0..3 { tab.key_repeat("left") }
+      tab.key_up("left")
+      tab.press("tab")
+    }
+    :several_keys => {
+      for key in ["right", "up", "right", "tab"] { tab.press_in(slider, key) }
+    }
+  }
+}
+
+test "each use of a slider is one step of Undo, however it's moved" {
+  set_time_limit(120s)
+  tab = open_with("Heron 2:3")
+  enter(tab, "Gap", "10")
+  how = each(Slide.all)
+  for setting in Setting.all {
+    var values = List<Text>()
+    for to in [100.0, 120.0] {
+      values.push(tab.value(setting.label))
+      slide(tab, "{setting.label} slider", how, to)
+      expect tab.value(setting.label) != values.last()
+    }
+
+    for earlier in reverse values {
+      tab.click("Undo")
+      expect tab.value(setting.label) == earlier
+    }
+  }
 }
 
 test "the gallery is saved, and Undo can't erase another tab's work" {
