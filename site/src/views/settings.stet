@@ -34,7 +34,9 @@ view Measurement(setting: Setting) {
       max={setting.usual_most}
       value={@pixels}
       on.input={set(setting, value, gesture: setting.name)}
-      on.change={album.end_gesture()}
+      // A key sends a change for each pixel, which would soon use up the steps that Undo keeps.
+      on.pointerup={album.end_gesture()}
+      on.blur={album.end_gesture()}
       // The arrows move this slider, and not the search.
       on.keydown={if event.key.starts_with("Arrow") { event.stop_propagation() }}
     />
