@@ -62,6 +62,16 @@ test "the page fits a phone, at the result and in the search" {
   expect not tab.overflows_horizontally(css("html"))
 }
 
+const file_name = "PXL_20260501_183000123_MP_ORIGINAL_edited_final_export_v2"
+
+test "the page fits a phone while the search is at a picture with a file's long name" {
+  tab = open_tab("/")
+  tab.resize(360, 740)
+  add(tab, "{file_name} 3:2")
+  tab.click("Step back")
+  expect not tab.overflows_horizontally(css("html"))
+}
+
 test "no run of clicks and typing breaks the page" {
   set_time_limit(180s)
   open_tab("/").run_random_steps(120)
