@@ -1,5 +1,5 @@
 import test_tabs { css, open_tab }
-import ./driver { add, margins, tiles, totals }
+import ./driver { add, enter, margins, open_with, tiles, totals }
 import ./examples { Example }
 
 with test_tabs
@@ -70,6 +70,23 @@ test "the page fits a phone while the search is at a picture with a file's long 
   add(tab, "{file_name} 3:2")
   tab.click("Step back")
   expect not tab.overflows_horizontally(css("html"))
+}
+
+test "wherever a long name is written out, it stays inside its box" {
+  set_time_limit(120s)
+  tab = open_with("A 1:1 {file_name} 1:1 C 1:1 D 1:1")
+  tab.resize(each(360, 1280), 740)
+  boxes = css("html, .panel, dialog, [role=alert]")
+  for button in ["Make {file_name} the favorite", "Go to the choice at picture 2", "Edit list"] {
+    tab.click(button)
+    expect not tab.overflows_horizontally(boxes)
+  }
+
+  enter(tab, "Proportions of A", file_name)
+  expect tab.has_text(css("body"), "“{file_name}” isn't") and not tab.overflows_horizontally(boxes)
+  tab.click("Done")
+  add(tab, file_name)
+  expect tab.has_text(css("body"), "“{file_name}” needs") and not tab.overflows_horizontally(boxes)
 }
 
 test "no run of clicks and typing breaks the page" {
