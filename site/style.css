@@ -38,6 +38,10 @@ main {
 h1 { font-size: 1.75rem; line-height: 1.15 }
 h2 { font-family: var(--font-heading); font-size: 1.2rem; line-height: 1.25 }
 hgroup p { margin: 0 }
+
+/* A picture's name may be a file's, which can be long and have no spaces. */
+h2, p { overflow-wrap: anywhere }
+
 .masthead hgroup { display: flex; flex: 1 1 22rem; flex-flow: row wrap; align-items: baseline; gap: 0 1rem }
 
 .panel {

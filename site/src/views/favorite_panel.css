@@ -1,4 +1,3 @@
-h2 { overflow-wrap: anywhere }
 h3 { margin: 0.2rem 0 -0.2rem; font-size: 0.95rem }
 p { line-height: 1.4 }
 .span { white-space: nowrap }
