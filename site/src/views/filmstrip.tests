@@ -1,4 +1,4 @@
-import test_tabs { css, open_tab }
+import test_tabs { css, open_tab, role, wait }
 import ../driver { arcs, enter, margins, open_with, totals }
 
 with test_tabs
@@ -49,4 +49,13 @@ test "thumbnails have their pictures' shapes, and a pair's mark is where the two
   seam = tab.bounding_box(css("#best .tile", text: "2 B"))
   mark = tab.bounding_box(css("#best .pin"))
   expect mark.x < seam.x < mark.x + mark.width and seam.y < mark.y < seam.y + seam.height
+}
+
+test "the keyboard can find a picture's size partway through the search" {
+  tab = open_with("A 3:2 B 1:1 C 1:2")
+  tab.click("Go to the choice at picture 2")
+  tab.focus("Go to the choice at picture 3")
+  tab.press("tab")
+  wait(1s)
+  expect tab.texts(role(:tooltip)) == ["A, 3:2. It's 360 × 240 px, or 300 × 200 filling as you go."]
 }
