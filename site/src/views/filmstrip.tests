@@ -1,5 +1,5 @@
-import test_tabs { css, open_tab, role, wait }
-import ../driver { arcs, enter, margins, open_with, totals }
+import test_tabs { BrowserTab, css, open_tab, role, wait }
+import ../driver { arcs, enter, margins, open_with, tiles, totals }
 
 with test_tabs
 
@@ -58,4 +58,31 @@ test "the keyboard can find a picture's size partway through the search" {
   tab.press("tab")
   wait(1s)
   expect tab.texts(role(:tooltip)) == ["A, 3:2. It's 360 × 240 px, or 300 × 200 filling as you go."]
+}
+
+fn tip(tab: BrowserTab, target: Str) -> Text { tab.attribute(target, "data-tip") else "" }
+
+test "at every step, the filmstrip has each size that hovering over a tile gives" {
+  set_time_limit(120s)
+  tab = open_with("A 3:2 B 1:1 C 1:2 D 2:1")
+  loop {
+    for index, name in ["A", "B", "C", "D"] {
+      told = tip(tab, "Make {name} the favorite")
+      if index >= tiles(tab, "best").size {
+        expect not told.contains("px")
+        continue
+      }
+
+      sizes = ["best", "simple"].map(side => {
+        tip(tab, css("#{side} .tile", text: "{index + 1} {name}"))
+          .replace("{name}, ", "")
+          .replace(" px", "")
+      })
+
+      expect told.ends_with("It's {sizes[0]} px, or {sizes[1]} filling as you go.")
+    }
+
+    if tab.is_disabled("Step back") { break }
+    tab.click("Step back")
+  }
 }
