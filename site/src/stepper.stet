@@ -1,5 +1,6 @@
 // Which step of the search is showing, and its playback.
 import ./album
+import ./rules/layout { Layout }
 import ./rules/progress { cut_short }
 import ./rules/replay { Frame, Replay, Step }
 import ./rules/route { Route }
@@ -33,6 +34,17 @@ pub live decided = match @step {
 pub live route = @frame?.route else album.best?.route else Route {}
 live whole_simple = album.simple?.route else Route {}
 pub live simple = cut_short(album.gallery, @whole_simple, @route.end())
+
+// The two layouts as they're drawn at this step.
+pub live search_layout = match @frame {
+  some(_) => layout.of(album.gallery, @route)
+  none => album.best else Layout {}
+}
+
+pub live simple_layout = match @frame {
+  some(_) => @simple.layout(album.gallery)
+  none => album.simple else Layout {}
+}
 
 live picture_ids = album.gallery.pictures.map(picture => picture.id)
 

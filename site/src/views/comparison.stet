@@ -13,9 +13,7 @@ pub view Comparison(best: Layout, simple: Layout) {
   live trying = stepper.frame?.trying?.row
   live reach = stepper.route.end()
   live is_done = stepper.frame is none
-  live left = if @is_done { best } else { layout.of(album.gallery, stepper.route) }
-  live right = if @is_done { simple } else { stepper.simple.layout(album.gallery) }
-  live tallest = max(@room, max(@left.height(), @right.height()))
+  live tallest = max(@room, max(stepper.search_layout.height(), stepper.simple_layout.height()))
 
   <section id="best" class="panel" class.trying={@trying is not none}>
     <Heading
@@ -26,7 +24,7 @@ pub view Comparison(best: Layout, simple: Layout) {
     />
     <ProofSheet
       gallery={album.gallery}
-      layout={@left}
+      layout={stepper.search_layout}
       room={@room}
       tallest={@tallest}
       trying={@trying}
@@ -47,7 +45,7 @@ pub view Comparison(best: Layout, simple: Layout) {
     />
     <ProofSheet
       gallery={album.gallery}
-      layout={@right}
+      layout={stepper.simple_layout}
       room={@room}
       tallest={@tallest}
       unfinished={stepper.simple.unfinished}

@@ -50,12 +50,19 @@ view Frame(index: Int, picture: Picture, is_waiting: Bool) {
     class.waiting={is_waiting}
     aria-label="Make {@name} the favorite"
     aria-pressed={album.gallery.favorite == picture.id}
-    data-tip="{@name}, {picture.shape.label()}"
+    data-tip="{@name}, {picture.shape.label()}{sizes(index)}"
     on.click={album.choose_favorite(picture.id)}
   >
     <span class="window"><Thumbnail picture={picture}/></span>
     <span class="caption"><b>"{index + 1}"</b>" {picture.name}"</span>
   </button>
+}
+
+// The keyboard doesn't stop at the tiles, so their sizes are given here too.
+fn sizes(index: Int) -> Text {
+  found = stepper.search_layout.tiles.get(index) else return ""
+  filled = stepper.simple_layout.tiles.get(index) else return ""
+  ". It's {found.width} × {found.height} px, or {filled.width} × {filled.height} filling as you go."
 }
 
 view Pins(index: Int) {
