@@ -17,6 +17,7 @@ pub fn with_entries(gallery: Gallery, entries: [Entry]) -> Gallery? {
       }
   }
 
+  claim if result is some(after) { keeps_the_rest(gallery, after) }
   claim if result is some(after) and have_own_ids(gallery.pictures) {
     have_own_ids(after.pictures) and pins_follow(gallery.pictures, after.pictures)
   }
@@ -63,6 +64,7 @@ pub fn with_own_ids(gallery: Gallery) -> Gallery {
 
 pub fn without(gallery: Gallery, id: Int) -> Gallery {
   claim are_same_but_for_pins(result.pictures, gallery.pictures.filter(picture => picture.id != id))
+  claim keeps_the_rest(gallery, result)
   claim if have_own_ids(gallery.pictures) {
     have_own_ids(result.pictures) and pins_follow(gallery.pictures, result.pictures)
   }
@@ -75,13 +77,7 @@ pub fn rearranged(gallery: Gallery, take pictures: List<Picture>) -> Gallery {
   claim are_same_but_for_pins(result.pictures, old pictures)
   claim if have_own_ids(old pictures) { have_own_ids(result.pictures) }
   claim if have_own_ids(gallery.pictures) { pins_follow(gallery.pictures, result.pictures) }
-  claim result == Gallery { ..gallery, pictures: result.pictures, favorite: result.favorite }
-  claim result.favorite
-    == if any picture in old pictures { picture.id == gallery.favorite } {
-      gallery.favorite
-    } else {
-      none
-    }
+  claim keeps_the_rest(gallery, result)
 
   for index in 0..pictures.size {
     invariant if have_own_ids(gallery.pictures) {
@@ -109,6 +105,16 @@ fn pin_between(gallery: Gallery, one_id: Int, other_id: Int) -> Pin {
 pub fn have_own_ids(pictures: [Picture]) -> Bool {
   every later in 0..pictures.size {
     every earlier in 0..later { pictures[earlier].id != pictures[later].id }
+  }
+}
+
+// Whether the page's settings are as they were, and so is the favorite unless it has been removed.
+pub spec fn keeps_the_rest(before: Gallery, after: Gallery) -> Bool {
+  is_there = any picture in after.pictures { picture.id == before.favorite }
+  after == Gallery {
+    ..before,
+    pictures: after.pictures,
+    favorite: if is_there { before.favorite } else { none },
   }
 }
 

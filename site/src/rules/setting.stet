@@ -21,6 +21,12 @@ pub fn Setting.changed(self, gallery: Gallery, pixels: Int) -> Gallery? {
   claim (result is not none) == (@least <= pixels <= @most)
   claim if result is some(after) { @of(after) == pixels and after.pictures == gallery.pictures }
 
+  // Nothing else changes.
+  claim if result is some(after) {
+    after == Gallery { ..gallery, width: after.width, row_height: after.row_height, gap: after.gap }
+      and every other: Setting { other == self or other.of(after) == other.of(gallery) }
+  }
+
   match self {
     :width => Gallery { ..gallery, width: try PageWidth.of(pixels) }
     :row_height => Gallery { ..gallery, row_height: try RowHeight.of(pixels) }

@@ -10,9 +10,9 @@ import ../words
 // Successive ids are far apart on the color wheel, and a picture keeps its color wherever it goes.
 pub fn hue(picture: Picture) -> Int { (picture.id.floor_mod(360) * 137 + 110) % 360 }
 
-// `room` is the height to leave for the drawing, and `tallest` the height that has to fit in it, both
-// in the gallery's pixels. Sheets that are given the same two have one scale. `trying` is outlined.
-// `unfinished` is a row after the layout's route, which has tiles but no figures yet.
+// `room` is the height to leave for the drawing, and `tallest` the height that has to fit in it,
+// both in the gallery's pixels. Sheets that are given the same two have one scale. `trying` is
+// outlined. `unfinished` is a row after the layout's route, which has tiles but no figures yet.
 pub view ProofSheet(
   gallery: Gallery,
   layout: Layout,
