@@ -1,13 +1,15 @@
 // A route together with its tiles, which is what the page draws.
 import ./gallery { Gallery }
 import ./greedy { fill_as_you_go }
-import ./meaning { is_acceptable, row_height, search_follows_the_rules, sum_of_scores }
+import ./meaning {
+  is_acceptable, is_its_share, row_height, search_follows_the_rules, sum_of_scores,
+}
 import ./pins { overfull_run }
 import ./route { Route, is_layout, is_route, total_score, wins_tie }
 import ./row { Row, falls_short, height, score, stretch }
 import ./runs { runs_fit, runs_fit_in_a_layout }
 import ./search { best_route, keeps_no_pairs }
-import ./tiles { Tile, are_placed, is_drawn, place }
+import ./tiles { Tile, are_placed, edges_give_shares, is_drawn, place }
 
 pub data Layout { route: Route = Route {}, tiles: List<Tile> = [] }
 
@@ -62,6 +64,18 @@ pub fn simple(gallery: Gallery) -> Layout? {
   proof runs_fit_in_a_layout(gallery, found.rows)
   proof search_follows_the_rules(gallery, found.rows)
   of(gallery, found)
+}
+
+// The pixels that are left over in a row are spread out, and never heaped on one picture.
+pub proof fn widths_are_fair(gallery: Gallery, layout: Layout) {
+  require shows_all(gallery, layout)
+  claim every cut in layout.route.rows {
+    every index in cut.start..cut.end {
+      is_its_share(gallery, cut, gallery.pictures[index], layout.tiles[index].width)
+    }
+  } by {
+    edges_give_shares(gallery, cut)
+  }
 }
 
 // The page shows both layouts, or else names pictures that won't fit. It's never left with neither.

@@ -50,6 +50,17 @@ pub spec fn row_height(gallery: Gallery, cut: Row) -> Int {
   nearest(less_gaps(gallery, cut) * parts, span(gallery, cut))
 }
 
+// Whether a width is less than a pixel from this picture's share of its row. A row that's left
+// short has no room to share out, so there it goes by the preferred height.
+pub spec fn is_its_share(gallery: Gallery, cut: Row, picture: Picture, width: Int) -> Bool {
+  if is_left_short(gallery, cut) {
+    (width * parts - gallery.row_height * measured(picture)).abs() < parts
+  } else {
+    (width * span(gallery, cut) - less_gaps(gallery, cut) * measured(picture)).abs()
+      < span(gallery, cut)
+  }
+}
+
 // The percentage by which the larger of two heights exceeds the smaller, squared.
 pub spec fn penalty(actual: Int, preferred: Int) -> Int {
   percent = nearest(100 * (actual - preferred).abs(), min(actual, preferred))

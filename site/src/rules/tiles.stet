@@ -1,5 +1,6 @@
 // Turns rows into whole pixels: where each picture goes, and its size.
 import ./gallery { Gallery, Pin, max_pictures }
+import ./meaning { is_its_share }
 import ./route { is_layout, some_row_has }
 import ./row {
   Row, Scale, falls_short, height, is_allowed, scale, aspect_before, max_total_aspect, room,

@@ -75,6 +75,35 @@ proof fn not_too_tall(
   prove 2 * down * pixels <= 320_000 * across <= per * across
 }
 
+// Each edge is within half a pixel, so the width between two is within one.
+pub proof fn edges_give_shares(gallery: Gallery, row: Row) {
+  require is_allowed(gallery, row)
+  claim every i in row.start..row.end {
+    is_its_share(
+      gallery,
+      row,
+      gallery.pictures[i],
+      edge(gallery, row, i + 1) - edge(gallery, row, i),
+    )
+  } by {
+    width_is_close(
+      scale(gallery, row),
+      aspect_before(gallery, row, i),
+      gallery.pictures[i].shape.aspect(),
+    )
+  }
+
+  prove total_aspect(gallery, row) == meaning.span(gallery, row)
+  prove falls_short(gallery, row) == meaning.is_left_short(gallery, row)
+}
+
+proof fn width_is_close(row_scale: Scale, before: Int, aspect: Int) {
+  require before >= 0 and aspect >= 0 and before + aspect <= max_total_aspect
+
+  spec wide = row_scale.apply(before + aspect) - row_scale.apply(before)
+  claim (wide * row_scale.per - aspect * row_scale.pixels).abs() < row_scale.per
+}
+
 // Once the rows and the pictures' sizes are settled, the rules leave only one place for each tile.
 pub proof fn rows_decide_tiles(
   one: Gallery,
