@@ -124,5 +124,6 @@ pub fn remedies(gallery: Gallery, favorite: Int, height_now: Int) -> List<Remedy
 fn try_pin(gallery: Gallery, favorite: Int, index: Int, pin: Pin) -> Remedy? {
   if gallery.pictures[index].pin == pin { return none }
   route = try best_route(pins.with_pin(gallery, index, pin))
-  Remedy { index, pin, height: height(gallery, try route.row_of(favorite)), total: route.total }
+  row = route.row_of(favorite) else panic("a layout has every picture")
+  Remedy { index, pin, height: height(gallery, row), total: route.total }
 }
