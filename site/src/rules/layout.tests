@@ -51,3 +51,13 @@ test "a size that's within a millionth of a line can fall on its other side" {
   expect chosen(sliver) is none
   expect chosen(Gallery { ..sliver, width: 201 })?.map(it => it.height) == [17]
 }
+
+// This is the example in README.md's first open question.
+test "a row that's within a millionth of a line can change the breaks" {
+  shapes = [(4032, 3025), (4032, 3025), (1179, 2556), (2, 3), (1, 1), (1, 1)]
+  gallery = Gallery { ..gallery_of(shapes), width: 1809, row_height: 790 }
+  expect chosen(gallery)?.map(it => (it.end, it.height, it.score))
+    == [(3, 579, 1296), (6, 678, 289)]
+  expect best_rows(gallery, aspects: :exact)?.map(it => (it.end, it.height, it.score))
+    == [(2, 679, 256), (6, 578, 1369)]
+}
