@@ -76,7 +76,8 @@ pub fn of_result(gallery: Gallery, best: Route, simple: Route) -> Caption {
   }
 
   (taken, chosen) = (simple.rows[number], best.rows[number])
-  worst = simple.rows[number..].max_by(row => score(gallery, row)) else panic("it has the row where they part")
+  worst = simple.rows[number..].max_by(row => score(gallery, row))
+    else panic("it has the row where they part")
   where_worst = if worst.end == simple.end() {
     "its last row"
   } else {

@@ -1,7 +1,7 @@
 // Why one picture came out the size that it did, and what would make it larger.
 import ./gallery { Gallery, Pin }
 import ./pins
-import ./route { Route, is_layout, is_route, some_row_has, total_score }
+import ./route { Route, is_layout, is_route, total_score }
 import ./row { Row, Stop, height }
 import ./runs { runs_fit }
 import ./search { are_routes, best_route }
@@ -26,16 +26,6 @@ pub fn history(gallery: Gallery, routes: [Route?], index: Int) -> List<Sighting>
   claim every stop, found in routes {
     if are_routes(gallery, routes) and found is not none and 0 <= index < stop {
       any sighting in result { sighting.stop == stop }
-    }
-  }
-
-  prove every stop, found in routes {
-    if found is some(kept) and is_route(gallery, kept, stop) and 0 <= index < stop {
-      kept.row_of(index) is not none
-    }
-  } by {
-    if found is some(kept) and is_route(gallery, kept, stop) and 0 <= index < stop {
-      some_row_has(gallery, kept.rows, stop, index)
     }
   }
 
