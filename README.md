@@ -10,11 +10,26 @@ server. The gallery is saved in the browser.
     stet test           # runs the tests
     stet prove          # proves the claims
 
-**An open question.** Is a millionth close enough? A picture's width over its height is measured in
-whole 72,072,000ths, rounded down. That's exact for the usual proportions, but not for 4032×3025. So
-a row whose exact height is 578.4999987 px is drawn and scored at 579, and a sliver that would get
-exactly one pixel can be refused. The error is proved to be that small. Having none would take
-exact fractions, with numbers of any size, which would slow the search.
+## Open questions
+
+1. **Is a millionth close enough?** A picture's width over its height is measured in whole
+   72,072,000ths, rounded down. That's exact for the usual proportions, but not for 4032×3025. So a
+   row whose exact height is 578.4999987 px is drawn and scored at 579, and a sliver that would get
+   exactly one pixel can be refused. That can change the breaks. At a width of 1809, a row height of
+   790 and no gap, `4032x3025 4032x3025 1179x2556 2:3 1:1 1:1` breaks after the third picture, where
+   exact proportions would break after the second. Having no error would take exact fractions, with
+   numbers of any size, which would slow the search.
+2. **Should a gallery that's replaced outlast a reload?** Undo brings it back after *Start from…* or
+   *Remove all*, but its 200 steps are forgotten at a reload, or when another tab makes a change.
+   The page could ask first, or save the gallery that was replaced.
+3. **Should she be told when a saved gallery can't be read?** The example opens in its place, with
+   no word. At the next change the saved text is copied to the browser's key `gallery.unread`, and
+   the page has no way to bring it back.
+4. **Should pictures need commas between them?** Spaces are enough, so anything in a name that looks
+   like proportions is a picture. `Sunset 18:30 3:2` adds two, and `Day 2: 1.5` adds a 4:3 called
+   Day. With commas, only the last word before each would count, but `3:2 2:3` would be one picture.
+5. **Are four places enough?** Pins to enlarge the favorite are only looked for that near it, since
+   each takes a whole search. One further off may cost less.
 
 ## Using it
 
@@ -42,11 +57,16 @@ exact fractions, with numbers of any size, which would slow the search.
   each way. If pictures that are kept together don't, the page names them and shows no layout.
 - **A pin belongs to two neighbors,** and goes if either is removed or they're moved apart. It stays
   if they swap places.
+- **Tabs share one gallery.** If a tab has missed another's change, as it can while it's frozen, the
+  next change in it isn't made. It shows the newer gallery, and says so.
+- **One step of Undo** covers a slider's drag, or all the keys that are pressed on it in a row.
+- **What's typed under *Edit list* is kept** however the drawer is closed, even by Escape.
 - **Limits.** A gallery has up to 100 pictures, each no longer than 20:1 either way. The page is 200
   to 8000 px wide, the preferred height is 40 to 2000, and the gap is up to 100.
 
 ## Partway through the search
 
+- **Both layouts are at one scale.** If a step is too tall for the room, both shrink.
 - **The note over a route** that stops short of the last picture is "If picture N were the last"
   while *Stretch the last row* is on. With it off, the note is "With a break after picture N",
   because a row that has more to follow is stretched, and a last row might not be.
@@ -66,12 +86,14 @@ always ends, without a panic. The claims are in [layout.stet](site/src/rules/lay
   before it, or else at the start of the next row.
 - **Nothing is cropped beyond pixel rounding.** Changing a picture's width and height by at most a
   pixel each would give it exactly the proportions that it has in the gallery.
+- **Spare pixels are spread out.** Each picture's width is less than a pixel from its share of the
+  row, by measured proportions.
 - **Every justified row, with its gaps, fills the width to the exact pixel.** A last row that isn't
   stretched has the preferred height, and never overflows.
 - **Pins are honored.** A forced break starts a new row, and a kept pair is side by side.
 - **The total is the sum of the rows' scores,** at the heights that they're drawn at.
 
-Those five hold for both layouts.
+Those six hold for both layouts.
 
 - **The best route has the lowest total score** of all layouts whose rows fit and honor the pins. Of
   those that tie, it's the one described above. There's a result whenever there's such a layout, and
@@ -98,7 +120,7 @@ tested, and can be false for a gallery with a row inside those margins.
 ### The steps and the favorite
 
 These are **proved** of the functions behind them. That the replay is worked out without a panic is
-proved too. The other claims here and under *Editing* cover the calls that return.
+proved too. The other claims here, and most under *Editing*, cover the calls that return.
 
 - **"If picture N were the last" is true.** Under it, a route that the search has kept is the very
   one that a gallery of just those pictures gets, even when several tie. That route, or one that's
@@ -113,22 +135,25 @@ proved too. The other claims here and under *Editing* cover the calls that retur
 - **The cost of keeping the favorite's earlier row** is the lowest total of the layouts that honor
   the pins and have that row, and there always is one. It's the row before the last change in the
   favorite's history ([favorite.stet](site/src/rules/favorite.stet)). Each entry in that history is
-  its row and height on a kept route. That none is missing or out of order is only tested.
+  its row and height on a kept route, and none is missing. Their order is only tested.
 - **The list of sizes has one line for each picture,** in order, with its name and its tile's
   figures ([sizes.stet](site/src/rules/sizes.stet)).
 
 ### Editing
 
-These are **proved** in [editing.stet](site/src/rules/editing.stet) and
-[pins.stet](site/src/rules/pins.stet).
+These are **proved** in [editing.stet](site/src/rules/editing.stet),
+[pins.stet](site/src/rules/pins.stet) and [setting.stet](site/src/rules/setting.stet).
 
 - **A pin goes just when its two pictures are parted.** Through adding, removing and reordering, two
   pictures that are still neighbors keep the pin between them, and new neighbors have none.
-- **Setting a pin, or clearing them all, changes nothing else.**
+- **Those edits leave her settings alone,** and her favorite too unless it's removed. Adding never
+  panics.
+- **Setting a pin, clearing them all, or changing a measurement changes nothing else.**
+- **A saved gallery's pictures get their own ids** if any were repeated by hand, and keep their
+  order, names, proportions and pins. That the favorite is still the same picture is only tested.
 
-The first is for a gallery in which no two pictures share an id, and those edits are proved to keep
-that so. It's only tested of the examples, and isn't checked when a saved gallery is read. The new
-order after a drag comes from extra/sortable, which is trusted to repeat no picture.
+The first is for a gallery in which no two pictures share an id. Adding and removing are proved to
+keep that so, and every change is checked for it before it's saved.
 
 ### Checked at run time
 
@@ -142,7 +167,8 @@ prove them there. A saved gallery that breaks them gives way to the example.
 - All that's drawn and listed. Page tests read back the figures, arcs, tiles and the CSV.
 - The order of the replay's steps, what each one shows, and the captions.
 - The pins that are offered, which are single pins within four places of the favorite.
-- Reading proportions and files, renaming and reshaping, saving and Undo.
+- Reading proportions and files, renaming and reshaping, saving, two tabs and Undo.
+- The new order after a drag, which comes from extra/sortable.
 
 [model.tests](site/src/rules/model.tests) is a separate, plain version of the rules. Both layouts'
 breaks, heights and scores are compared with it on galleries of up to 100 pictures, with sides up to
