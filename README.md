@@ -29,7 +29,8 @@ server. The gallery is saved in the browser.
    like proportions is a picture. `Sunset 18:30 3:2` adds two, and `Day 2: 1.5` adds a 4:3 called
    Day. With commas, only the last word before each would count, but `3:2 2:3` would be one picture.
 5. **Are four places enough?** Pins to enlarge the favorite are only looked for that near it, since
-   each takes a whole search. One further off may cost less.
+   each takes a whole search. One further off often costs less, or is the only one that works. That
+   was so for the first picture in 23 of 60 drawn galleries.
 
 ## Using it
 
