@@ -10,28 +10,6 @@ server. The gallery is saved in the browser.
     stet test           # runs the tests
     stet prove          # proves the claims
 
-## Open questions
-
-1. **Is a millionth close enough?** A picture's width over its height is measured in whole
-   72,072,000ths, rounded down. That's exact for the usual proportions, but not for 4032×3025. So a
-   row whose exact height is 578.4999987 px is drawn and scored at 579, and a sliver that would get
-   exactly one pixel can be refused. That can change the breaks. At a width of 1809, a row height of
-   790 and no gap, `4032x3025 4032x3025 1179x2556 2:3 1:1 1:1` breaks after the third picture, where
-   exact proportions would break after the second. Having no error would take exact fractions, with
-   numbers of any size, which would slow the search.
-2. **Should a gallery that's replaced outlast a reload?** Undo brings it back after *Start from…* or
-   *Remove all*, but its 200 steps are forgotten at a reload, or when another tab makes a change.
-   The page could ask first, or save the gallery that was replaced.
-3. **Should she be told when a saved gallery can't be read?** The example opens in its place, with
-   no word. At the next change the saved text is copied to the browser's key `gallery.unread`, and
-   the page has no way to bring it back.
-4. **Should pictures need commas between them?** Spaces are enough, so anything in a name that looks
-   like proportions is a picture. `Sunset 18:30 3:2` adds two, and `Day 2: 1.5` adds a 4:3 called
-   Day. With commas, only the last word before each would count, but `3:2 2:3` would be one picture.
-5. **Are four places enough?** Pins to enlarge the favorite are only looked for that near it, since
-   each takes a whole search. One further off often costs less, or is the only one that works. That
-   was so for the first picture in 23 of 60 drawn galleries.
-
 ## Using it
 
 1. **Enter pictures** by their proportions, as in `Heron 2:3, 16:9, 6000x4000, 1.85`, or choose
@@ -62,8 +40,34 @@ server. The gallery is saved in the browser.
   next change in it isn't made. It shows the newer gallery, and says so.
 - **One step of Undo** covers a slider's drag, or all the keys that are pressed on it in a row.
 - **What's typed under *Edit list* is kept** however the drawer is closed, even by Escape.
+- **Proportions are measured to a millionth.** A picture's width over its height is counted in whole
+  72,072,000ths, rounded down. That's exact for the usual proportions, but not for 4032×3025. So a
+  row whose exact height is 578.4999987 px is drawn and scored at 579, and a sliver that would get
+  exactly one pixel can be refused. That can change the breaks. At a width of 1809, a row height of
+  790 and no gap, `4032x3025 4032x3025 1179x2556 2:3 1:1 1:1` breaks after the third picture, where
+  exact proportions would break after the second.
+- **Pins are offered within four places** of the favorite, since each takes a whole search. A pin
+  further off can do better: it may cost less, or be the only one that enlarges the favorite.
 - **Limits.** A gallery has up to 100 pictures, each no longer than 20:1 either way. The page is 200
   to 8000 px wide, the preferred height is 40 to 2000, and the gap is up to 100.
+
+## Keeping her gallery
+
+- **A gallery of her own is set aside** in the browser when anything under *Start from…*, or *Remove
+  all*, replaces it. It's kept whole, with its pins, favorite and four settings. The page doesn't
+  ask first, and tells her where to find it.
+- **A gallery is her own** unless it's empty, or its pictures' names, proportions and order are an
+  example's. Pins, settings and the favorite don't make an example hers.
+- ***Start from…* lists the last five,** newest first, under "Your earlier galleries". One that's
+  the same in every respect as a listed one moves that to the top. The list outlasts a reload, and
+  tabs share it.
+- **Choosing one opens it,** as one step of Undo, and leaves it listed. Undo and Redo never change
+  the list. Nor does a replacement that isn't made, because another tab had saved a newer gallery.
+- **If the browser can't store hers,** it's still replaced, and the page warns that only Undo can
+  bring it back.
+- **If the saved gallery can't be read,** the example opens with a notice, which stays until she
+  dismisses it or changes the gallery. At that change the saved text is copied to the browser's key
+  `gallery.unread`.
 
 ## Partway through the search
 
