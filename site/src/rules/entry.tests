@@ -19,6 +19,21 @@ test "the numbers of a numbered list aren't pictures" {
   expect read("1. Heron 2:3 2. Otter 3:2") == ["1. Heron=2:3", "2. Otter=3:2"]
 }
 
+test "a number and a colon end a name if proportions follow" {
+  expect read("Photo 3: 0.8") == ["Photo 3:=4:5"]
+  expect read("Photo 3: 0.8, Day 2: 3:2, Frame 12: 6000 x 4000, Pier: 2:3")
+    == ["Photo 3:=4:5", "Day 2:=3:2", "Frame 12:=6000:4000", "Pier:=2:3"]
+  expect read("Day 2: 16: 9") == ["Day 2:=16:9"]
+  expect read("1: 1.5") == ["1:=3:2"]
+}
+
+test "any other number before a colon is a width" {
+  expect read("16: 9") == ["=16:9"] and read("16 : 9") == ["=16:9"]
+  expect read("1 : 1.5, 1 :1.5, 1:1.5") == ["=2:3", "=2:3", "=2:3"]
+  expect read("Sunset 18:30 3:2") == ["Sunset=18:30", "=3:2"]
+  expect read("3:2:1") fails EntryError.unreadable("3:2:1")
+}
+
 test "what can't be a picture is refused, and quoted" {
   expect read("3:2, Heron") fails EntryError.no_proportions("Heron")
   expect read("1,5") fails EntryError.no_proportions("1")
