@@ -55,18 +55,30 @@ const name_words: List<Text> = [
   "f/2.8", "IMG_12.jpg", "v1.2", "Pier:",
 ]
 
+const name_endings: List<Text> = ["", "0:", "3:", "12:", "007:", "2.:", "1.5:", "2026-05-01:"]
+
 test "a list reads back as just the pictures that were written, whatever they're called" (
-  pictures: List<(List<u8>, Shape, u8)>,
+  pictures: List<(List<u8>, u8, Shape, u8)>,
 ) {
   var text = "", written = List<Entry>()
-  for (choices, shape, style) in pictures {
-    name = choices.map(choice => name_words[Int(choice) % name_words.size]).join(" ")
+  for (choices, ending, shape, style) in pictures {
+    start = choices.map(choice => name_words[Int(choice) % name_words.size]).join(" ")
+    name = "{start} {name_endings[Int(ending) % name_endings.size]}"
     sign = [":", "x", " × ", " / ", ": "][style % 5]
     text.add("{name} {shape.width}{sign}{shape.height}{[" ", ", ", ";"][style % 3]}")
-    written.push(Entry { name, shape })
+    written.push(Entry { name: name.trim(), shape })
   }
 
   expect read_entries(text) == written
+}
+
+test "a name never changes the proportions that come after it, however they're written" {
+  for proportions in ["0.8", ".8", "2.39:1", "2.39: 1", "1 : 1.5", "8.5 x 11", "4 :3", "16/ 9"] {
+    [alone] = read_entries(proportions) else panic("it's one picture")
+    for name in name_words + name_endings {
+      expect read_entries("{name} {proportions}") == [Entry { name, shape: alone.shape }]
+    }
+  }
 }
 
 test "no text makes it panic" (pieces: List<u8>, noise: Text) {
