@@ -40,6 +40,12 @@ server. The gallery is saved in the browser.
   next change in it isn't made. It shows the newer gallery, and says so.
 - **One step of Undo** covers a slider's drag, or all the keys that are pressed on it in a row.
 - **What's typed under *Edit list* is kept** however the drawer is closed, even by Escape.
+- **A name can end in a number and a colon,** as in `Photo 3: 0.8` or `Day 2: 3:2`. The colon comes
+  directly after the number, then a space, and then what would be a picture's proportions by
+  itself. So `16: 9` is one picture, and so is `21: 29.7`, since 29.7 alone is too long.
+- **Typed names have two limits.** `1: 1.5` is a 3:2 called "1:", so write `1:1.5` for a 2:3. And
+  commas are optional, so anything in a name that looks like proportions is taken for them:
+  `Sunset 18:30 3:2` adds two pictures. Any name can be typed under *Edit list*.
 - **Proportions are measured to a millionth.** A picture's width over its height is counted in whole
   72,072,000ths, rounded down. That's exact for the usual proportions, but not for 4032×3025. So a
   row whose exact height is 578.4999987 px is drawn and scored at 579, and a sliver that would get

@@ -30,8 +30,11 @@ test "a number and a colon end a name if proportions follow" {
 test "any other number before a colon is a width" {
   expect read("16: 9") == ["=16:9"] and read("16 : 9") == ["=16:9"]
   expect read("1 : 1.5, 1 :1.5, 1:1.5") == ["=2:3", "=2:3", "=2:3"]
+  expect read("21: 29.7") == ["=70:99"]  // By itself, 29.7 is too long to be a picture.
   expect read("Sunset 18:30 3:2") == ["Sunset=18:30", "=3:2"]
   expect read("3:2:1") fails EntryError.unreadable("3:2:1")
+  expect read("3:2: 4:3") fails EntryError.unreadable("3:2:4:3")
+  expect read("1: 2: 1.5") fails EntryError.unreadable("1:2:1.5")
 }
 
 test "what can't be a picture is refused, and quoted" {
