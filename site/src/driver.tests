@@ -47,3 +47,8 @@ pub fn click_times(tab: BrowserTab, button: Str, times: Int) {
 pub fn cells(tab: BrowserTab, table: Str, columns: Size) -> List<Text> {
   tab.texts(css("#{table} tbody :is(td, th)")).chunks(columns).map(row => row.join(" | "))
 }
+
+pub fn choose(tab: BrowserTab, item: Str) {
+  tab.click("Start from…")
+  tab.click(item)
+}
