@@ -56,7 +56,11 @@ pub fn with_own_ids(gallery: Gallery) -> Gallery {
     picture == Picture { ..gallery.pictures[i], id: picture.id }
   }
 
-  if have_own_ids(gallery.pictures) { return gallery }
+  if have_own_ids(gallery.pictures) { gallery } else { renumbered(gallery) }
+}
+
+// The same gallery, with each picture's place as its id.
+pub fn renumbered(gallery: Gallery) -> Gallery {
   pictures = List.filled_by(gallery.pictures.size, id => Picture { ..gallery.pictures[id], id })
   favorite = if gallery.favorite is some(id) { gallery.index_of(id) } else { none }
   Gallery { ..gallery, pictures, favorite }
