@@ -3,9 +3,11 @@ import storage
 import extra/undo
 import widgets/toasts
 import ./examples { Example }
-import ./rules/editing { have_own_ids, with_own_ids }
+import ./rules/earlier { is_her_own }
+import ./rules/editing { have_own_ids, rearranged, with_own_ids }
 import ./rules/gallery { Gallery }
 import ./rules/layout
+import ./shelf
 
 live saved = storage.slot("gallery", Example.coast.gallery(), on.outside_change: forget_history())
 
@@ -18,6 +20,7 @@ pub live gallery = with_own_ids(@saved.value)
 pub live best = layout.best(@gallery)
 pub live simple = layout.simple(@gallery)
 pub live favorite = @gallery.pictures.find_where(picture => picture.id == @gallery.favorite)
+pub live emptied = rearranged(@gallery, [])
 pub live can_undo = @history.can_undo()
 pub live can_redo = @history.can_redo()
 
@@ -29,6 +32,26 @@ pub fn replace(next: Gallery, gesture: Text? = none) -> ignorable Bool {
   if not save(next) { return false }
   if gesture is none or gesture != @open_gesture { @history.record(before) }
   @open_gesture = gesture
+  true
+}
+
+// Replaces the whole gallery, and sets it aside if it's her own. Returns false when `replace` does.
+pub fn start_from(next: Gallery) -> ignorable Bool {
+  before = copy @gallery
+  if not replace(next) { return false }
+  examples = Example.all.map(example => example.gallery())
+  if before == next or not is_her_own(before, examples) { return true }
+
+  if shelf.set_aside(before) {
+    toasts.show("Your gallery was set aside. It's in “Start from…”, under “Your earlier galleries”.")
+  } else {
+    toasts.show(
+      "The browser couldn't store your gallery, so only Undo can bring it back.",
+      kind: :warning,
+      duration: 0s,
+    )
+  }
+
   true
 }
 

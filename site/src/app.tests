@@ -38,7 +38,9 @@ test "starting afresh can be undone" {
   add(tab, "Otter 3:2")
   for button in ["Start from…", "An empty gallery"] { tab.click(button) }
   expect tab.is_visible("No pictures yet")
-  expect tab.is_visible("Undo brings back the gallery that you had.")
+  expect tab.is_visible(
+    "Your gallery was set aside. It's in “Start from…”, under “Your earlier galleries”."
+  )
   for key in ["p", "left", "shift+left", "shift+right", "ctrl+z"] { tab.press(key) }
   expect tiles(tab, "best").last() == "16 Otter"
 }

@@ -1,7 +1,15 @@
-// How the page names pictures, rows and stretches.
+// How the page names galleries, pictures, rows and stretches.
 import ./rules/gallery { Gallery, Pin }
 import ./rules/layout { Fit }
 import ./rules/row { Row }
+
+pub fn summary(gallery: Gallery) -> Text {
+  count = gallery.pictures.size.with_noun("picture", "pictures")
+  match gallery.pictures.first() {
+    some(first) if not first.name.is_blank() => "{count}, from {first.name}"
+    else => count
+  }
+}
 
 pub fn name(gallery: Gallery, index: Int) -> Text {
   given = gallery.pictures[index].name

@@ -1,13 +1,13 @@
 import icons { Icon }
 import widgets/menus
 import widgets/shortcuts
-import widgets/toasts
 import ../album
 import ../commands
 import ../examples { Example }
-import ../rules/editing
 import ../rules/gallery { Gallery }
+import ../shelf
 import ../stepper
+import ../words
 
 pub view Masthead() {
   <header class="masthead">
@@ -16,7 +16,7 @@ pub view Masthead() {
       <p>"Every row has to fill the page, so an awkward last row can change the first."</p>
     </hgroup>
     <div class="tools">
-      <Examples/>
+      <StartFrom/>
       <button class="ghost" disabled={not album.can_undo} on.click={album.undo_change()}>
         <Icon name={icons.undo_2}/>"Undo"
       </button>
@@ -35,22 +35,26 @@ pub view Masthead() {
   </header>
 }
 
-view Examples() {
+view StartFrom() {
   <menus.Menu>
     view label() { "Start from…"<Icon name={icons.chevron_down}/> }
     for example in Example.all {
       <menus.MenuItem on.click={start_from(example.gallery())}>{example.title}</menus.MenuItem>
     }
-    <menus.MenuItem on.click={start_from(editing.rearranged(album.gallery, []))}>
-      "An empty gallery"
-    </menus.MenuItem>
+    <menus.MenuItem on.click={start_from(album.emptied)}>"An empty gallery"</menus.MenuItem>
+    if not shelf.galleries.is_empty() { <EarlierGalleries/> }
   </menus.Menu>
 }
 
+view EarlierGalleries() {
+  <div class="earlier" role="group" aria-labelledby="earlier-heading">
+    <p id="earlier-heading" class="muted">"Your earlier galleries"</p>
+    for i, gallery in shelf.galleries key i {
+      <menus.MenuItem on.click={start_from(gallery)}>{words.summary(gallery)}</menus.MenuItem>
+    }
+  </div>
+}
+
 fn start_from(next: Gallery) {
-  is_her_own = not album.gallery.pictures.is_empty()
-    and Example.all.all(example => example.gallery().pictures != album.gallery.pictures)
-  if not album.replace(next) { return }
-  if is_her_own { toasts.show("Undo brings back the gallery that you had.") }
-  stepper.show_result()
+  if album.start_from(next) { stepper.show_result() }
 }

@@ -28,7 +28,7 @@ pub view PictureList() {
       <div class="drawer">
         <header>
           <h2>{album.gallery.pictures.size.with_noun("picture", "pictures")}</h2>
-          <button disabled={album.gallery.pictures.is_empty()} on.click={rearrange([])}>
+          <button disabled={album.gallery.pictures.is_empty()} on.click={album.start_from(album.emptied)}>
             "Remove all"
           </button>
           <button id="done" class="primary" autofocus on.click={close()}>"Done"</button>
@@ -93,7 +93,5 @@ fn change_picture(id: Int, make_change: fn(edit Picture)) {
 fn move_picture(move: sortable.Move<Int>) {
   var pictures = copy album.gallery.pictures
   move.apply(edit pictures, picture => picture.id)
-  rearrange(pictures)
+  album.replace(editing.rearranged(album.gallery, pictures))
 }
-
-fn rearrange(pictures: List<Picture>) { album.replace(editing.rearranged(album.gallery, pictures)) }
