@@ -1,5 +1,5 @@
 // Ways to work the page and read it back, which the page tests share.
-import test_tabs { BrowserTab, css, open_tab }
+import test_tabs { BrowserTab, css, open_blank_tab, open_tab }
 
 // Each row's height and score, as they're written in a layout's margin.
 pub fn margins(tab: BrowserTab, layout: Str) -> List<Text> { tab.texts(css("#{layout} .margin")) }
@@ -51,4 +51,12 @@ pub fn cells(tab: BrowserTab, table: Str, columns: Size) -> List<Text> {
 pub fn choose(tab: BrowserTab, item: Str) {
   tab.click("Start from…")
   tab.click(item)
+}
+
+// Opens the page in a browser that already has this text under this key.
+pub fn open_stored(key: Str, text: Str) -> BrowserTab {
+  tab = open_blank_tab()
+  tab.store(:local, key, text)
+  tab.visit("/")
+  tab
 }

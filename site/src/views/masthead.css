@@ -6,4 +6,4 @@
 }
 
 .earlier p { margin: 0; padding: 0.5rem 0.5rem 0.25rem; font-size: 0.8rem }
-.earlier [role="menuitem"] { height: auto; white-space: normal; overflow-wrap: anywhere }
+.earlier span { white-space: normal; overflow-wrap: anywhere }

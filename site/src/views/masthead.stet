@@ -50,7 +50,9 @@ view EarlierGalleries() {
   <div class="earlier" role="group" aria-labelledby="earlier-heading">
     <p id="earlier-heading" class="muted">"Your earlier galleries"</p>
     for i, gallery in shelf.galleries key i {
-      <menus.MenuItem on.click={start_from(gallery)}>{words.summary(gallery)}</menus.MenuItem>
+      <menus.MenuItem on.click={start_from(gallery)}>
+        <span>{words.summary(gallery)}</span>
+      </menus.MenuItem>
     }
   </div>
 }
