@@ -43,7 +43,9 @@ pub fn start_from(next: Gallery) -> ignorable Bool {
   if before == next or not is_her_own(before, examples) { return true }
 
   if shelf.set_aside(before) {
-    toasts.show("Your gallery was set aside. It's in “Start from…”, under “Your earlier galleries”.")
+    toasts.show(
+      "Your gallery was set aside. It's in “Start from…”, under “Your earlier galleries”."
+    )
   } else {
     toasts.show(
       "The browser couldn't store your gallery, so only Undo can bring it back.",

@@ -1,6 +1,6 @@
 import json
-import test_tabs { BrowserTab, css, open_blank_tab, open_tab }
-import ./driver { add, enter, tiles }
+import test_tabs { BrowserTab, css, open_tab, wait }
+import ./driver { add, enter, open_stored, tiles, totals }
 import ./rules/gallery { Picture }
 import ./rules/shape { Shape }
 
@@ -111,10 +111,7 @@ test "changes that couldn't be saved aren't taken for another tab's" {
 fn open_with_ids(ids: [Int]) -> BrowserTab {
   pictures =
     List.filled_by(ids.size, i => Picture { ..otter().pictures[0], id: ids[i], name: "P{i + 1}" })
-  tab = open_blank_tab()
-  tab.store(:local, "gallery", json.encode(Gallery { pictures }))
-  tab.visit("/")
-  tab
+  open_stored("gallery", json.encode(Gallery { pictures }))
 }
 
 fn remove(tab: BrowserTab, place: Int) {
@@ -141,4 +138,19 @@ test "whichever saved ids repeat, an edit changes just the picture that it's abo
   add(tab, "Heron 2:3")
   remove(tab, 2)
   expect tiles(tab, "best") == ["1 P1", "2 P3", "3 Heron"]
+}
+
+const notice = "Your saved gallery couldn't be read, so this is an example."
+
+test "she's told that her saved gallery is unreadable, until she changes the example" {
+  tab = open_stored("gallery", `{oops`)
+  expect tab.is_visible(notice) and totals(tab)[0] == "879"
+  for key in ["shift+left", "left", "right", "r"] { tab.press(key) }
+  wait(1m)
+  expect tab.is_visible(notice)
+  tab.click("Make Bay the favorite")
+  expect not tab.is_visible(notice) and tab.stored(:local, "gallery.unread") == `{oops`
+  tab.reload()
+  expect not tab.is_visible(notice)
+  expect not open_tab("/", browser: "first visit").is_visible(notice)
 }
