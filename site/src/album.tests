@@ -154,3 +154,17 @@ test "she's told that her saved gallery is unreadable, until she changes the exa
   expect not tab.is_visible(notice)
   expect not open_tab("/", browser: "first visit").is_visible(notice)
 }
+
+test "whatever is saved, the page shows either her gallery or that it's unreadable" {
+  set_time_limit(120s)
+  good = json.encode(otter())
+  texts: List<Text> = [good, good.first_bytes(40), good.replace("1000", "100"), "", "null", "[]"]
+  text = texts[each(0..texts.size)]
+  opened = open_stored("gallery", text)
+  already_open = open_tab("/", browser: "another")
+  already_open.store(:local, "gallery", text)
+  for tab in [opened, already_open] {
+    expect (tiles(tab, "best") == ["1 Otter"]) == (text == good)
+    expect tab.is_visible(notice) == (text != good)
+  }
+}
