@@ -16,6 +16,12 @@ var history = undo.History<Gallery>.new(max_steps: 200)
 // The control that made the latest change, while more from it should share one step of Undo.
 var open_gesture: Text? = none
 
+var is_notice_dismissed = false
+
+// `found` is none only while the example stands in, unchanged.
+pub live shows_unreadable_notice =
+  @saved.is_unreadable and @saved.found is none and not @is_notice_dismissed
+
 pub live gallery = with_own_ids(@saved.value)
 pub live best = layout.best(@gallery)
 pub live simple = layout.simple(@gallery)
@@ -69,6 +75,8 @@ pub fn choose_favorite(id: Int) {
 }
 
 pub fn end_gesture() { @open_gesture = none }
+
+pub fn dismiss_unreadable_notice() { @is_notice_dismissed = true }
 
 pub fn undo_change() {
   var earlier = copy @gallery

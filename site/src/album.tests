@@ -168,3 +168,26 @@ test "whatever is saved, the page shows either her gallery or that it's unreadab
     expect tab.is_visible(notice) == (text != good)
   }
 }
+
+test "dismissing the notice leaves the unreadable text to be copied aside at her first change" {
+  tab = open_stored("gallery", `{oops`)
+  tab.click("Dismiss")
+  expect not tab.is_visible(notice) and tab.stored(:local, "gallery") == `{oops`
+  tab.click("Make Bay the favorite")
+  expect tab.stored(:local, "gallery.unread") == `{oops`
+}
+
+test "a tab that still has her gallery doesn't call it an example when the text turns unreadable" {
+  tab = open_stored("gallery", json.encode(otter()))
+  tab.store(:local, "gallery", `{oops`)
+  expect tiles(tab, "best") == ["1 Otter"] and not tab.is_visible(notice)
+}
+
+test "a change ends the notice of an unreadable gallery, even if it's undone or can't be saved" {
+  tab = open_stored("gallery", `{oops`)
+  tab.set_storage_full(each(false, true))
+  for button in ["Make Bay the favorite", "Undo"] {
+    tab.click(button)
+    expect not tab.is_visible(notice)
+  }
+}

@@ -27,6 +27,7 @@ view Page() {
     on.keydown={if @listener.press(event, commands.all) is some(chosen) { commands.run(chosen) }}
   >
     <Masthead/>
+    if album.shows_unreadable_notice { <UnreadableNotice/> }
     <uploads.DropZone class="panel inputs" on.files={adding.add_files(value)}>
       <AddPictures/>
       <PictureList/>
@@ -64,6 +65,13 @@ view Search(best: Layout, simple: Layout) {
         }
       </aside>
     </div>
+  </div>
+}
+
+view UnreadableNotice() {
+  <div class="alert warning unreadable" role="alert">
+    <p>"Your saved gallery couldn't be read, so this is an example."</p>
+    <button class="small" on.click={album.dismiss_unreadable_notice()}>"Dismiss"</button>
   </div>
 }
 
