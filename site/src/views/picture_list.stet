@@ -28,7 +28,10 @@ pub view PictureList() {
       <div class="drawer">
         <header>
           <h2>{album.gallery.pictures.size.with_noun("picture", "pictures")}</h2>
-          <button disabled={album.gallery.pictures.is_empty()} on.click={album.start_from(album.emptied)}>
+          <button
+            disabled={album.gallery.pictures.is_empty()}
+            on.click={album.start_from(album.emptied)}
+          >
             "Remove all"
           </button>
           <button id="done" class="primary" autofocus on.click={close()}>"Done"</button>
