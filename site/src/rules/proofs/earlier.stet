@@ -1,6 +1,7 @@
 // Why four other galleries can't push hers off the list.
 part of earlier
 
+// Whether hers is listed, with nothing above it but some of those others.
 spec fn is_only_below(listed: [Gallery], hers: Gallery, others: [Gallery]) -> Bool {
   any place in 0..listed.size {
     listed[place] == hers and every above in 0..place { is_among(listed[above], others) }
@@ -56,11 +57,11 @@ proof fn one_more_at(listed: [Gallery], place: Int, newest: Gallery, others: [Ga
     five_of_four(listed[0], listed[1], listed[2], listed[3], newest, others)
   }
 
-  prove now < 5
   moves(listed, place, newest)
   prove after[now] == listed[place] and every above in 0..now { is_among(after[above], others) }
 }
 
+// Of five galleries that are each one of four, two are the same.
 proof fn five_of_four(
   a: Gallery,
   b: Gallery,
@@ -73,6 +74,7 @@ proof fn five_of_four(
   claim not has_no_repeats([a, b, c, d, e])
 }
 
+// Where a gallery is once the newest one's earlier entry, if it has one, has been taken out.
 proof fn moves(listed: [Gallery], place: Int, newest: Gallery) {
   require 0 <= place < listed.size <= 5
     and has_no_repeats(listed)
@@ -88,13 +90,8 @@ proof fn moves(listed: [Gallery], place: Int, newest: Gallery) {
   claim now < rest.size and rest[now] == listed[place]
   claim every above in 0..now { listed[..place].has(rest[above]) }
 
-  filter_join(listed[..place], listed[place..], other => not are_alike(other, newest))
-  prove identical(listed[..place] + listed[place..], listed)
   at_most_one_goes(listed[..place], newest)
-  spec top = listed[..place].filter(other => not are_alike(other, newest))
   spec bottom = listed[place..].filter(other => not are_alike(other, newest))
-  prove identical(rest, top + bottom)
-  prove top.size == now
   prove bottom.size > 0 and bottom[0] == listed[place]
 }
 
