@@ -14,7 +14,7 @@ server. The gallery is saved in the browser.
 
 1. **Enter pictures** by their proportions, as in `Heron 2:3, 16:9, 6000x4000, 1.85`, or choose
    image files, of which only the names and sizes are kept. Set the page's width, the preferred row
-   height and the gap. *Start from…* has examples.
+   height and the gap. *Start from…* has examples, and her earlier galleries.
 2. **Watch the search,** or step through it with the arrow keys. At each picture it tries every row
    that could end there, and keeps the route with the lowest total.
 3. **Click a favorite** to see its height as each later picture arrived, step back to the choice
@@ -63,17 +63,25 @@ server. The gallery is saved in the browser.
   all*, replaces it. It's kept whole, with its pins, favorite and four settings. The page doesn't
   ask first, and tells her where to find it.
 - **A gallery is her own** unless it's empty, or its pictures' names, proportions and order are an
-  example's. Pins, settings and the favorite don't make an example hers.
+  example's. Pins, settings and the favorite don't make an example hers. Proportions count as
+  they're shown, so changing an example's 3:2 to 6000×4000 does.
 - ***Start from…* lists the last five,** newest first, under "Your earlier galleries". One that's
-  the same in every respect as a listed one moves that to the top. The list outlasts a reload, and
-  tabs share it.
+  the same in every respect as a listed one moves that to the top. Its rectangles' colors, which she
+  doesn't choose, aren't compared, and the newer ones are kept. The list outlasts a reload, and tabs
+  share it.
 - **Choosing one opens it,** as one step of Undo, and leaves it listed. Undo and Redo never change
   the list. Nor does a replacement that isn't made, because another tab had saved a newer gallery.
-- **If the browser can't store hers,** it's still replaced, and the page warns that only Undo can
-  bring it back.
+- **Choosing the fifth can push it off the list,** if the gallery that it replaces is hers and isn't
+  listed. That one needs a place, and the other four are still owed theirs. The chosen one is open,
+  and is set aside again when it's replaced. Choosing the one that's already open changes nothing.
+- **If the browser can't store hers,** it's still replaced, and the list stays as it was. The page
+  warns that only Undo can bring it back, until she dismisses that. There's no warning if it's
+  already first in the list. Undo's 200 steps are forgotten at a reload, or when another tab makes a
+  change.
 - **If the saved gallery can't be read,** the example opens with a notice, which stays until she
   dismisses it or changes the gallery. At that change the saved text is copied to the browser's key
-  `gallery.unread`.
+  `gallery.unread`. Until then, a reload shows the notice again. A list that can't be read counts as
+  empty, and is copied to `earlier.unread` when a gallery is next set aside.
 
 ## Partway through the search
 
@@ -166,6 +174,18 @@ These are **proved** in [editing.stet](site/src/rules/editing.stet),
 The first is for a gallery in which no two pictures share an id. Adding and removing are proved to
 keep that so, and every change is checked for it before it's saved.
 
+### Her earlier galleries
+
+These are **proved** in [earlier.stet](site/src/rules/earlier.stet). Setting a gallery aside at the
+right moments, storing the list and opening from it are only tested.
+
+- **A gallery counts as hers** just when it has pictures, and their names, proportions or order
+  differ from each example's. So no pin, setting or favorite makes an example hers.
+- **One that's set aside goes first, exactly as it is,** and isn't listed twice. The others keep
+  their order, up to five in all, and only the fifth can be pushed off.
+- **It stays listed however often any four others are set aside,** unless the list was edited by
+  hand to have repeats.
+
 ### Checked at run time
 
 A gallery's limits are checked wherever it's changed or read from storage, unless the compiler can
@@ -178,7 +198,8 @@ prove them there. A saved gallery that breaks them gives way to the example.
 - All that's drawn and listed. Page tests read back the figures, arcs, tiles and the CSV.
 - The order of the replay's steps, what each one shows, and the captions.
 - The pins that are offered, which are single pins within four places of the favorite.
-- Reading proportions and files, renaming and reshaping, saving, two tabs and Undo.
+- Reading names, proportions and files, renaming and reshaping, saving, two tabs and Undo.
+- The notices that a gallery was set aside, couldn't be stored or couldn't be read.
 - The new order after a drag, which comes from extra/sortable.
 
 [model.tests](site/src/rules/model.tests) is a separate, plain version of the rules. Both layouts'
@@ -189,8 +210,8 @@ offers on smaller ones.
 ## The code
 
 `site/src/rules/` has the rules, with no vars or views, and their longer proofs are in its
-`proofs/`. `album.stet` holds the gallery and `stepper.stet` the step that's showing. `views/` draws
-them, and each view's styles and tests are beside it.
+`proofs/`. `album.stet` holds the gallery, `shelf.stet` her earlier ones, and `stepper.stet` the
+step that's showing. `views/` draws them, and each view's styles and tests are beside it.
 
 It uses Stet's look, data tables, sortable list, undo history, uploads, icons, dialog, menus,
 toasts, tooltips and shortcuts. It leaves out extra/zoomable and extra/panes, because the two
