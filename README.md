@@ -20,7 +20,9 @@ server. The gallery is saved in the browser.
 3. **Click a favorite** to see its height as each later picture arrived, step back to the choice
    that settled it, and see what a pin that enlarges it would cost.
 4. **Pin the filmstrip.** The scissors force a break, and the link keeps a pair together.
-5. **Read every picture's size** at the bottom, or download them as CSV.
+5. **Give a picture a least height,** in the favorite's panel or under *Edit list*, and it never
+   comes out shorter, whatever the page's width.
+6. **Read every picture's size** at the bottom, or download them as CSV.
 
 ## What the brief left open
 
@@ -29,9 +31,10 @@ server. The gallery is saved in the browser.
   half the height is as bad as double. Of routes that tie, the one with the shortest last row wins.
   If that's the same, the row before it decides, and so on up.
 - **The last row** fills the width too, unless *Stretch the last row* is off. Then one that would be
-  too tall stays at the preferred height, falls short of the edge, and scores 0.
+  too tall stays at the preferred height, falls short of the edge, and scores 0. A least height can
+  hold it higher, as is told below.
 - **Fill as you go** adds pictures to a row until one more would make its score worse. It honors the
-  same pins.
+  same pins and least heights.
 - **A row has to fit,** which means that before rounding each of its pictures gets at least a pixel
   each way. If pictures that are kept together don't, the page names them and shows no layout.
 - **A pin belongs to two neighbors,** and goes if either is removed or they're moved apart. It stays
@@ -43,6 +46,8 @@ server. The gallery is saved in the browser.
 - **A name can end in a number and a colon,** as in `Photo 3: 0.8` or `Day 2: 3:2`. The colon comes
   directly after the number, then a space, and then what would be a picture's proportions by
   itself. So `16: 9` is one picture, and so is `21: 29.7`, since 29.7 alone is too long.
+- **A picture with no name** has just its number on its tiles. Elsewhere on the page it's "Picture
+  7", and in the CSV its name is blank.
 - **Typed names have two limits.** `1: 1.5` is a 3:2 called "1:", so write `1:1.5` for a 2:3. And
   commas are optional, so anything in a name that looks like proportions is taken for them:
   `Sunset 18:30 3:2` adds two pictures. Any name can be typed under *Edit list*.
@@ -57,14 +62,35 @@ server. The gallery is saved in the browser.
 - **Limits.** A gallery has up to 100 pictures, each no longer than 20:1 either way. The page is 200
   to 8000 px wide, the preferred height is 40 to 2000, and the gap is up to 100.
 
+## Least heights
+
+- **A least height** is a whole number from 1 to 8000 px, typed as digits alone. Blank clears it,
+  and anything else is refused with a message. Each change is one step of Undo. It stays with its
+  picture through every other edit, and nothing lowers it unasked.
+- **The filmstrip and the list of sizes show it,** and its tiles are marked. The list only has that
+  column while some picture has one. The CSV never does.
+- **A row is allowed only if its height, as drawn, reaches every least height in it.**
+- **With *Stretch the last row* off,** the last row rests at the preferred height or its greatest
+  least height, whichever is more. If filling the width would make it taller than that, before
+  rounding, it stays there, falls short of the edge, and scores as any row of that height does.
+- **If a picture can't reach its least height** in a row to itself, or with just those that it's
+  kept with, there's no layout. The page names the first such picture, any that it's kept with and
+  the most that it can get, and a button lowers its least height to that. Pictures that don't fit at
+  all are reported first.
+- **Rows that a least height rules out aren't tried,** and are counted apart. One that a pin or lack
+  of room also rules out counts only there, as does one that would start inside a kept pair.
+- **The favorite's panel says what its least height adds** to the total, against the best layout
+  with just that one cleared. Its history, the cost of keeping its earlier row and the offered pins
+  honor every least height.
+
 ## Keeping her gallery
 
 - **A gallery of her own is set aside** in the browser when anything under *Start from…*, or *Remove
-  all*, replaces it. It's kept whole, with its pins, favorite and four settings. The page doesn't
-  ask first, and tells her where to find it.
+  all*, replaces it. It's kept whole, with its pins, least heights, favorite and four settings. The
+  page doesn't ask first, and tells her where to find it.
 - **A gallery is her own** unless it's empty, or its pictures' names, proportions and order are an
-  example's. Pins, settings and the favorite don't make an example hers. Proportions count as
-  they're shown, so changing an example's 3:2 to 6000×4000 does.
+  example's. Pins, least heights, settings and the favorite don't make an example hers. Proportions
+  count as they're shown, so changing an example's 3:2 to 6000×4000 does.
 - ***Start from…* lists the last five,** newest first, under "Your earlier galleries". One that's
   the same in every respect as a listed one moves that to the top. Its rectangles' colors, which she
   doesn't choose, aren't compared, and the newer ones are kept. The list outlasts a reload, and tabs
@@ -85,6 +111,11 @@ server. The gallery is saved in the browser.
 
 ## Partway through the search
 
+- **Play skips the rows that can't win.** Once a row is shorter than preferred, and its own score
+  exceeds the lowest total so far at that picture, Play goes on to that picture's choice. Stepping
+  by hand reaches every row, and the table lists them all.
+- **The table of attempts scrolls to the row on trial,** or at a choice to the one that's kept. The
+  page itself never scrolls for that.
 - **Both layouts are at one scale.** If a step is too tall for the room, both shrink.
 - **The note over a route** that stops short of the last picture is "If picture N were the last"
   while *Stretch the last row* is on. With it off, the note is "With a break after picture N",
