@@ -6,7 +6,7 @@ with test_tabs
 
 test "typed pictures are laid out in their order" {
   tab = open_with("Heron 2:3, 3:2 1.5")
-  expect tiles(tab, "best") == ["1 Heron", "2 Picture 2", "3 Picture 3"]
+  expect tiles(tab, "best") == ["1 Heron", "2", "3"]
   expect margins(tab, "best") == ["164 px 484"]
   expect tab.value("New pictures' proportions") == ""
 }

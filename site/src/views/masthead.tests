@@ -194,7 +194,7 @@ test "a listed gallery opens even if its ids were repeated by hand" {
   twins.pictures[1].id = 0
   tab = open_stored("earlier", "[{json.encode(twins)}]")
   choose(tab, "2 pictures")
-  expect tiles(tab, "best") == ["1 Picture 1", "2 Picture 2"]
+  expect tiles(tab, "best") == ["1", "2"]
 }
 
 test "a long name in the list stays on a phone's screen" {

@@ -73,8 +73,7 @@ view Print(gallery: Gallery, index: Int, tile: Tile) {
     style.--h={tile.height}
   >
     <b>"{index + 1}"</b>
-    " "
-    <span>{words.name(gallery, index)}</span>
+    if not @picture.name.is_blank() { " "<span>{@picture.name}</span> }
   </button>
 }
 

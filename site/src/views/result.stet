@@ -4,11 +4,15 @@ import icons { Icon }
 import extra/data_table
 import ../album
 import ../rules/layout { Layout }
-import ../rules/sizes
+import ../rules/sizes { PictureSize }
+import ../words
 import ./proof_sheet { Thumbnail }
 
 pub view Result(best: Layout) {
   live listed = sizes.list(album.gallery, best)
+  live named =
+    @listed.map(size => PictureSize { ..size, name: words.name(album.gallery, size.number - 1) })
+
   live columns = [
     data_table.column("number", "No."),
     data_table.column("name", "Name"),
@@ -20,7 +24,7 @@ pub view Result(best: Layout) {
     figure("top", "Top"),
   ]
 
-  live table = data_table.table(@listed, size => "{size.number}", @columns, is_paged: false)
+  live table = data_table.table(@named, size => "{size.number}", @columns, is_paged: false)
 
   <section class="panel">
     <header>

@@ -1,6 +1,6 @@
 import json
-import test_tabs { css, open_blank_tab, role }
-import ../driver { cells, enter, margins, open_with, totals }
+import test_tabs { css, open_blank_tab, open_tab, role }
+import ../driver { cells, choose, enter, margins, open_with, tiles, totals }
 import ../rules/gallery { Gallery }
 import ../rules/helpers { drawn_gallery }
 import ../rules/model { best_rows, filled_rows }
@@ -19,7 +19,7 @@ test "the result lists every picture's size and place" {
   expect cells(tab, "sizes", 8) == [
     "1 | Heron | 122 | 183 | 2:3 | 1 | 0 | 0",
     "2 | =Otter | 275 | 183 | 3:2 | 1 | 132 | 0",
-    "3 |  | 183 | 183 | 1:1 | 1 | 417 | 0",
+    "3 | Picture 3 | 183 | 183 | 1:1 | 1 | 417 | 0",
     "4 | Bay | 600 | 200 | 6000×2000 | 2 | 0 | 193",
   ]
   expect tab.has_text(css("#extent"), "600 × 393")
@@ -45,6 +45,15 @@ test "the download is in the pictures' order, however the table is sorted" {
     "3,,1,183,183,417,0",
     "4,Bay,2,600,200,0,193",
   ]
+}
+
+test "an unnamed picture is a number on its tiles, has a name in the list, and none in the CSV" {
+  tab = open_tab("/")
+  choose(tab, "Forty from a road trip")
+  expect tiles(tab, "best")[6] == "7" and tiles(tab, "simple")[6] == "7"
+  expect cells(tab, "sizes", 8)[6].starts_with("7 | Picture 7 | ")
+  tab.click("Download CSV")
+  expect tab.downloads()[0].text().lines()[7].starts_with("7,,")
 }
 
 // Each picture's number, width, height, row, left and top. The table only draws the lines in view.
