@@ -82,7 +82,7 @@ task play {
 
   while @frame is some(frame) {
     await sleep(time_on(frame) / @speed.times)
-    @place = @replay.steps.get(@position + 1)
+    @place = @replay.steps.get(@replay.played_after(album.gallery, @position))
   }
 
   @is_playing = false

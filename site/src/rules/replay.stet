@@ -1,7 +1,7 @@
 // The search as a list of steps, to walk through in either direction.
 import ./gallery { Gallery }
 import ./route { Route }
-import ./row { Stop }
+import ./row { Stop, height }
 import ./search { Attempt, attempts, best_routes, winner }
 
 // At each picture the search tries its rows one by one. Then, with no `attempt`, it keeps the best.
@@ -60,4 +60,20 @@ pub fn Replay.frame(self, step: Step) -> Frame {
 
   (tried, trying) = (all[..number + 1], all[number])
   Frame { end: step.end, tried, trying, leader: winner(tried), route: trying.route(@routes) }
+}
+
+// The position that Play goes on to. It passes over the rest of a picture's rows once none can win.
+pub fn Replay.played_after(self, gallery: Gallery, position: Int) -> Int {
+  step = @steps.get(position) else return position
+  Frame { trying, leader, .. } = @frame(step)
+  if trying is some(attempt) and leader is some(lowest) and is_hopeless(gallery, attempt, lowest) {
+    @position_of(Step { end: step.end })
+  } else {
+    position + 1
+  }
+}
+
+// A longer row would be shorter still, so its score alone would be more than the leader's total.
+fn is_hopeless(gallery: Gallery, attempt: Attempt, leader: Attempt) -> Bool {
+  height(gallery, attempt.row) < gallery.row_height and attempt.score > leader.total
 }

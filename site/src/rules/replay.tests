@@ -1,3 +1,4 @@
+import ../examples { Example }
 import ./greedy { fill_as_you_go }
 import ./helpers { Shoot, Sketch, drawn_gallery, gallery_of }
 import ./layout
@@ -80,4 +81,53 @@ test "the steps try each row that the model allows, and keep the first with the 
   }
 
   expect replay.steps == expected
+}
+
+fn played(gallery: Gallery) -> List<Step> {
+  replay = Replay(gallery)
+  var shown = List<Step>(), position = 0
+  while replay.steps.get(position) is some(step) {
+    shown.push(step)
+    position = replay.played_after(gallery, position)
+  }
+
+  shown
+}
+
+test "Play shows 295 of the road trip's 860 steps" {
+  gallery = Example.road_trip.gallery()
+  expect played(gallery).size == 295 and Replay(gallery).steps.size == 860
+}
+
+test "Play goes on past a short row whose score only equals the lowest total" {
+  // At the last picture, the first row that's tried is 100 px tall, and is all of its route's
+  // total.
+  expect played(gallery_of([(3, 1), (6, 1)])).count(step => step.end == 2) == 3
+}
+
+test "Play shows each row up to the first that's hopeless, and never skips one that leads" (
+  shoot: Shoot,
+  seed: Int,
+) {
+  gallery = drawn_gallery(shoot, seed, 20)
+  replay = Replay(gallery)
+  var expected = List<Step>()
+  for end in 1..=gallery.pictures.size {
+    var lowest = Int.max_value(), is_over = false
+    for number, attempt in replay.tried[end] {
+      if is_over {
+        expect attempt.total > lowest
+        continue
+      }
+
+      expected.push(Step { end, attempt: number })
+      plain = plain_row(gallery, attempt.row.start, end) else panic("it was tried")
+      lowest = min(lowest, attempt.total)
+      is_over = plain.height < gallery.row_height and plain.score > lowest
+    }
+
+    expected.push(Step { end })
+  }
+
+  expect played(gallery) == expected
 }

@@ -1,5 +1,5 @@
 import test_tabs { css, open_tab, wait }
-import ../driver { add, caption, click_times, margins, open_with, tiles, totals }
+import ../driver { add, caption, choose, click_times, margins, open_with, tiles, totals }
 
 with test_tabs
 
@@ -52,6 +52,23 @@ test "the search plays to its result, and a step by hand pauses it" {
   tab.click("Play")
   wait(15s)
   expect tab.texts(css(".counter")) == ["Result"] and tab.is_visible("Watch the search")
+}
+
+test "Play goes from the first hopeless row to the choice, and a step back finds the rest" {
+  set_time_limit(120s)
+  tab = open_tab("/")
+  choose(tab, "Forty from a road trip")
+  for button in ["Go to the choice at picture 39", "Play"] { tab.click(button) }
+  var shown = List<Text>()
+  while not caption(tab).starts_with("Keep the route that ends with pictures 35–40.") {
+    wait(250ms)
+    if tab.texts(css(".on-trial")) is [row] and shown.last() != row { shown.push(row) }
+  }
+
+  expect shown == ["40", "39–40", "38–40", "37–40", "36–40", "35–40", "34–40"]
+  expect tab.texts(css(".counter")) == ["860 of 860"]
+  tab.click("Step back")
+  expect caption(tab).starts_with("Try pictures 1–40 as a row.")
 }
 
 test "the slider and the buttons reach both ends" {
