@@ -119,6 +119,15 @@ h2, p { overflow-wrap: anywhere }
 .figures td { height: auto; padding-block: 0.2rem; white-space: nowrap }
 .figures td button { height: auto; min-height: 0; padding: 0; font-size: inherit }
 
+/* The row on trial is this table's last, so its foot has to be in the window too. */
+@media (width >= 62rem) {
+  #attempts { max-height: clamp(10rem, 100dvh - var(--above), 34rem); --above: 34rem }
+}
+
+@media (width >= 75rem) {
+  #attempts { --above: 30rem }
+}
+
 #attempts :is(th, td) { padding-inline: 0.25rem }
 #attempts tr:has(.leader) { --row-background: color-mix(in oklab, var(--best) 16%, var(--card)) }
 #attempts tr:has(.on-trial) { outline: 2px solid var(--trying); outline-offset: -2px }

@@ -1,4 +1,5 @@
 // The rows that have been tried at one picture, and how their totals compare.
+import browser
 import fields
 import extra/data_table
 import ../album
@@ -51,6 +52,14 @@ pub view Attempts(frame: Frame) {
 
   live table = data_table.table(@lines, line => line.pictures, @columns, is_paged: false)
   live ruled_out = frame.end - stepper.replay.tried[frame.end].size
+  live followed = frame.tried.find_where(attempt => attempt == (frame.trying else frame.leader))
+
+  task follow_the_search {
+    restart on @lines
+
+    await next_draw()
+    center_line(@followed else return, @lines.size)
+  }
 
   <hgroup>
     <h2>"Rows that end at {words.name(album.gallery, frame.end - 1)}"</h2>
@@ -88,6 +97,13 @@ pub view Attempts(frame: Frame) {
       "{@ruled_out.with_noun("row is", "rows are")} ruled out by a pin, or by lack of room."
     </p>
   }
+}
+
+// The line may not be drawn yet, so this goes by its share of the table. Window's own ways to reach
+// a row would scroll the page as well.
+fn center_line(number: Int, count: Int) {
+  box = document.get_element_by_id("attempts") else return
+  Window.scroll("attempts", 0, box.scroll_height * (number + 1) / count - box.client_height / 2)
 }
 
 fn favorite_height(attempt: Attempt) -> Int? {

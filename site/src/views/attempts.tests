@@ -1,9 +1,12 @@
-import test_tabs { css, open_tab }
-import ../driver { arcs, cells, click_times, open_with }
+import json
+import test_tabs { BrowserTab, css, open_tab, wait }
+import ../driver { arcs, cells, choose, click_times, open_stored, open_with }
+import ../rules/gallery { Gallery }
+import ../rules/helpers { gallery_of }
 
 with test_tabs
 
-fn four_squares() -> test_tabs.BrowserTab { open_with("A 1:1 B 1:1 C 1:1 D 1:1") }
+fn four_squares() -> BrowserTab { open_with("A 1:1 B 1:1 C 1:1 D 1:1") }
 
 test "the table lists each row that ends at a picture, and marks the one that's kept" {
   tab = four_squares()
@@ -47,4 +50,43 @@ test "the row on trial is outlined, against a line at the preferred height" {
   (outline, line) = (tab.bounding_box(css(".outline")), tab.bounding_box(css(".preferred")))
   expect (outline.height / line.height * 200.0).round() == 142.0
   expect outline.y == tab.bounding_box(css("#best .tile", text: "11 Cliffs")).y
+}
+
+// Whether the row with this mark is wholly in the table's box, and clear of its heading.
+fn is_in_view(tab: BrowserTab, mark: Str) -> Bool {
+  wait(100ms)
+  (box, head) = (tab.bounding_box(css("#attempts")), tab.bounding_boxes(css("#attempts th"))[0])
+  [line] = tab.bounding_boxes(css("#attempts tr:has(.{mark})")) else return false
+  line.y >= head.y + head.height - 1.0 and line.y + line.height <= box.y + box.height + 1.0
+}
+
+test "a long table keeps the row on trial in view, or the one that's kept, and the page is still" {
+  set_time_limit(120s)
+  tab = open_tab("/")
+  (width, height) = each((1280, 800), (1100, 720), (390, 740))
+  tab.resize(width, height)
+  choose(tab, "Forty from a road trip")
+  top = tab.bounding_box(css("h1")).y
+  for key in ["left", "left"] { tab.press(key) }
+  expect is_in_view(tab, "on-trial") and tab.texts(css(".on-trial")) == ["1–40"]
+  box = tab.bounding_box(css("#attempts"))
+  if width > 1000 { expect box.y + box.height <= F64(height) }
+
+  for (key, mark) in [
+    ("left", "on-trial"), ("right", "on-trial"), ("right", "leader"), ("shift+left", "leader"),
+    ("left", "on-trial"), ("right", "leader"), ("right", "on-trial"),
+  ] {
+    tab.press(key)
+    expect is_in_view(tab, mark) and tab.bounding_box(css("h1")).y == top
+  }
+}
+
+test "a row that's kept is in view even if it's far down a table of a hundred" {
+  set_time_limit(120s)
+  gallery = Gallery { ..gallery_of(List.filled(100, (1, 1))), width: 2000, row_height: 40 }
+  tab = open_stored("gallery", json.encode(gallery))
+  tab.press("left")
+  expect is_in_view(tab, "leader") and tab.texts(css(".leader")) == ["51–100"]
+  tab.press("left")
+  expect is_in_view(tab, "on-trial") and tab.texts(css(".on-trial")) == ["1–100"]
 }
