@@ -7,7 +7,7 @@ part proofs/earlier
 
 const max_earlier = 5
 
-// Pins, settings and the favorite don't make an example hers.
+// Pins, least heights, settings and the favorite don't make an example hers.
 pub fn is_her_own(gallery: Gallery, examples: [Gallery]) -> Bool {
   claim result
     == (gallery.pictures.size > 0
@@ -31,7 +31,10 @@ fn have_same_pictures(one: Gallery, other: Gallery) -> Bool {
 fn are_alike(one: Gallery, other: Gallery) -> Bool {
   claim result
     == (have_same_pictures(one, other)
-      and (every i, picture in one.pictures { picture.pin == other.pictures[i].pin })
+      and (every i, picture in one.pictures {
+        picture.pin == other.pictures[i].pin
+          and picture.least_height == other.pictures[i].least_height
+      })
       and favorite_place(one) == favorite_place(other)
       and one == Gallery { ..other, pictures: one.pictures, favorite: one.favorite })
 

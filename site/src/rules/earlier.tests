@@ -10,6 +10,7 @@ table Difference | makes_it_hers: Bool {
   order          | true
   count          | true
   pin            | false
+  least_height   | false
   favorite       | false
   width          | false
   row_height     | false
@@ -25,6 +26,7 @@ fn pair_with(difference: Difference) -> Gallery {
     :order => gallery.pictures.swap(0, 1)
     :count => gallery.pictures.truncate(1)
     :pin => gallery.pictures[0].pin = :apart
+    :least_height => gallery.pictures[0].least_height = 200
     :favorite => gallery.favorite = 0
     :width => gallery.width = 601
     :row_height => gallery.row_height = 201

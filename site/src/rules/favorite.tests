@@ -1,4 +1,4 @@
-import ./helpers { Shoot, Sketch, drawn_gallery, gallery_of }
+import ./helpers { Shoot, Sketch, drawn_gallery, either_way, gallery_of }
 import ./layout
 import ./model { PlainRow, best_rows, every_layout }
 import ./search { best_routes }
@@ -62,7 +62,7 @@ test "each picture's history, and the cost of keeping its earlier row, are the m
   shoot: Shoot,
   seed: Int,
 ) {
-  gallery = drawn_gallery(shoot, seed, 10)
+  gallery = either_way(drawn_gallery(shoot, seed, 10), seed)
   layouts = every_layout(gallery)
   if layouts.is_empty() { return }
   for index in 0..gallery.pictures.size {
@@ -86,7 +86,7 @@ test "no single pin within four places does better than those that are offered" 
   seed: Int,
   choice: u8,
 ) {
-  gallery = drawn_gallery(shoot, seed, 16)
+  gallery = either_way(drawn_gallery(shoot, seed, 16), seed)
   favorite = Int(choice) % gallery.pictures.size
   height_now = row_with(best_rows(gallery) else return, favorite).height
   offers = remedies(gallery, favorite, height_now)

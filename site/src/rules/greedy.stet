@@ -4,7 +4,7 @@ import ./route { Route, is_route }
 import ./row { Row, Stop, is_allowed, score }
 import ./runs { run_around, runs_fit }
 
-// Makes each row as good as it can be, and never looks back. It honors the same pins as the search.
+// Makes each row as good as it can be, and never looks back. It's allowed the search's own rows.
 pub fn fill_as_you_go(gallery: Gallery) -> Route? {
   claim if result is some(route) { is_route(gallery, route, gallery.pictures.size) }
   claim if result is some(route) {

@@ -1,4 +1,4 @@
-import ./helpers { Shoot, Sketch, drawn_gallery, gallery_of }
+import ./helpers { Shoot, Sketch, drawn_gallery, either_way, gallery_of }
 import ./layout
 import ./model { filled_rows, rows_of }
 import ./search { best_route }
@@ -39,7 +39,8 @@ test "it takes a picture that leaves the score as it was" {
 }
 
 test "it breaks where the model does" (shoot: Shoot, seed: Int, sketch: Sketch) {
-  for gallery in [drawn_gallery(shoot, seed, 100), sketch.gallery(30)] {
+  for plain in [drawn_gallery(shoot, seed, 100), sketch.gallery(30)] {
+    gallery = either_way(plain, seed)
     expect layout.simple(gallery).map(it => rows_of(gallery, it)) == filled_rows(gallery)
   }
 }

@@ -1,5 +1,5 @@
 import random
-import ./gallery { Gallery, Gap, PageWidth, Picture, Pin, RowHeight }
+import ./gallery { Gallery, Gap, LeastHeight, PageWidth, Picture, Pin, RowHeight }
 import ./shape { Shape }
 
 // A gallery of these proportions, with no gaps, on a page 600 wide whose rows should be 200 tall.
@@ -70,6 +70,33 @@ pub fn drawn_gallery(shoot: Shoot, seed: Int, at_most: Int) -> Gallery {
   }
 
   Gallery { pictures, width, row_height, gap, fills_last_row: rng.chance(0.5) }
+}
+
+// Gives some pictures a least height. Most are near the preferred height, and some are within a
+// pixel of what a row with that picture would have, or of the most that it can get.
+pub fn with_least_heights(gallery: Gallery, seed: Int) -> Gallery {
+  var rng = random.new(seed), demanding = gallery
+  count = gallery.pictures.size
+  for _ in 0..min(count, 1 + rng.below(4)) {
+    index = if rng.chance(0.3) { count - 1 } else { rng.below(count) }
+    mates = gallery.pictures[max(index - rng.below(3), 0)..min(index + 1 + rng.below(3), count)]
+    span = mates.sum(it => F64(it.shape.width) / F64(it.shape.height))
+    filling = F64(gallery.width - gallery.gap * (mates.size - 1)) / span
+    wanted = if rng.chance(0.5) {
+      filling.round().to_int_clamped(0, 8001) + rng.below(3) - 1
+    } else {
+      gallery.row_height * (70 + rng.below(80)) / 100
+    }
+
+    demanding.pictures[index].least_height = LeastHeight.of(wanted)
+  }
+
+  demanding
+}
+
+// A test that calls this runs twice: on the gallery as it is, and with some least heights.
+pub fn either_way(gallery: Gallery, seed: Int) -> Gallery {
+  if each(false, true) { with_least_heights(gallery, seed) } else { gallery }
 }
 
 fn drawn_shape(shoot: Shoot, edit rng: random.Rng) -> Shape {

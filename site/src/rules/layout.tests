@@ -1,4 +1,4 @@
-import ./helpers { Shoot, Sketch, drawn_gallery, gallery_of }
+import ./helpers { Shoot, Sketch, drawn_gallery, either_way, gallery_of }
 import ./model { Rows, best_of, best_rows, every_layout, rows_of }
 import ./shape { Shape }
 
@@ -7,26 +7,35 @@ fn chosen(gallery: Gallery) -> Rows? {
   layout = try best(gallery)
   rows = rows_of(gallery, layout)
   expect layout.route.total == model.total(rows)
+  for index, tile in layout.tiles {
+    expect tile.height >= (gallery.pictures[index].least_height else 1)
+  }
+
   rows
 }
 
 test "the result is the best of all sets of breaks" (shoot: Shoot, seed: Int) {
-  gallery = drawn_gallery(shoot, seed, 11)
+  gallery = either_way(drawn_gallery(shoot, seed, 11), seed)
   expect chosen(gallery) == best_of(every_layout(gallery))
 }
 
 test "the result is the model's for a gallery of full size" (shoot: Shoot, seed: Int) {
   set_time_limit(120s)
-  gallery = drawn_gallery(shoot, seed, 100)
+  gallery = either_way(drawn_gallery(shoot, seed, 100), seed)
   expect chosen(gallery) == best_rows(gallery)
 }
 
-test "the result is the model's for extreme sides and pages" (sketch: Sketch, shapes: List<Shape>) {
+test "the result is the model's for extreme sides and pages" (
+  sketch: Sketch,
+  shapes: List<Shape>,
+  seed: Int,
+) {
   var gallery = sketch.gallery(30)
   for index in 0..min(shapes.size, gallery.pictures.size) {
     gallery.pictures[index].shape = shapes[index]
   }
 
+  gallery = either_way(gallery, seed)
   expect chosen(gallery) == best_rows(gallery)
 }
 

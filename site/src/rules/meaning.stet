@@ -2,7 +2,7 @@
 // the search calls, so a slip in row.stet can't change them too. Keep the two apart.
 import ./gallery { Gallery, Picture }
 import ./route { is_layout, total_score }
-import ./row { Row, fits, height, honors_pins, is_allowed, score }
+import ./row { Row, fits, height, honors_pins, is_allowed, is_tall_enough, score }
 
 part proofs/meaning
 
@@ -21,11 +21,19 @@ pub spec fn less_gaps(gallery: Gallery, cut: Row) -> Int {
   gallery.width - gallery.gap * (cut.end - cut.start - 1)
 }
 
+// The preferred height or the greatest of these pictures' least heights, whichever is more.
+pub spec fn rests_at(gallery: Gallery, cut: Row) -> Int {
+  max(gallery.row_height, pictures_of(gallery, cut).map(asked).max() else 0)
+}
+
+// A picture that has no least height asks for nothing.
+pub spec fn asked(picture: Picture) -> Int { picture.least_height else 0 }
+
 // Whether this is a last row that would be too tall if it were stretched, and needn't be.
 pub spec fn is_left_short(gallery: Gallery, cut: Row) -> Bool {
   cut.end == gallery.pictures.size
     and not gallery.fills_last_row
-    and less_gaps(gallery, cut) * parts > gallery.row_height * span(gallery, cut)
+    and less_gaps(gallery, cut) * parts > rests_at(gallery, cut) * span(gallery, cut)
 }
 
 // Whether each picture gets a pixel each way when the row fills the width.
@@ -46,15 +54,15 @@ pub spec fn nearest(above: Int, below: Int) -> Int {
 }
 
 pub spec fn row_height(gallery: Gallery, cut: Row) -> Int {
-  if is_left_short(gallery, cut) { return gallery.row_height }
+  if is_left_short(gallery, cut) { return rests_at(gallery, cut) }
   nearest(less_gaps(gallery, cut) * parts, span(gallery, cut))
 }
 
 // Whether a width is less than a pixel from this picture's share of its row. A row that's left
-// short has no room to share out, so there it goes by the preferred height.
+// short has no room to share out, so there it goes by its resting height.
 pub spec fn is_its_share(gallery: Gallery, cut: Row, picture: Picture, width: Int) -> Bool {
   if is_left_short(gallery, cut) {
-    (width * parts - gallery.row_height * measured(picture)).abs() < parts
+    (width * parts - rests_at(gallery, cut) * measured(picture)).abs() < parts
   } else {
     (width * span(gallery, cut) - less_gaps(gallery, cut) * measured(picture)).abs()
       < span(gallery, cut)
@@ -83,7 +91,11 @@ pub spec fn keeps_pins(gallery: Gallery, rows: [Row]) -> Bool {
   }
 }
 
-// Whether these rows hold all the pictures in order, fit, and honor her pins.
+pub spec fn reaches_least_heights(gallery: Gallery, cut: Row) -> Bool {
+  every picture in pictures_of(gallery, cut) { row_height(gallery, cut) >= asked(picture) }
+}
+
+// Whether these rows hold all the pictures in order, fit, and honor her pins and least heights.
 pub spec fn is_acceptable(gallery: Gallery, rows: [Row]) -> Bool {
   (rows.last()?.end else 0) == gallery.pictures.size
     and (every i, cut in rows {
@@ -91,6 +103,7 @@ pub spec fn is_acceptable(gallery: Gallery, rows: [Row]) -> Bool {
     })
     and (every cut in rows { cut.end <= gallery.pictures.size and has_room(gallery, cut) })
     and keeps_pins(gallery, rows)
+    and every cut in rows { reaches_least_heights(gallery, cut) }
 }
 
 // The search allows just the layouts that the rules do, and measures and scores them as they say.
@@ -104,7 +117,10 @@ pub proof fn search_follows_the_rules(gallery: Gallery, rows: [Row]) {
   prove every cut in rows {
     if cut.end <= gallery.pictures.size {
       fits(gallery, cut) == has_room(gallery, cut)
-        and if has_room(gallery, cut) { height(gallery, cut) == row_height(gallery, cut) }
+        and if has_room(gallery, cut) {
+          height(gallery, cut) == row_height(gallery, cut)
+            and is_tall_enough(gallery, cut) == reaches_least_heights(gallery, cut)
+        }
     }
   } by {
     row_follows_the_rules(gallery, cut)

@@ -20,8 +20,8 @@ pub fn rows_of(gallery: Gallery, layout: Layout) -> Rows {
   })
 }
 
-// Returns none if a pin or a lack of room rules the row out. Measured aspects are whole numbers
-// that are far below 2^53, so with those no error of a float's can tip a rounding.
+// Returns none if a pin, a lack of room or a least height rules the row out. Measured aspects are
+// whole numbers that are far below 2^53, so with those no error of a float's can tip a rounding.
 pub fn plain_row(
   gallery: Gallery,
   start: Int,
@@ -44,12 +44,13 @@ pub fn plain_row(
 
   (room, span) = (F64(gallery.width - gallery.gap * (pictures.size - 1)), widths.sum())
   exact = unit * room / span
-  if is_last and not gallery.fills_last_row and exact > F64(gallery.row_height) {
-    return PlainRow { start, end, height: gallery.row_height, score: 0 }
-  }
-
-  if exact < 1.0 or widths.any(width => width * room / span < 1.0) { return none }
-  height = nearest(exact)
+  greatest_least = pictures.filter_map(picture => picture.least_height).max() else 1
+  rest = max(Int(gallery.row_height), greatest_least)
+  is_resting = is_last and not gallery.fills_last_row and exact > F64(rest)
+  has_room = exact >= 1.0 and widths.all(width => width * room / span >= 1.0)
+  if not is_resting and not has_room { return none }
+  height = if is_resting { rest } else { nearest(exact) }
+  if height < greatest_least { return none }
   (low, high) = (min(height, gallery.row_height), max(height, gallery.row_height))
   percent = nearest(F64(100 * (high - low)) / F64(low))
   PlainRow { start, end, height, score: percent * percent }

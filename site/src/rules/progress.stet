@@ -43,7 +43,7 @@ pub fn cut_short(gallery: Gallery, whole: Route, stop: Stop) -> Progress {
 }
 
 // The unfinished row has tiles too. It isn't stretched yet, so it's placed as a last row that may
-// fall short.
+// fall short, which also keeps it up to its least heights.
 pub fn Progress.layout(self, gallery: Gallery) -> Layout {
   row = @unfinished else return layout.of(gallery, @finished)
   so_far = Gallery { ..first_pictures(gallery, row.end), fills_last_row: false }

@@ -1,6 +1,6 @@
 import ../examples { Example }
 import ./greedy { fill_as_you_go }
-import ./helpers { Shoot, Sketch, drawn_gallery, gallery_of }
+import ./helpers { Shoot, Sketch, drawn_gallery, either_way, gallery_of, with_least_heights }
 import ./layout
 import ./model { plain_row }
 import ./progress { cut_short }
@@ -52,7 +52,7 @@ test "the steps try each row that the model allows, and keep the first with the 
   shoot: Shoot,
   seed: Int,
 ) {
-  gallery = drawn_gallery(shoot, seed, 14)
+  gallery = either_way(drawn_gallery(shoot, seed, 14), seed)
   replay = Replay(gallery)
   var lowest: List<Int?> = [0], expected = List<Step>()
   for end in 1..=gallery.pictures.size {
@@ -83,6 +83,24 @@ test "the steps try each row that the model allows, and keep the first with the 
   expect replay.steps == expected
 }
 
+test "at no step is a picture drawn under its least height, on either side" (
+  shoot: Shoot,
+  seed: Int,
+) {
+  gallery = with_least_heights(drawn_gallery(shoot, seed, 12), seed)
+  replay = Replay(gallery)
+  simple = fill_as_you_go(gallery) else return
+  for step in replay.steps {
+    route = replay.frame(step).route
+    beside = cut_short(gallery, simple, route.end())
+    for drawn in [layout.of(gallery, route), beside.layout(gallery)] {
+      for index, tile in drawn.tiles {
+        expect tile.height >= (gallery.pictures[index].least_height else 1)
+      }
+    }
+  }
+}
+
 fn played(gallery: Gallery) -> List<Step> {
   replay = Replay(gallery)
   var shown = List<Step>(), position = 0
@@ -109,7 +127,7 @@ test "Play shows each row up to the first that's hopeless, and never skips one t
   shoot: Shoot,
   seed: Int,
 ) {
-  gallery = drawn_gallery(shoot, seed, 20)
+  gallery = either_way(drawn_gallery(shoot, seed, 20), seed)
   replay = Replay(gallery)
   var expected = List<Step>()
   for end in 1..=gallery.pictures.size {

@@ -41,17 +41,36 @@ pub fn aspect_before(gallery: Gallery, row: Row, index: Int) -> Int {
 
 pub fn total_aspect(gallery: Gallery, row: Row) -> Int { aspect_before(gallery, row, row.end) }
 
-// Whether this is a last row that's left at the preferred height, and not stretched to the edge.
+// The preferred height or the row's greatest least height, whichever is more.
+pub fn resting_height(gallery: Gallery, row: Row) -> Int {
+  require row.end <= gallery.pictures.size
+  claim gallery.row_height <= result <= 8000
+  claim every i in row.start..row.end { gallery.pictures[i].is_content_with(result) }
+  claim result == gallery.row_height
+    or any i in row.start..row.end { gallery.pictures[i].least_height == result }
+
+  var resting: Int = gallery.row_height
+  for i in row.start..row.end {
+    if gallery.pictures[i].least_height is some(least) { resting = max(resting, least) }
+  }
+
+  resting
+}
+
+// Whether this is a last row that's left at its resting height, and not stretched to the edge.
 pub fn falls_short(gallery: Gallery, row: Row) -> Bool {
   not gallery.fills_last_row
     and row.end == gallery.pictures.size
-    and total_aspect(gallery, row) * gallery.row_height < room(gallery, row) * square
+    and total_aspect(gallery, row) * resting_height(gallery, row) < room(gallery, row) * square
 }
 
 pub fn scale(gallery: Gallery, row: Row) -> Scale {
   require row.end <= gallery.pictures.size
 
-  if falls_short(gallery, row) { return Scale { pixels: gallery.row_height, per: square } }
+  if falls_short(gallery, row) {
+    return Scale { pixels: resting_height(gallery, row), per: square }
+  }
+
   Scale { pixels: room(gallery, row), per: total_aspect(gallery, row) }
 }
 
@@ -79,8 +98,21 @@ pub fn honors_pins(gallery: Gallery, row: Row) -> Bool {
     and every i in row.start..row.end - 1 { gallery.pictures[i].pin != :apart }
 }
 
+// Whether the row's height, as it's drawn, reaches every least height in it.
+pub fn is_tall_enough(gallery: Gallery, row: Row) -> Bool {
+  require row.end <= gallery.pictures.size
+
+  // Most rows have none, and then needn't be measured.
+  if every i in row.start..row.end { gallery.pictures[i].least_height is none } { return true }
+  drawn = height(gallery, row)
+  every i in row.start..row.end { gallery.pictures[i].is_content_with(drawn) }
+}
+
 pub fn is_allowed(gallery: Gallery, row: Row) -> Bool {
-  row.end <= gallery.pictures.size and honors_pins(gallery, row) and fits(gallery, row)
+  row.end <= gallery.pictures.size
+    and honors_pins(gallery, row)
+    and fits(gallery, row)
+    and is_tall_enough(gallery, row)
 }
 
 // By how many percent the larger of two heights exceeds the smaller, to the nearest whole number.

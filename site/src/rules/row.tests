@@ -36,3 +36,30 @@ test "a row can't run over a break or split a pair" {
   expect not is_allowed(gallery, Row { start: 0, end: 3 })
   expect not is_allowed(gallery, Row { start: 1, end: 2 })
 }
+
+test "a least height goes by the height that's drawn, which is rounded" {
+  var gallery = Gallery { ..gallery_of([(3, 2), (1, 1)]), width: 1000 }
+  alone = Row { start: 0, end: 1 }
+  gallery.pictures[0].least_height = 667
+  expect height(gallery, alone) == 667 and is_allowed(gallery, alone)
+  expect not is_allowed(gallery, Row { start: 0, end: 2 })
+  gallery.pictures[0].least_height = 668
+  expect not is_allowed(gallery, alone)
+}
+
+test "a last row that isn't stretched rests at its greatest least height, and is scored there" {
+  var gallery = Gallery { ..gallery_of([(1, 1), (1, 1)]), fills_last_row: false }
+  both = Row { start: 0, end: 2 }
+  for (first, second, expected) in [
+    (150, 1, (200, 0, true)), (220, 250, (250, 625, true)), (299, 220, (299, 2500, true)),
+    (300, 220, (300, 2500, false)),
+  ] {
+    gallery.pictures[0].least_height = first
+    gallery.pictures[1].least_height = second
+    expect (height(gallery, both), score(gallery, both), falls_short(gallery, both)) == expected
+    expect is_allowed(gallery, both)
+  }
+
+  gallery.pictures[0].least_height = 301
+  expect not is_allowed(gallery, both)
+}
