@@ -5,7 +5,6 @@ import widgets/tooltips
 import ./album
 import ./commands
 import ./rules/layout { Layout }
-import ./rules/pins
 import ./stepper
 import ./views/adding { AddPictures }
 import ./views/attempts { Attempts }
@@ -14,11 +13,11 @@ import ./views/explainer { Explainer }
 import ./views/favorite_panel { FavoritePanel }
 import ./views/filmstrip { Filmstrip }
 import ./views/masthead { Masthead }
+import ./views/no_layout { NoLayout }
 import ./views/picture_list { PictureList }
 import ./views/result { Result }
 import ./views/settings { Settings }
 import ./views/transport { Transport }
-import ./words
 
 view Page() {
   var listener = shortcuts.Listener()
@@ -79,16 +78,5 @@ view NoPictures() {
   <div class="panel empty">
     <h2>"No pictures yet"</h2>
     <p>"Type their proportions above, such as 3:2, choose some files, or open an example."</p>
-  </div>
-}
-
-view NoLayout() {
-  run = pins.overfull_run(album.gallery) else return
-
-  <div class="panel empty" role="alert">
-    <h2>"Pictures {words.span(run)} won't fit in one row"</h2>
-    <p>
-      "They're kept together, and the page is too narrow. Unlink a pair, widen the page or shrink the gap."
-    </p>
   </div>
 }

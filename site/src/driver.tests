@@ -1,5 +1,8 @@
 // Ways to work the page and read it back, which the page tests share.
+import json
 import test_tabs { BrowserTab, css, open_blank_tab, open_tab }
+import ./examples { Example }
+import ./rules/gallery { LeastHeight }
 
 // Each row's height and score, as they're written in a layout's margin.
 pub fn margins(tab: BrowserTab, layout: Str) -> List<Text> { tab.texts(css("#{layout} .margin")) }
@@ -59,4 +62,14 @@ pub fn open_stored(key: Str, text: Str) -> BrowserTab {
   tab.store(:local, key, text)
   tab.visit("/")
   tab
+}
+
+// Opens "A day on the coast", with least heights for the pictures that are named.
+pub fn open_coast(least_heights: [(Str, LeastHeight)]) -> BrowserTab {
+  var coast = Example.coast.gallery()
+  for edit picture in coast.pictures {
+    picture.least_height = least_heights.first_where(it => it.0 == picture.name)?.1
+  }
+
+  open_stored("gallery", json.encode(coast))
 }

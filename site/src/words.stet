@@ -25,6 +25,11 @@ pub fn pin(gallery: Gallery, index: Int, kind: Pin) -> Text {
   }
 }
 
+pub fn list(names: [Text]) -> Text {
+  last = names.last() else return ""
+  if names.size == 1 { last } else { "{names[..names.size - 1].join(", ")} and {last}" }
+}
+
 pub fn span(row: Row) -> Text {
   if row.end == row.start + 1 { "{row.end}" } else { "{row.start + 1}–{row.end}" }
 }
@@ -51,5 +56,6 @@ pub fn short_score(score: Int) -> Text {
 }
 
 expect short_score(999_999) == "999,999" and short_score(2_500_000) == "2M+"
+expect list(["A"]) == "A" and list(["A", "B", "C"]) == "A, B and C"
 expect span(Row { start: 0, end: 4 }) == "1–4" and span(Row { start: 4, end: 5 }) == "5"
 expect fit(:tall(5)) == "1.05× too tall" and fit(:short(129)) == "2.29× too short"

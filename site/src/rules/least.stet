@@ -1,0 +1,46 @@
+// A picture's least height: setting it, and saying when it can't be reached.
+import ./gallery { Gallery, LeastHeight, Picture }
+import ./pins { overfull_run }
+import ./row { Row, height }
+
+// None clears it.
+pub fn with_least_height(gallery: Gallery, index: Int, least: LeastHeight?) -> Gallery {
+  require 0 <= index < gallery.pictures.size
+  claim result == Gallery { ..gallery, pictures: result.pictures }
+  claim result.pictures.size == gallery.pictures.size and every i, picture in gallery.pictures {
+    result.pictures[i]
+      == if i == index { Picture { ..picture, least_height: least } } else { picture }
+  }
+
+  var changed = gallery
+  changed.pictures[index].least_height = least
+  changed
+}
+
+// The picture at `index` asks for more than `most`, which is what it gets in a row with just those
+// that it's kept with. They and it are `run`.
+pub data Shortfall { index: Int, run: Row, most: LeastHeight }
+
+pub type Obstacle = overfull(Row) | out_of_reach(Shortfall)
+
+// Why the gallery has no layout. Pictures that don't fit at all come first.
+pub fn obstacle(gallery: Gallery) -> Obstacle? {
+  if overfull_run(gallery) is some(run) { return :overfull(run) }
+  :out_of_reach(try first_shortfall(gallery))
+}
+
+fn first_shortfall(gallery: Gallery) -> Shortfall? {
+  var start = 0
+  for last, picture in gallery.pictures {
+    if picture.pin == :together and last + 1 < gallery.pictures.size { continue }
+    run = Row { start, end: last + 1 }
+    most = height(gallery, run)
+    for index in run.start..run.end {
+      if not gallery.pictures[index].is_content_with(most) { return Shortfall { index, run, most } }
+    }
+
+    start = last + 1
+  }
+
+  none
+}

@@ -1,0 +1,52 @@
+import test_tabs { BrowserTab, css }
+import ../driver { enter, open_coast, totals }
+
+with test_tabs
+
+fn reason(tab: BrowserTab) -> List<Text> { tab.texts(css("#no-layout :is(h2, p)")) }
+
+test "each picture that can't reach its least height is named in turn, and a button lowers it" {
+  tab = open_coast([("Bay", 500), ("Puffin", 700)])
+  expect totals(tab) == []
+    and reason(tab) == [
+      "Bay can't reach its least height",
+      "Even in a row to itself, the most it can get is 400 px.",
+    ]
+  tab.click("Lower it to 400 px")
+  expect totals(tab) == []
+    and reason(tab) == [
+      "Puffin can't reach its least height",
+      "Even in a row to itself, the most it can get is 667 px.",
+    ]
+  tab.click("Lower it to 667 px")
+  expect totals(tab)[0] == "341,603" and reason(tab) == []
+  tab.click("Undo")
+  expect tab.is_visible("Lower it to 667 px")
+}
+
+test "the pictures that it's kept with are named, and unlinking them lowers nothing" {
+  tab = open_coast([("Puffin", 300)])
+  expect totals(tab)[0] == "12,920"
+  tab.click("Keep Bay with Puffin")
+  expect totals(tab) == []
+    and reason(tab)
+      == ["Puffin can't reach its least height", "Kept with Bay, the most it can get is 248 px."]
+  tab.click("Keep Puffin with Shell")
+  expect reason(tab)[1] == "Kept with Bay and Shell, the most it can get is 197 px."
+  for pin in ["Keep Bay with Puffin", "Keep Puffin with Shell"] { tab.click(pin) }
+  expect totals(tab)[0] == "12,920"
+  expect (tab.stored(:local, "gallery") else "").contains(`"least_height":300`)
+}
+
+test "a page that's narrowed lowers nothing, and pictures that don't fit are reported first" {
+  tab = open_coast([("Puffin", 200)])
+  enter(tab, "Page width", "200")
+  expect tab.is_visible("Lower it to 133 px")
+  enter(tab, "Gap", "100")
+  for pin in ["Keep Mast with Tower", "Keep Tower with Dusk"] { tab.click(pin) }
+  expect reason(tab)[0] == "Pictures 13–15 won't fit in one row"
+  tab.click("Clear 2 pins")
+  enter(tab, "Gap", "8")
+  enter(tab, "Page width", "1000")
+  expect totals(tab) == ["1,231", "16,731"]
+}
