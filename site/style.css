@@ -68,6 +68,8 @@ h2, p { overflow-wrap: anywhere }
 .panel.inputs.dropping { outline: 2px dashed var(--best) }
 .panel.empty { padding-block: 4rem }
 
+dialog:has(.drawer) { width: min(35rem, 90vw); max-width: none }
+
 .unreadable { display: flex; align-items: center; justify-content: space-between; gap: 1rem }
 
 .search { display: grid; grid-template-columns: minmax(0, 1fr); gap: 0.7rem }

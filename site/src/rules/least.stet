@@ -3,6 +3,15 @@ import ./gallery { Gallery, LeastHeight, Picture }
 import ./pins { overfull_run }
 import ./row { Row, height }
 
+pub data NotAHeight {}
+
+// Reads what she typed. Blank is no least height.
+pub fn read_least_height(text: Str) -> LeastHeight? {
+  if text.is_blank() { return none }
+  pixels = text.trim().parse_digits(10) else fail NotAHeight {}
+  LeastHeight.of(pixels) else fail NotAHeight {}
+}
+
 // None clears it.
 pub fn with_least_height(gallery: Gallery, index: Int, least: LeastHeight?) -> Gallery {
   require 0 <= index < gallery.pictures.size

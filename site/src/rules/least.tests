@@ -1,6 +1,17 @@
 import ./helpers { Shoot, drawn_gallery, gallery_of, with_least_heights }
 import ./model { best_rows }
 
+test "a least height is a whole number from 1 to 8000, or blank" {
+  for (text, pixels) in [("1", 1), ("8000", 8000), (" 200 ", 200)] {
+    expect read_least_height(text) == pixels
+  }
+
+  expect read_least_height("") is none and read_least_height("  ") is none
+  for text in ["0", "8001", "200.5", "big", "-5", "2e2", "2 00", "200px", "9".repeat(30)] {
+    expect read_least_height(text) fails NotAHeight {}
+  }
+}
+
 test "the first picture that falls short is named, and not the one that asks for the most" {
   var gallery = gallery_of(List.filled(4, (1, 1)))
   for index, least in [600, 200, 201, 900] { gallery.pictures[index].least_height = least }

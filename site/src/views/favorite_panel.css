@@ -3,6 +3,18 @@ p { line-height: 1.4 }
 .span { white-space: nowrap }
 p button { display: inline; height: auto; min-height: 0; padding: 0; font: inherit }
 
+.least { display: flex; flex-wrap: wrap; align-items: center; gap: 0.2rem 0.3rem }
+.least label { display: flex; align-items: center; gap: 0.4rem; font-size: inherit }
+
+.least :global(input) {
+  width: 3.6rem;
+  height: 1.6rem;
+  min-height: 0;
+  padding: 0 0.3rem;
+  font-variant-numeric: tabular-nums;
+  text-align: right;
+}
+
 figure { margin: 0 }
 figcaption { margin: 0; color: var(--muted-foreground); font-size: 0.8rem }
 

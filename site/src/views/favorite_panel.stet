@@ -6,6 +6,7 @@ import ../rules/pins
 import ../rules/replay { Step }
 import ../stepper
 import ../words
+import ./least_field { LeastField }
 
 pub view FavoritePanel(index: Int, best: Layout, simple: Layout) {
   live name = words.name(album.gallery, index)
@@ -22,6 +23,7 @@ pub view FavoritePanel(index: Int, best: Layout, simple: Layout) {
     ", in a row that's {words.fit(rate(album.gallery, @row).fit)}. "
     "Filling as you go makes it {simple.tiles[index].width} × {simple.tiles[index].height}."
   </p>
+  <LeastHeight index={index}/>
   <History sightings={@sightings}/>
   if favorite.last_turn(album.gallery, @sightings) is some(turn) {
     <Reason turn={turn} total={best.route.total}/>
@@ -32,6 +34,16 @@ pub view FavoritePanel(index: Int, best: Layout, simple: Layout) {
     </p>
   }
   <Remedies index={index} height={@tile.height} total={best.route.total}/>
+}
+
+view LeastHeight(index: Int) {
+  <div class="least">
+    <label>
+      "Least height"
+      <LeastField picture={album.gallery.pictures[index]} placeholder="none"/>
+    </label>
+    <span class="muted">"px"</span>
+  </div>
 }
 
 view Reason(turn: Turn, total: Int) {

@@ -8,10 +8,19 @@ h2 { flex: 1 }
   --thumbnail-height: 2rem;
   display: grid;
   flex: 1;
-  grid-template-columns: var(--thumbnail-width) minmax(0, 1fr) 6.4rem auto;
+  grid-template-columns: var(--thumbnail-width) minmax(0, 1fr) 6.4rem 6.4rem auto;
   align-items: center;
   justify-items: center;
   gap: 0.4rem;
 }
 
-input { width: 100% }
+.fields :global(input) { width: 100% }
+
+/* On a phone the proportions and the least height go under the name. */
+@media (width < 40rem) {
+  .fields { grid-template-columns: var(--thumbnail-width) repeat(2, minmax(0, 1fr)) auto }
+  .fields > input:first-of-type { grid-column: span 2 }
+  .fields > input:nth-of-type(2) { grid-column: 1 / span 2 }
+  .fields > :global(input:last-of-type) { grid-column: span 2 }
+  .fields > button { grid-area: 1 / 4 }
+}

@@ -1,4 +1,4 @@
-// A drawer in which to rename, reshape, reorder and remove pictures.
+// A drawer in which to rename, reshape, reorder and remove pictures, and set their least heights.
 import icons { Icon }
 import extra/sortable { Sortable }
 import widgets/dialog
@@ -8,6 +8,7 @@ import ../rules/editing
 import ../rules/entry { read_shape }
 import ../rules/gallery { Picture }
 import ../words
+import ./least_field { LeastField }
 import ./proof_sheet { Thumbnail }
 
 pub view PictureList() {
@@ -64,6 +65,11 @@ view Fields(picture: Picture) {
       aria-label="Proportions of {title(picture)}"
       value={picture.shape.label()}
       on.change={reshape(picture.id, value)}
+    />
+    <LeastField
+      picture={picture}
+      aria-label="Least height of {title(picture)}"
+      placeholder="Least height"
     />
     <button
       class="ghost icon"

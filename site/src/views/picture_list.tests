@@ -79,6 +79,15 @@ test "however the drawer is closed, what was typed in it is kept, and the focus 
   }
 }
 
+test "a least height that's half typed is kept too, however the drawer is closed" {
+  set_time_limit(120s)
+  tab = open_with("Heron 2:3")
+  tab.click("Edit list")
+  tab.type("Least height of Heron", "901")
+  leave(tab, each(Exit.all))
+  expect tab.is_visible("Lower it to 900 px")
+}
+
 test "pictures can be put in another order" {
   tab = open_with("Heron 2:3, Otter 3:2, Reeds 1:1")
   tab.click("Edit list")
@@ -123,4 +132,13 @@ test "a pin stays while its pictures are neighbors, and goes when they're parted
   expect pins_set(tab) == []
   for button in ["Undo", "Undo"] { tab.click(button) }
   expect pins_set(tab) == ["Keep B with Z", "Break after D"]
+}
+
+test "each field has room to be read, even on a phone" {
+  tab = open_with("Heron 2:3")
+  tab.resize(each(360, 640, 1280), 740)
+  tab.click("Edit list")
+  wait(1s)
+  expect tab.bounding_boxes(css("dialog input")).map(box => box.width >= 100.0) == [true; 3]
+  expect not tab.overflows_horizontally(css("dialog"))
 }
