@@ -26,6 +26,7 @@ pub live gallery = with_own_ids(@saved.value)
 pub live best = layout.best(@gallery)
 pub live simple = layout.simple(@gallery)
 pub live favorite = @gallery.pictures.find_where(picture => picture.id == @gallery.favorite)
+pub live has_least_heights = @gallery.pictures.any(picture => picture.least_height is not none)
 pub live emptied = rearranged(@gallery, [])
 pub live can_undo = @history.can_undo()
 pub live can_redo = @history.can_redo()

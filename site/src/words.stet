@@ -1,5 +1,5 @@
 // How the page names galleries, pictures, rows and stretches.
-import ./rules/gallery { Gallery, Pin }
+import ./rules/gallery { Gallery, Picture, Pin }
 import ./rules/layout { Fit }
 import ./rules/row { Row }
 
@@ -14,6 +14,11 @@ pub fn summary(gallery: Gallery) -> Text {
 pub fn name(gallery: Gallery, index: Int) -> Text {
   given = gallery.pictures[index].name
   if given.is_blank() { "Picture {index + 1}" } else { given }
+}
+
+// What a picture's tooltip adds if it has a least height.
+pub fn least_height(picture: Picture) -> Text {
+  picture.least_height.map(pixels => ", least height {pixels} px") else ""
 }
 
 // What it does to give this pin to the picture at `index`.

@@ -13,6 +13,7 @@ pub data PictureSize {
   row: Int,
   width: Int,
   height: Int,
+  least_height: Int?,
   left: Int,
   top: Int,
 }
@@ -24,6 +25,7 @@ pub fn list(gallery: Gallery, layout: Layout) -> List<PictureSize> {
   claim every index, size in result {
     size.number == index + 1
       and size.name == gallery.pictures[index].name
+      and size.least_height == gallery.pictures[index].least_height
       and layout.tiles[index] == Tile {
         row: size.row - 1,
         x: size.left,
@@ -42,6 +44,7 @@ pub fn list(gallery: Gallery, layout: Layout) -> List<PictureSize> {
       row: tile.row + 1,
       width: tile.width,
       height: tile.height,
+      least_height: picture.least_height,
       left: tile.x,
       top: tile.y,
     }

@@ -39,7 +39,18 @@ li { position: relative; margin: 0 }
 .frame[aria-pressed="true"] :global(.thumbnail) { outline: 2px solid var(--foreground) }
 .waiting { opacity: 0.35 }
 
-.window { display: grid; place-items: center; height: var(--thumbnail-height) }
+.window { position: relative; display: grid; place-items: center; height: var(--thumbnail-height) }
+.window .at-least { position: absolute; bottom: 0 }
+
+.at-least {
+  padding: 0 3px;
+  border-radius: 3px;
+  background: #1c1917;
+  color: #fff;
+  font-size: 10px;
+  line-height: 13px;
+  white-space: nowrap;
+}
 
 .caption {
   overflow: hidden;

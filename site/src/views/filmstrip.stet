@@ -50,10 +50,13 @@ view Frame(index: Int, picture: Picture, is_waiting: Bool) {
     class.waiting={is_waiting}
     aria-label="Make {@name} the favorite"
     aria-pressed={album.gallery.favorite == picture.id}
-    data-tip="{@name}, {picture.shape.label()}{sizes(index)}"
+    data-tip="{@name}, {picture.shape.label()}{words.least_height(picture)}{sizes(index)}"
     on.click={album.choose_favorite(picture.id)}
   >
-    <span class="window"><Thumbnail picture={picture}/></span>
+    <span class="window">
+      <Thumbnail picture={picture}/>
+      if picture.least_height is some(pixels) { <span class="at-least">"≥ {pixels}"</span> }
+    </span>
     <span class="caption"><b>"{index + 1}"</b>" {picture.name}"</span>
   </button>
 }
@@ -100,6 +103,9 @@ view Legend() {
     <span class="key simple">"Fill as you go"</span>
     <span class="end"><Icon name={icons.scissors}/>"forces a break"</span>
     <span><Icon name={icons.link}/>"keeps a pair together"</span>
+    if album.has_least_heights {
+      <span><span class="at-least">"≥"</span>"a least height"</span>
+    }
     if @pin_count > 0 {
       <button class="link" on.click={album.replace(pins.without_pins(album.gallery))}>
         "Clear {@pin_count.with_noun("pin", "pins")}"

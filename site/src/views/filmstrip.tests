@@ -1,5 +1,5 @@
 import test_tabs { BrowserTab, css, open_tab, role, wait }
-import ../driver { arcs, enter, margins, open_with, tiles, totals }
+import ../driver { arcs, enter, margins, open_coast, open_with, tiles, totals }
 
 with test_tabs
 
@@ -85,4 +85,12 @@ test "at every step, the filmstrip has each size that hovering over a tile gives
     if tab.is_disabled("Step back") { break }
     tab.click("Step back")
   }
+}
+
+test "a least height shows in the filmstrip, and marks its tiles in both layouts" {
+  tab = open_coast([("Puffin", 200), ("Pier", 240)])
+  expect tab.texts(css(".frame:has(.at-least)")) == ["≥ 200 3 Puffin", "≥ 240 10 Pier"]
+  expect tab.texts(css(".tile.has-least")) == ["3 Puffin", "10 Pier", "3 Puffin", "10 Pier"]
+  expect tip(tab, css("#best .favorite")) == "Puffin, 307 × 205 px, least height 200 px"
+  expect tip(tab, "Make Pier the favorite").starts_with("Pier, 16:9, least height 240 px. It's")
 }

@@ -49,6 +49,19 @@
 .tile.favorite { outline: 2px solid #1c1917; outline-offset: -2px }
 .tile.favorite b::after { content: " ★" }
 
+.tile.has-least::after {
+  content: "≥";
+  position: absolute;
+  inset: 0 0 auto auto;
+  max-width: 60%;
+  max-height: 100%;
+  padding: 1px 3px 2px;
+  overflow: hidden;
+  border-bottom-left-radius: 3px;
+  background: #1c1917;
+  color: #fff;
+}
+
 .tile b,
 .tile span {
   position: absolute;

@@ -63,8 +63,9 @@ view Print(gallery: Gallery, index: Int, tile: Tile) {
   <button
     class="plain tile print"
     class.favorite={gallery.favorite == @picture.id}
+    class.has-least={@picture.least_height is not none}
     tabindex="-1"
-    data-tip="{words.name(gallery, index)}, {tile.width} × {tile.height} px"
+    data-tip="{words.name(gallery, index)}, {tile.width} × {tile.height} px{words.least_height(@picture)}"
     on.click={album.choose_favorite(@picture.id)}
     style.--hue={hue(@picture)}
     style.--x={tile.x}

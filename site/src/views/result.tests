@@ -56,6 +56,21 @@ test "an unnamed picture is a number on its tiles, has a name in the list, and n
   expect tab.downloads()[0].text().lines()[7].starts_with("7,,")
 }
 
+test "a least height has a column in the list, and none in the CSV" {
+  tab = two_rows()
+  tab.click("Make Heron the favorite")
+  enter(tab, "Least height", "180")
+  expect tab.texts(css("#sizes th"))[4] == "Least height"
+  expect cells(tab, "sizes", 9)[..2] == [
+    "1 | Heron | 122 | 183 | 180 | 2:3 | 1 | 0 | 0",
+    "2 | =Otter | 275 | 183 |  | 3:2 | 1 | 132 | 0",
+  ]
+  tab.click("Download CSV")
+  lines = tab.downloads()[0].text().lines()
+  expect lines[0].ends_with("Picture,Name,Row,Width,Height,Left,Top")
+  expect lines[1] == "1,Heron,1,122,183,0,0"
+}
+
 // Each picture's number, width, height, row, left and top. The table only draws the lines in view.
 fn scroll_through_sizes(tab: test_tabs.BrowserTab) -> List<List<Int>> {
   var lines = List<List<Int>>()
