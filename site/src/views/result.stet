@@ -18,10 +18,7 @@ pub view Result(best: Layout) {
     data_table.column("name", "Name"),
     figure("width", "Width"),
     figure("height", "Height"),
-    data_table.Column {
-      ..figure("least_height", "Least height"),
-      hidden: not album.has_least_heights,
-    },
+    data_table.Column { ..figure("least_height", "At least"), hidden: not album.has_least_heights },
     data_table.column("proportions", "Proportions", sortable: false, numeric: true),
     figure("row", "Row"),
     figure("left", "Left"),

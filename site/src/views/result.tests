@@ -60,7 +60,7 @@ test "a least height has a column in the list, and none in the CSV" {
   tab = two_rows()
   tab.click("Make Heron the favorite")
   enter(tab, "Least height", "180")
-  expect tab.texts(css("#sizes th"))[4] == "Least height"
+  expect tab.texts(css("#sizes th"))[4] == "At least"
   expect cells(tab, "sizes", 9)[..2] == [
     "1 | Heron | 122 | 183 | 180 | 2:3 | 1 | 0 | 0",
     "2 | =Otter | 275 | 183 |  | 3:2 | 1 | 132 | 0",
