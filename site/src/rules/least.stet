@@ -1,7 +1,8 @@
-// A picture's least height: setting it, and saying when it can't be reached.
+// A picture's least height: setting it, what it rules out and costs, and when it can't be reached.
 import ./gallery { Gallery, LeastHeight, Picture }
 import ./pins { overfull_run }
-import ./row { Row, height }
+import ./row { Row, Stop, fits, height, honors_pins, is_tall_enough }
+import ./search { best_route }
 
 pub data NotAHeight {}
 
@@ -24,6 +25,33 @@ pub fn with_least_height(gallery: Gallery, index: Int, least: LeastHeight?) -> G
   var changed = gallery
   changed.pictures[index].least_height = least
   changed
+}
+
+// How many of the rows that end here are ruled out by a least height, and by nothing else.
+pub fn rows_ruled_out(gallery: Gallery, end: Stop) -> Int {
+  require end <= gallery.pictures.size
+
+  var count = 0
+  for start in 0..end {
+    cut = Row { start, end }
+    if start > 0 and gallery.pictures[start - 1].pin == :together { continue }
+    if honors_pins(gallery, cut) and fits(gallery, cut) and not is_tall_enough(gallery, cut) {
+      count += 1
+    }
+  }
+
+  count
+}
+
+// What this picture's least height adds to the best total. It's none if the picture has no least
+// height, or the gallery no layout.
+pub fn cost(gallery: Gallery, index: Int) -> Int? {
+  require 0 <= index < gallery.pictures.size
+
+  if gallery.pictures[index].least_height is none { return none }
+  kept = try best_route(gallery)
+  cleared = try best_route(with_least_height(gallery, index, none))
+  kept.total - cleared.total
 }
 
 // The picture at `index` asks for more than `most`, which is what it gets in a row with just those

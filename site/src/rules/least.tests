@@ -1,5 +1,6 @@
 import ./helpers { Shoot, drawn_gallery, gallery_of, with_least_heights }
-import ./model { best_rows }
+import ./model { best_rows, plain_row }
+import ./replay { Replay }
 
 test "a least height is a whole number from 1 to 8000, or blank" {
   for (text, pixels) in [("1", 1), ("8000", 8000), (" 200 ", 200)] {
@@ -49,4 +50,28 @@ test "lowering each picture that's named, in turn, leaves a layout, and a pixel 
   }
 
   expect (obstacle(gallery) is none) == (best_rows(gallery) is not none)
+}
+
+test "a row counts against a least height just if it would be tried without any" (
+  shoot: Shoot,
+  seed: Int,
+) {
+  plain = drawn_gallery(shoot, seed, 14)
+  gallery = with_least_heights(plain, seed)
+  if best_rows(gallery) is none { return }
+  for end, tried in Replay(plain).tried {
+    lost = tried.count(attempt => plain_row(gallery, attempt.row.start, end) is none)
+    expect rows_ruled_out(gallery, end) == lost
+  }
+}
+
+test "a least height's cost is the model's, with just that one cleared" (shoot: Shoot, seed: Int) {
+  gallery = with_least_heights(drawn_gallery(shoot, seed, 14), seed)
+  total = model.total(best_rows(gallery) else return)
+  for index, picture in gallery.pictures {
+    var cleared = copy gallery
+    cleared.pictures[index].least_height = none
+    lowest = model.total(best_rows(cleared) else panic("asking for less leaves a layout"))
+    expect cost(gallery, index) == picture.least_height.map(_ => total - lowest)
+  }
 }

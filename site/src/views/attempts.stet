@@ -3,6 +3,7 @@ import browser
 import fields
 import extra/data_table
 import ../album
+import ../rules/least
 import ../rules/replay { Frame, Step }
 import ../rules/row { height }
 import ../rules/search { Attempt }
@@ -51,7 +52,8 @@ pub view Attempts(frame: Frame) {
   ]
 
   live table = data_table.table(@lines, line => line.pictures, @columns, is_paged: false)
-  live ruled_out = frame.end - stepper.replay.tried[frame.end].size
+  live too_short = least.rows_ruled_out(album.gallery, frame.end)
+  live ruled_out = frame.end - stepper.replay.tried[frame.end].size - @too_short
   live followed = frame.tried.find_where(attempt => attempt == (frame.trying else frame.leader))
 
   task follow_the_search {
@@ -96,6 +98,9 @@ pub view Attempts(frame: Frame) {
     <p class="muted">
       "{@ruled_out.with_noun("row is", "rows are")} ruled out by a pin, or by lack of room."
     </p>
+  }
+  if @too_short > 0 {
+    <p class="muted">"{@too_short.with_noun("row is", "rows are")} ruled out by a least height."</p>
   }
 }
 

@@ -1,6 +1,6 @@
 import json
 import test_tabs { BrowserTab, css, open_tab, wait }
-import ../driver { arcs, cells, choose, click_times, open_stored, open_with }
+import ../driver { arcs, cells, choose, click_times, open_coast, open_stored, open_with }
 import ../rules/gallery { Gallery }
 import ../rules/helpers { gallery_of }
 
@@ -40,6 +40,24 @@ test "rows that a pin rules out aren't tried" {
   expect tab.texts(css(".stop")) == ["0", "40,000", "–", "42,500", "40,000"]
   expect tab.texts(css("#attempts button")) == ["4", "2–4"]
   expect tab.is_visible("2 rows are ruled out by a pin, or by lack of room.")
+}
+
+test "rows that a least height rules out aren't tried, and are counted apart from a pin's" {
+  tab = open_coast([("Puffin", 200)])
+  tab.click("Go to the choice at picture 4")
+  expect tab.texts(css("#attempts button")) == ["4", "3–4"] and tab.texts(css(".leader")) == ["3–4"]
+  expect tab.texts(css("#attempts tr:has(.leader) b")) == ["12,402"]
+  notes = css("aside > p.muted")
+  expect tab.texts(notes) == ["2 rows are ruled out by a least height."]
+
+  // The row 1–4 would run over the break, and 2–4 would start inside the pair.
+  for pin in ["Break after Stairs", "Keep Stairs with Bay"] {
+    tab.click(pin)
+    expect tab.texts(notes) == [
+      "1 row is ruled out by a pin, or by lack of room.",
+      "1 row is ruled out by a least height.",
+    ]
+  }
 }
 
 test "the row on trial is outlined, against a line at the preferred height" {

@@ -4,6 +4,7 @@ p { line-height: 1.4 }
 p button { display: inline; height: auto; min-height: 0; padding: 0; font: inherit }
 
 .least { display: flex; flex-wrap: wrap; align-items: center; gap: 0.2rem 0.3rem }
+#least-cost { margin-left: 0.3rem }
 .least label { display: flex; align-items: center; gap: 0.4rem; font-size: inherit }
 
 .least :global(input) {

@@ -2,6 +2,7 @@
 import ../album
 import ../rules/favorite { Remedy, Sighting, Turn }
 import ../rules/layout { Layout, rate }
+import ../rules/least
 import ../rules/pins
 import ../rules/replay { Step }
 import ../stepper
@@ -37,12 +38,21 @@ pub view FavoritePanel(index: Int, best: Layout, simple: Layout) {
 }
 
 view LeastHeight(index: Int) {
+  live cost = least.cost(album.gallery, index)
+
   <div class="least">
     <label>
       "Least height"
       <LeastField picture={album.gallery.pictures[index]} placeholder="none"/>
     </label>
     <span class="muted">"px"</span>
+    <span id="least-cost" role="status">
+      match @cost {
+        some(0) => "It costs nothing."
+        some(extra) => "It adds {extra.with_commas()} to the total."
+        none => {}
+      }
+    </span>
   </div>
 }
 

@@ -1,5 +1,5 @@
 import test_tabs { css, open_tab }
-import ../driver { arcs, caption, cells, open_with, totals }
+import ../driver { arcs, caption, cells, enter, open_coast, open_with, totals }
 
 with test_tabs
 
@@ -57,4 +57,27 @@ test "if her own pin made it small, the remedy is to remove that" {
   tab = open_with("A 1:1 B 1:1 C 1:1 D 1:1 E 1:1 F 1:1")
   for button in ["Keep C with D", "Make A the favorite"] { tab.click(button) }
   expect tab.texts(css("#remedies li"))[0] == "Remove the pin after C 200 px score −3,589"
+}
+
+test "the panel says what the favorite's least height adds, or that it costs nothing" {
+  tab = open_tab("/")
+  for (pixels, said) in [
+    ("168", "It costs nothing."), ("169", "It adds 352 to the total."),
+    ("205", "It adds 352 to the total."), ("206", "It adds 2,283 to the total."), ("", ""),
+  ] {
+    enter(tab, "Least height", pixels)
+    expect tab.texts(css("#least-cost")).join("") == said
+  }
+}
+
+test "the offers honor another picture's least height, and each one's cost keeps the other" {
+  tab = open_coast([("Pier", 240)])
+  expect totals(tab)[0] == "4,771"
+    and tab.texts(css("#remedies li"))[..2]
+      == ["Break after Puffin 205 px score +352", "Break after Bay 257 px score +3,956"]
+  enter(tab, "Least height", "200")
+  expect arcs(tab, "chosen") == ["1–3", "4–8", "9–10", "11–15"]
+  expect totals(tab) == ["5,123", "54,202"] and tab.is_visible("It adds 352 to the total.")
+  tab.click("Make Pier the favorite")
+  expect tab.is_visible("It adds 3,892 to the total.")
 }
