@@ -49,6 +49,7 @@ pub fn fit(how: Fit) -> Text {
     :tall(percent) => "{times(percent)} too tall"
     :short(percent) => "{times(percent)} too short"
     :left_open => "left unstretched"
+    :held_open(percent) => "left unstretched at a least height, {times(percent)} too tall"
   }
 }
 

@@ -109,8 +109,9 @@ pub inline fn of(gallery: Gallery, route: Route) -> Layout {
 
 pub fn Layout.height(self) -> Int { @tiles.last()?.bottom() else 0 }
 
-// How a row's height compares with the preferred one. Each holds its stretch, in percent.
-pub type Fit = right | tall(Int) | short(Int) | left_open
+// How a row's height compares with the preferred one. Each holds its stretch, in percent. A last
+// row that's left open is `held_open` if a least height makes it too tall.
+pub type Fit = right | tall(Int) | short(Int) | left_open | held_open(Int)
 
 // A row's figures, for showing beside it.
 pub data Rating { row: Row, height: Int, fit: Fit, score: Int }
@@ -119,7 +120,7 @@ pub fn rate(gallery: Gallery, row: Row) -> Rating {
   actual = height(gallery, row)
   percent = stretch(actual, gallery.row_height)
   fit: Fit = if falls_short(gallery, row) {
-    :left_open
+    if percent == 0 { :left_open } else { :held_open(percent) }
   } else if percent == 0 {
     :right
   } else if actual > gallery.row_height {

@@ -1,5 +1,5 @@
 import test_tabs { css, open_tab, wait }
-import ../driver { add, caption, choose, click_times, margins, open_with, tiles, totals }
+import ../driver { add, caption, choose, click_times, enter, margins, open_with, tiles, totals }
 
 with test_tabs
 
@@ -96,4 +96,21 @@ test "the caption names the awkward row when a forced break puts it in the middl
   tab = open_with("1:1 1:1 1:1 D 1:1 3:1")
   tab.click("Break after D")
   expect caption(tab).contains("and its row of picture 4 ends up 3.00× too tall.")
+}
+
+test "the captions explain the score of a last row that a least height holds up" {
+  set_time_limit(120s)
+  tab = open_with("A 1:1 B 1:1 C 1:1 D 1:1")
+  for button in ["Stretch the last row", "Make D the favorite"] { tab.click(button) }
+  for (pixels, tall, fit, working) in [
+    ("150", 200, "left unstretched", "0"),
+    ("250", 250, "left unstretched at a least height, 1.25× too tall", "25² = 625"),
+    ("600", 600, "3.00× too tall", "200² = 40,000"),
+  ] {
+    enter(tab, "Least height", pixels)
+    expect tab.has_text(css("#size"), "in a row that's {fit}.")
+    for button in ["Go to the choice at picture 4", "Try 4"] { tab.click(button) }
+    expect caption(tab).contains("At {tall} px it's {fit}, and scores {working}.")
+    tab.click("Skip to the result")
+  }
 }
