@@ -24,7 +24,8 @@ pub fn of_step(gallery: Gallery, replay: Replay, frame: Frame) -> Caption {
 fn of_attempt(gallery: Gallery, attempt: Attempt, leader: Attempt) -> Caption {
   rating = rate(gallery, attempt.row)
   working = match rating.fit {
-    :tall(percent) | :short(percent) | :held_open(percent) => "{percent}² = {attempt.score.with_commas()}"
+    :tall(percent) | :short(percent) | :held_open(percent) =>
+      "{percent}² = {attempt.score.with_commas()}"
     :right | :left_open => "0"
   }
 

@@ -14,6 +14,7 @@ pub fn with_entries(gallery: Gallery, entries: [Entry]) -> Gallery? {
       and every i, entry in entries {
         after.pictures[count + i].name == entry.name
           and after.pictures[count + i].shape == entry.shape
+          and after.pictures[count + i].least_height is none
       }
   }
 

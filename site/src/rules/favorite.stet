@@ -3,7 +3,7 @@ import ./gallery { Gallery, Pin }
 import ./pins
 import ./route { Route, is_layout, is_route, total_score }
 import ./row { Row, Stop, height }
-import ./runs { runs_fit }
+import ./runs { runs_are_allowed }
 import ./search { are_routes, best_route }
 
 // The picture's row and height on the best route to one stop.
@@ -46,7 +46,7 @@ pub fn history(gallery: Gallery, routes: [Route?], index: Int) -> List<Sighting>
 pub data Turn { before: Sighting, after: Sighting, cost: Int }
 
 pub fn last_turn(gallery: Gallery, sightings: [Sighting]) -> Turn? {
-  spec is_valid = runs_fit(gallery)
+  spec is_valid = runs_are_allowed(gallery)
     and every sighting in sightings { pins.is_possible(gallery, sighting.row) }
 
   // The page only says that nothing has changed the picture's row if nothing has.

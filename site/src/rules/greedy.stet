@@ -2,7 +2,7 @@
 import ./gallery { Gallery }
 import ./route { Route, is_route }
 import ./row { Row, Stop, is_allowed, score }
-import ./runs { run_around, runs_fit }
+import ./runs { run_around, runs_are_allowed }
 
 // Makes each row as good as it can be, and never looks back. It's allowed the search's own rows.
 pub fn fill_as_you_go(gallery: Gallery) -> Route? {
@@ -12,11 +12,11 @@ pub fn fill_as_you_go(gallery: Gallery) -> Route? {
   }
 
   // It never paints itself into a corner.
-  claim if runs_fit(gallery) { result is not none }
+  claim if runs_are_allowed(gallery) { result is not none }
 
   var route = Route {}, start: Stop = 0
   while start < gallery.pictures.size {
-    prove if runs_fit(gallery) { may_end(gallery, start, run_around(gallery, start).end) }
+    prove if runs_are_allowed(gallery) { may_end(gallery, start, run_around(gallery, start).end) }
     row = try next_row(gallery, start)
     route.add(row, score(gallery, row))
     start = row.end

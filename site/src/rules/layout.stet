@@ -4,12 +4,12 @@ import ./greedy { fill_as_you_go }
 import ./meaning {
   is_acceptable, is_its_share, row_height, search_follows_the_rules, sum_of_scores,
 }
-import ./pins { overfull_run }
+import ./least { obstacle }
 import ./route { Route, is_layout, is_route, total_score, wins_tie }
-import ./row { Row, falls_short, height, score, stretch }
-import ./runs { runs_fit, runs_fit_in_a_layout }
-import ./search { best_route, keeps_no_pairs }
-import ./tiles { Tile, are_placed, edges_give_shares, is_drawn, place }
+import ./row { Row, Stop, falls_short, height, score, stretch }
+import ./runs { runs_are_allowed, runs_are_allowed_in_a_layout }
+import ./search { attempts, best_route, best_routes, has_no_pairs_or_least_heights }
+import ./tiles { Tile, are_placed, edges_give_shares, is_drawn, nothing_is_too_short, place }
 
 pub data Layout { route: Route = Route {}, tiles: List<Tile> = [] }
 
@@ -18,8 +18,10 @@ pub fn best(gallery: Gallery) -> Layout? {
   claim never panics
   claim terminates
   claim if result is some(layout) { shows_all(gallery, layout) }
+  claim if result is some(layout) { nothing_is_too_short(gallery, layout.tiles) }
 
-  // There's a result whenever the pins can be honored, and no layout that honors them scores lower.
+  // There's a result whenever the pins and least heights can be honored, and no layout that honors
+  // them scores lower.
   claim every other: List<Row> {
     if is_layout(gallery, other, gallery.pictures.size) {
       result is some(layout) and layout.route.total <= total_score(gallery, other)
@@ -43,12 +45,12 @@ pub fn best(gallery: Gallery) -> Layout? {
     }
   }
 
-  // Only pictures that she keeps together can leave her with no result.
-  claim if keeps_no_pairs(gallery) { result is not none }
-  claim (result is not none) == runs_fit(gallery)
+  // Only least heights, and pictures that she keeps together, can leave her with no result.
+  claim if has_no_pairs_or_least_heights(gallery) { result is not none }
+  claim (result is not none) == runs_are_allowed(gallery)
 
   found = try best_route(gallery)
-  proof runs_fit_in_a_layout(gallery, found.rows)
+  proof runs_are_allowed_in_a_layout(gallery, found.rows)
   proof search_follows_the_rules(gallery, found.rows)
   of(gallery, found)
 }
@@ -57,11 +59,12 @@ pub fn simple(gallery: Gallery) -> Layout? {
   claim never panics
   claim terminates
   claim if result is some(layout) { shows_all(gallery, layout) }
+  claim if result is some(layout) { nothing_is_too_short(gallery, layout.tiles) }
   claim if result is some(layout) { is_rightly_scored(gallery, layout) }
-  claim (result is not none) == runs_fit(gallery)
+  claim (result is not none) == runs_are_allowed(gallery)
 
   found = try fill_as_you_go(gallery)
-  proof runs_fit_in_a_layout(gallery, found.rows)
+  proof runs_are_allowed_in_a_layout(gallery, found.rows)
   proof search_follows_the_rules(gallery, found.rows)
   of(gallery, found)
 }
@@ -78,10 +81,22 @@ pub proof fn widths_are_fair(gallery: Gallery, layout: Layout) {
   }
 }
 
-// The page shows both layouts, or else names pictures that won't fit. It's never left with neither.
+// A route that's only being tried is drawn by the same rules, so no picture is too short or
+// cropped.
+pub proof fn tried_routes_are_well_drawn(gallery: Gallery, end: Stop) {
+  require end <= gallery.pictures.size
+
+  spec routes = best_routes(gallery)
+  claim every attempt in attempts(gallery, routes, end) {
+    tiles = of(gallery, attempt.route(routes)).tiles
+    tiles.size == end and are_placed(gallery, tiles) and nothing_is_too_short(gallery, tiles)
+  }
+}
+
+// The page shows both layouts, or else says why it can't. It's never left with neither.
 pub proof fn there_are_two_layouts_or_a_reason(gallery: Gallery) {
   claim (best(gallery) is none) == (simple(gallery) is none)
-  claim (best(gallery) is none) == (overfull_run(gallery) is not none)
+  claim (best(gallery) is none) == (obstacle(gallery) is not none)
 }
 
 // Whether every picture has a tile that keeps the rules, in the row that was scored for it.

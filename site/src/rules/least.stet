@@ -2,6 +2,7 @@
 import ./gallery { Gallery, LeastHeight, Picture }
 import ./pins { overfull_run }
 import ./row { Row, Stop, fits, height, honors_pins, is_tall_enough }
+import ./runs { is_run, may_break, runs_are_allowed, runs_fit }
 import ./search { best_route }
 
 pub data NotAHeight {}
@@ -62,13 +63,49 @@ pub type Obstacle = overfull(Row) | out_of_reach(Shortfall)
 
 // Why the gallery has no layout. Pictures that don't fit at all come first.
 pub fn obstacle(gallery: Gallery) -> Obstacle? {
+  claim never panics
+  claim (result is none) == runs_are_allowed(gallery)
+  claim (result is some(:overfull(_))) == not runs_fit(gallery)
+  claim if result is some(:overfull(run)) { is_run(gallery, run) and not fits(gallery, run) }
+  claim if result is some(:out_of_reach(found)) { is_first_shortfall(gallery, found) }
+
   if overfull_run(gallery) is some(run) { return :overfull(run) }
   :out_of_reach(try first_shortfall(gallery))
 }
 
+// Whether this picture asks for more than its run's height, and no picture before it does.
+pub spec fn is_first_shortfall(gallery: Gallery, found: Shortfall) -> Bool {
+  is_run(gallery, found.run)
+    and found.run.has(found.index)
+    and found.most == height(gallery, found.run)
+    and (gallery.pictures[found.index].least_height else 0) > found.most
+    and are_content_before(gallery, found.index)
+}
+
+pub spec fn are_content_before(gallery: Gallery, stop: Int) -> Bool {
+  every run: Row {
+    if is_run(gallery, run) {
+      every index in run.start..min(run.end, stop) {
+        (gallery.pictures[index].least_height else 0) <= height(gallery, run)
+      }
+    }
+  }
+}
+
 fn first_shortfall(gallery: Gallery) -> Shortfall? {
+  proved require runs_fit(gallery)
+  claim never panics
+  claim match result {
+    some(found) => is_first_shortfall(gallery, found)
+    none => are_content_before(gallery, gallery.pictures.size)
+  }
+
   var start = 0
   for last, picture in gallery.pictures {
+    invariant 0 <= start <= last and may_break(gallery, start)
+    invariant every stop in start + 1..last + 1 { not may_break(gallery, stop) }
+    invariant are_content_before(gallery, start)
+
     if picture.pin == :together and last + 1 < gallery.pictures.size { continue }
     run = Row { start, end: last + 1 }
     most = height(gallery, run)

@@ -2,8 +2,8 @@
 import ./editing { are_same_but_for_pins }
 import ./gallery { Gallery, Pin }
 import ./route { is_layout, some_row_has, total_score }
-import ./row { Row, fits, is_allowed, score, total_aspect }
-import ./runs { is_run, may_break, runs_fit }
+import ./row { Row, fits, is_allowed, is_tall_enough, resting_height, score, total_aspect }
+import ./runs { is_run, may_break, runs_are_allowed, runs_fit }
 
 part proofs/pins
 
@@ -36,8 +36,8 @@ pub fn with_row(gallery: Gallery, row: Row) -> Gallery {
     only_layouts_with_the_row_are_left(gallery, row, result, rows)
   }
 
-  claim if is_possible(gallery, row) and runs_fit(gallery) { runs_fit(result) } by {
-    runs_still_fit(gallery, row, result)
+  claim if is_possible(gallery, row) and runs_are_allowed(gallery) { runs_are_allowed(result) } by {
+    runs_are_still_allowed(gallery, row, result)
   }
 
   var pinned = gallery

@@ -2,7 +2,7 @@
 // Here a row's figures are compared with those from its pictures' exact proportions.
 import ./gallery { Gallery, Picture }
 import ./meaning {
-  has_room, is_left_short, less_gaps, measured, parts, pictures_of, row_height, span,
+  has_room, is_left_short, less_gaps, measured, parts, pictures_of, rests_at, row_height, span,
 }
 import ./row { Row }
 
@@ -72,9 +72,9 @@ pub proof fn height_is_right_to_a_millionth(gallery: Gallery, cut: Row) {
   }
 
   claim if is_left_short(gallery, cut) {
-    gallery.row_height * exact.below * million < exact.above * (million + 1)
+    rests_at(gallery, cut) * exact.below * million < exact.above * (million + 1)
   } else if cut.end == gallery.pictures.size and not gallery.fills_last_row {
-    exact.above <= gallery.row_height * exact.below
+    exact.above <= rests_at(gallery, cut) * exact.below
   }
 
   spec (room, per, sum) =
@@ -82,5 +82,5 @@ pub proof fn height_is_right_to_a_millionth(gallery: Gallery, cut: Row) {
   spans_are_close(pictures_of(gallery, cut))
   heights_are_close(room, per, sum, 2, 2 * drawn + 1)
   heights_are_close(room, per, sum, 2, 2 * drawn - 1)
-  heights_are_close(room, per, sum, 1, gallery.row_height)
+  heights_are_close(room, per, sum, 1, rests_at(gallery, cut))
 }

@@ -1,8 +1,9 @@
 // A run is the pictures that are kept together, or one that's kept with neither neighbor. A gallery
-// has a layout just when each of its runs fits in a row. This file is only for claims.
+// has a layout just when each of its runs fits in a row, and is tall enough there. This file is
+// only for claims.
 import ./gallery { Gallery }
 import ./route { is_layout, some_row_has }
-import ./row { Row, fits, is_allowed, room, total_aspect }
+import ./row { Row, falls_short, fits, height, is_allowed, is_tall_enough, room, total_aspect }
 
 // Whether the pins let a row start or end here.
 pub spec fn may_break(gallery: Gallery, stop: Int) -> Bool {
@@ -19,6 +20,12 @@ pub spec fn is_run(gallery: Gallery, row: Row) -> Bool {
 pub spec fn runs_fit(gallery: Gallery) -> Bool {
   every run: Row {
     if is_run(gallery, run) { fits(gallery, run) }
+  }
+}
+
+pub spec fn runs_are_allowed(gallery: Gallery) -> Bool {
+  every run: Row {
+    if is_run(gallery, run) { fits(gallery, run) and is_tall_enough(gallery, run) }
   }
 }
 
@@ -47,17 +54,18 @@ spec fn break_after(gallery: Gallery, stop: Int) -> Int {
 }
 
 // Each run of a layout lies within one of its rows.
-pub proof fn runs_fit_in_a_layout(gallery: Gallery, rows: [Row]) {
+pub proof fn runs_are_allowed_in_a_layout(gallery: Gallery, rows: [Row]) {
   require is_layout(gallery, rows, gallery.pictures.size)
-  claim runs_fit(gallery)
+  claim runs_are_allowed(gallery)
 
   prove every run: Row {
-    if is_run(gallery, run) { fits(gallery, run) }
+    if is_run(gallery, run) { fits(gallery, run) and is_tall_enough(gallery, run) }
   } by {
     // The row that has the run's first picture can't end before the run does.
     some_row_has(gallery, rows, gallery.pictures.size, run.start)
     if rows.first_where(it => it.start <= run.start < it.end) is some(whole) {
       fewer_pictures_fit(gallery, whole, run)
+      fewer_pictures_are_tall_enough(gallery, whole, run)
     }
   }
 }
@@ -71,4 +79,21 @@ proof fn fewer_pictures_fit(gallery: Gallery, whole: Row, part: Row) {
   prove every i in whole.start..whole.end {
     gallery.pictures[i].shape.aspect() * room(gallery, whole) >= total_aspect(gallery, whole)
   }
+}
+
+proof fn fewer_pictures_are_tall_enough(gallery: Gallery, whole: Row, part: Row) {
+  require whole.start <= part.start and part.end <= whole.end <= gallery.pictures.size
+  require is_tall_enough(gallery, whole)
+  claim is_tall_enough(gallery, part)
+
+  fewer_pictures_are_no_shorter(gallery, whole, part)
+}
+
+// Leaving pictures out of a row only makes it taller, unless that leaves a last row that rests.
+pub proof fn fewer_pictures_are_no_shorter(gallery: Gallery, whole: Row, part: Row) {
+  require whole.start <= part.start and part.end <= whole.end <= gallery.pictures.size
+  claim falls_short(gallery, part) or height(gallery, whole) <= height(gallery, part)
+
+  prove total_aspect(gallery, part) <= total_aspect(gallery, whole)
+  prove room(gallery, whole) <= room(gallery, part)
 }

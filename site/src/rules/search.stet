@@ -3,14 +3,15 @@
 import ./gallery { Gallery }
 import ./route { Route, is_layout, is_preferred, is_route, total_score }
 import ./row { Row, Stop, is_allowed, score }
-import ./runs { may_break, run_around, runs_fit }
+import ./runs { may_break, run_around, runs_are_allowed }
 
 part proofs/search
 
 // A row that was tried, with its own score and the total of the route that ends with it.
 pub data Attempt { row: Row, score: Int, total: Int }
 
-// The best way to lay out the whole gallery, or none if its pins can't be honored.
+// The best way to lay out the whole gallery, or none if its pins and least heights can't be
+// honored.
 pub fn best_route(gallery: Gallery) -> Route? {
   spec count = gallery.pictures.size
   claim if result is some(best) { is_route(gallery, best, count) }
@@ -20,8 +21,8 @@ pub fn best_route(gallery: Gallery) -> Route? {
     }
   }
 
-  claim if keeps_no_pairs(gallery) { result is not none }
-  claim if runs_fit(gallery) { result is not none }
+  claim if has_no_pairs_or_least_heights(gallery) { result is not none }
+  claim if runs_are_allowed(gallery) { result is not none }
 
   best_routes(gallery)[gallery.pictures.size]
 }
@@ -41,12 +42,12 @@ pub fn best_routes(gallery: Gallery) -> List<Route?> {
     }
   }
 
-  claim if keeps_no_pairs(gallery) {
+  claim if has_no_pairs_or_least_heights(gallery) {
     every found in result { found is not none }
   }
 
   // If there's a layout at all, a stop has no route only when it's between a pair that's kept.
-  claim if runs_fit(gallery) {
+  claim if runs_are_allowed(gallery) {
     every stop, found in result { (found is not none) == may_break(gallery, stop) }
   }
 
@@ -57,20 +58,23 @@ pub fn best_routes(gallery: Gallery) -> List<Route?> {
       if found is some(best) { is_route(gallery, best, stop) }
     }
 
-    invariant if keeps_no_pairs(gallery) {
+    invariant if has_no_pairs_or_least_heights(gallery) {
       every found in routes { found is not none }
     }
 
-    invariant if runs_fit(gallery) {
+    invariant if runs_are_allowed(gallery) {
       every stop, found in routes { (found is not none) == may_break(gallery, stop) }
     }
 
     spec run = run_around(gallery, end - 1)
-    prove if runs_fit(gallery) and may_break(gallery, end) {
+    prove if runs_are_allowed(gallery) and may_break(gallery, end) {
       run.end == end and is_allowed(gallery, run)
     }
 
-    prove if keeps_no_pairs(gallery) { is_allowed(gallery, Row { start: end - 1, end }) }
+    prove if has_no_pairs_or_least_heights(gallery) {
+      is_allowed(gallery, Row { start: end - 1, end })
+    }
+
     routes.push(best_route_to(gallery, routes, end))
   }
 
@@ -139,8 +143,8 @@ fn best_route_to(gallery: Gallery, routes: [Route?], end: Stop) -> Route? {
   (try winner(attempts(gallery, routes, end))).route(routes)
 }
 
-pub spec fn keeps_no_pairs(gallery: Gallery) -> Bool {
-  every picture in gallery.pictures { picture.pin != :together }
+pub spec fn has_no_pairs_or_least_heights(gallery: Gallery) -> Bool {
+  every picture in gallery.pictures { picture.pin != :together and picture.least_height is none }
 }
 
 // Whether each of these is a route to its own stop.

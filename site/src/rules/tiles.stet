@@ -4,7 +4,7 @@ import ./meaning { is_its_share }
 import ./route { is_layout, some_row_has }
 import ./row {
   Row, Scale, falls_short, height, is_allowed, scale, aspect_before, max_total_aspect, room,
-  total_aspect,
+  resting_height, total_aspect,
 }
 import ./shape { Shape, square }
 
@@ -49,11 +49,19 @@ pub spec fn follows(gallery: Gallery, before: Tile, pin: Pin, tile: Tile) -> Boo
 }
 
 // Whether the tile reaches the page's edge exactly, or else ends a last row that may fall short.
-pub spec fn ends_well(gallery: Gallery, tile: Tile, count: Int) -> Bool {
+// That has the preferred height, or a greater one that a picture in it asks for.
+pub spec fn ends_well(gallery: Gallery, tiles: [Tile], count: Int) -> Bool {
+  require 1 <= tiles.size <= count <= gallery.pictures.size
+
+  tile = tiles[tiles.size - 1]
+  is_asked_for = any i, mate in tiles {
+    mate.row == tile.row and gallery.pictures[count - tiles.size + i].least_height == tile.height
+  }
+
   tile.x + tile.width == gallery.width
     or (not gallery.fills_last_row
       and count == gallery.pictures.size
-      and tile.height == gallery.row_height
+      and (tile.height == gallery.row_height or (tile.height > gallery.row_height and is_asked_for))
       and tile.x + tile.width < gallery.width)
 }
 
@@ -65,6 +73,7 @@ pub fn place(gallery: Gallery, rows: [Row]) -> List<Tile> {
   spec count = rows.last()?.end else 0
   spec is_valid = is_layout(gallery, rows, count)
   claim if is_valid { result.size == count and are_placed(gallery, result) }
+  claim if is_valid { nothing_is_too_short(gallery, result) }
 
   // The tiles are in the rows that were asked for, at the scale that those were scored by.
   claim if is_valid {
@@ -77,7 +86,10 @@ pub fn place(gallery: Gallery, rows: [Row]) -> List<Tile> {
       tiles.size == (if number == 0 { 0 } else { rows[number - 1].end })
     }
 
-    invariant if is_valid { are_placed(gallery, tiles) }
+    invariant if is_valid {
+      are_placed(gallery, tiles) and nothing_is_too_short(gallery, tiles)
+    }
+
     invariant if is_valid and number > 0 { tiles[tiles.size - 1].row == number - 1 }
     invariant if is_valid {
       every i in 0..number { is_drawn(gallery, rows[i], i, tiles) }
@@ -104,7 +116,12 @@ pub spec fn are_placed(gallery: Gallery, tiles: [Tile]) -> Bool {
     and (every i in 1..tiles.size {
       follows(gallery, tiles[i - 1], gallery.pictures[i - 1].pin, tiles[i])
     })
-    and ends_well(gallery, tiles[tiles.size - 1], tiles.size)
+    and ends_well(gallery, tiles, tiles.size)
+}
+
+pub spec fn nothing_is_too_short(gallery: Gallery, tiles: [Tile]) -> Bool {
+  tiles.size <= gallery.pictures.size
+    and every i, tile in tiles { tile.height >= (gallery.pictures[i].least_height else 0) }
 }
 
 pub spec fn is_drawn(gallery: Gallery, row: Row, number: Int, tiles: [Tile]) -> Bool {
@@ -118,7 +135,7 @@ pub spec fn is_drawn(gallery: Gallery, row: Row, number: Int, tiles: [Tile]) -> 
 fn place_row(gallery: Gallery, row: Row, number: Int, top: Int) -> List<Tile> {
   require is_allowed(gallery, row)
   claim result.size == row.end - row.start
-  claim result[0].x == 0 and ends_well(gallery, result[result.size - 1], row.end)
+  claim result[0].x == 0 and ends_well(gallery, result, row.end)
   claim every tile in result {
     tile.row == number and tile.y == top and tile.height == height(gallery, row)
   }

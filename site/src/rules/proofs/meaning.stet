@@ -7,9 +7,11 @@ proof fn row_follows_the_rules(gallery: Gallery, cut: Row) {
   claim if has_room(gallery, cut) {
     height(gallery, cut) == row_height(gallery, cut)
       and score(gallery, cut) == penalty(row_height(gallery, cut), gallery.row_height)
+      and is_tall_enough(gallery, cut) == reaches_least_heights(gallery, cut)
   }
 
   prove row.total_aspect(gallery, cut) == span(gallery, cut)
+  prove row.resting_height(gallery, cut) == rests_at(gallery, cut)
   prove row.falls_short(gallery, cut) == is_left_short(gallery, cut)
 }
 

@@ -4,6 +4,7 @@ part of pins
 proof fn pins_change_no_row(gallery: Gallery, pinned: Gallery, row: Row) {
   require differs_only_in_pins(gallery, pinned) and row.end <= gallery.pictures.size
   claim fits(pinned, row) == fits(gallery, row) and score(pinned, row) == score(gallery, row)
+  claim is_tall_enough(pinned, row) == is_tall_enough(gallery, row)
 
   prove every end in row.start..row.end + 1 {
     pinned.pictures[row.start..end].sum(it => Int(it.shape.aspect()))
@@ -11,6 +12,7 @@ proof fn pins_change_no_row(gallery: Gallery, pinned: Gallery, row: Row) {
   }
 
   prove total_aspect(pinned, row) == total_aspect(gallery, row)
+  prove resting_height(pinned, row) == resting_height(gallery, row)
 }
 
 proof fn pins_change_no_total(gallery: Gallery, pinned: Gallery, rows: [Row]) {
@@ -47,6 +49,8 @@ proof fn only_layouts_with_the_row_are_left(
     is_possible(pinned, other)
       == (is_possible(gallery, other)
         and (other == row or other.end <= row.start or row.end <= other.start))
+  } by {
+    if other.end <= count { pins_change_no_row(gallery, pinned, other) }
   }
 
   if is_layout(pinned, rows, count) {
@@ -61,12 +65,14 @@ proof fn only_layouts_with_the_row_are_left(
 }
 
 // Each run is now either the row itself, or a run that there was before.
-proof fn runs_still_fit(gallery: Gallery, row: Row, pinned: Gallery) {
-  require is_possible(gallery, row) and is_pinned_to(gallery, row, pinned) and runs_fit(gallery)
-  claim runs_fit(pinned)
+proof fn runs_are_still_allowed(gallery: Gallery, row: Row, pinned: Gallery) {
+  require is_possible(gallery, row)
+    and is_pinned_to(gallery, row, pinned)
+    and runs_are_allowed(gallery)
+  claim runs_are_allowed(pinned)
 
   prove every run: Row {
-    if is_run(pinned, run) { fits(pinned, run) }
+    if is_run(pinned, run) { fits(pinned, run) and is_tall_enough(pinned, run) }
   } by {
     pins_change_no_row(gallery, pinned, run)
   }

@@ -7,7 +7,8 @@ proof fn last_edge_is_the_margin(gallery: Gallery, row: Row) {
   claim edge(gallery, row, row.start) == 0
   claim room(gallery, row) == gallery.width - gallery.gap * (row.end - row.start - 1)
   claim if falls_short(gallery, row) {
-    edge(gallery, row, row.end) <= room(gallery, row) and height(gallery, row) == gallery.row_height
+    edge(gallery, row, row.end) <= room(gallery, row)
+      and height(gallery, row) == resting_height(gallery, row)
   } else {
     edge(gallery, row, row.end) == room(gallery, row)
   }
@@ -94,6 +95,7 @@ pub proof fn edges_give_shares(gallery: Gallery, row: Row) {
   }
 
   prove total_aspect(gallery, row) == meaning.span(gallery, row)
+  prove resting_height(gallery, row) == meaning.rests_at(gallery, row)
   prove falls_short(gallery, row) == meaning.is_left_short(gallery, row)
 }
 
