@@ -1,9 +1,18 @@
 // A picture's least height: setting it, what it rules out and costs, and when it can't be reached.
 import ./gallery { Gallery, LeastHeight, Picture }
 import ./pins { overfull_run }
-import ./row { Row, Stop, fits, height, honors_pins, is_tall_enough }
-import ./runs { is_run, may_break, runs_are_allowed, runs_fit }
+import ./route { is_layout, total_score }
+import ./row {
+  Row, Stop, falls_short, fits, height, honors_pins, is_allowed, is_tall_enough, resting_height,
+  score, total_aspect,
+}
+import ./runs {
+  fewer_pictures_are_no_shorter, is_run, may_break, runs_are_allowed, runs_are_allowed_in_a_layout,
+  runs_fit,
+}
 import ./search { best_route }
+
+part proofs/least
 
 pub data NotAHeight {}
 
@@ -48,9 +57,20 @@ pub fn rows_ruled_out(gallery: Gallery, end: Stop) -> Int {
 // height, or the gallery no layout.
 pub fn cost(gallery: Gallery, index: Int) -> Int? {
   require 0 <= index < gallery.pictures.size
+  claim (result is not none)
+    == (gallery.pictures[index].least_height is not none and runs_are_allowed(gallery))
+
+  spec without = with_least_height(gallery, index, none)
+  claim if result is some(extra)
+      and best_route(gallery) returns some(with_it)
+      and best_route(without) returns some(without_it) {
+    extra >= 0 and with_it.total == without_it.total + extra
+  }
 
   if gallery.pictures[index].least_height is none { return none }
   kept = try best_route(gallery)
+  proof runs_are_allowed_in_a_layout(gallery, kept.rows)
+  proof clearing_harms_no_layout(gallery, index, kept.rows, gallery.pictures.size)
   cleared = try best_route(with_least_height(gallery, index, none))
   kept.total - cleared.total
 }
@@ -71,6 +91,28 @@ pub fn obstacle(gallery: Gallery) -> Obstacle? {
 
   if overfull_run(gallery) is some(run) { return :overfull(run) }
   :out_of_reach(try first_shortfall(gallery))
+}
+
+// No row that her pins let it be in gives the picture more, and asking for just that much is met.
+pub proof fn most_is_the_most(gallery: Gallery, found: Shortfall) {
+  require is_first_shortfall(gallery, found)
+  claim every cut: Row {
+    if cut.has(found.index)
+        and cut.end <= gallery.pictures.size
+        and may_break(gallery, cut.start)
+        and may_break(gallery, cut.end) {
+      height(gallery, cut) <= found.most
+    }
+  } by {
+    if cut.start <= found.run.start and found.run.end <= cut.end <= gallery.pictures.size {
+      fewer_pictures_are_no_shorter(gallery, cut, found.run)
+    }
+  }
+
+  spec lowered = with_least_height(gallery, found.index, found.most)
+  claim height(lowered, found.run) == found.most
+
+  aspects_are_the_same(gallery, lowered, found.run)
 }
 
 // Whether this picture asks for more than its run's height, and no picture before it does.

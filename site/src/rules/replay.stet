@@ -1,7 +1,8 @@
 // The search as a list of steps, to walk through in either direction.
 import ./gallery { Gallery }
 import ./route { Route }
-import ./row { Stop, height }
+import ./row { Row, Stop, further_off_stretches_more, height, score }
+import ./runs { fewer_pictures_are_no_shorter }
 import ./search { Attempt, attempts, best_routes, winner }
 
 // At each picture the search tries its rows one by one. Then, with no `attempt`, it keeps the best.
@@ -75,5 +76,22 @@ pub fn Replay.played_after(self, gallery: Gallery, position: Int) -> Int {
 
 // A longer row would be shorter still, so its score alone would be more than the leader's total.
 fn is_hopeless(gallery: Gallery, attempt: Attempt, leader: Attempt) -> Bool {
+  spec end = attempt.row.end
+  claim every start in 0..attempt.row.start {
+    if result and attempt.score == score(gallery, attempt.row) {
+      score(gallery, Row { start, end }) > leader.total
+    }
+  } by {
+    spec longer = Row { start, end }
+    if result {
+      fewer_pictures_are_no_shorter(gallery, longer, attempt.row)
+      further_off_stretches_more(
+        height(gallery, attempt.row),
+        height(gallery, longer),
+        gallery.row_height,
+      )
+    }
+  }
+
   height(gallery, attempt.row) < gallery.row_height and attempt.score > leader.total
 }

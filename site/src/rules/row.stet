@@ -129,6 +129,12 @@ pub fn stretch(actual: Int, preferred: Int) -> Int {
   (200 * (larger - smaller) + smaller) / (2 * smaller)
 }
 
+pub proof fn further_off_stretches_more(near: Int, far: Int, preferred: Int) {
+  require 1 <= preferred <= 2000
+  require 0 <= far <= near <= preferred or preferred <= near <= far <= 200_000
+  claim stretch(near, preferred) <= stretch(far, preferred)
+}
+
 // The stretch is squared, so that one bad row costs more than several that are a little off.
 pub fn score(gallery: Gallery, row: Row) -> Int {
   require row.end <= gallery.pictures.size
