@@ -146,6 +146,8 @@ fn first_shortfall(gallery: Gallery) -> Shortfall? {
   for last, picture in gallery.pictures {
     invariant 0 <= start <= last and may_break(gallery, start)
     invariant every stop in start + 1..last + 1 { not may_break(gallery, stop) }
+
+    // Every picture in the runs that have been passed gets what it asks for.
     invariant are_content_before(gallery, start)
 
     if picture.pin == :together and last + 1 < gallery.pictures.size { continue }

@@ -5,11 +5,6 @@ proof fn aspects_are_the_same(gallery: Gallery, other: Gallery, cut: Row) {
   require cut.end <= gallery.pictures.size and other.pictures.size == gallery.pictures.size
   require every i, picture in gallery.pictures { other.pictures[i].shape == picture.shape }
   claim total_aspect(other, cut) == total_aspect(gallery, cut)
-
-  prove every end in cut.start..cut.end + 1 {
-    other.pictures[cut.start..end].sum(it => Int(it.shape.aspect()))
-      == gallery.pictures[cut.start..end].sum(it => Int(it.shape.aspect()))
-  }
 }
 
 // Only a last row that rests can change, and it comes down toward the preferred height.

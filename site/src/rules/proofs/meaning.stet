@@ -13,6 +13,11 @@ proof fn row_follows_the_rules(gallery: Gallery, cut: Row) {
   prove row.total_aspect(gallery, cut) == span(gallery, cut)
   prove row.resting_height(gallery, cut) == rests_at(gallery, cut)
   prove row.falls_short(gallery, cut) == is_left_short(gallery, cut)
+
+  // A row that rests has more room than it needs.
+  prove if is_left_short(gallery, cut) {
+    less_gaps(gallery, cut) * parts > 40 * span(gallery, cut) and has_room(gallery, cut)
+  }
 }
 
 proof fn totals_agree(gallery: Gallery, rows: [Row]) {
