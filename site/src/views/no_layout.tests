@@ -1,5 +1,8 @@
+import json
 import test_tabs { BrowserTab, css }
-import ../driver { enter, open_coast, totals }
+import ../driver { enter, open_coast, open_stored, totals }
+import ../rules/gallery { Gallery }
+import ../rules/helpers { gallery_of }
 
 with test_tabs
 
@@ -49,4 +52,21 @@ test "a page that's narrowed lowers nothing, and pictures that don't fit are rep
   enter(tab, "Gap", "8")
   enter(tab, "Page width", "1000")
   expect totals(tab) == ["1,231", "16,731"]
+}
+
+test "a hundred pictures with long names are all named, and fit a phone" {
+  set_time_limit(120s)
+  var gallery = Gallery { ..gallery_of(List.filled(100, (1, 1))), width: 8000 }
+  for edit picture in gallery.pictures {
+    picture.name = "PXL_20260501_183000123_MP_ORIGINAL_edited_final_export_{picture.id + 1}"
+    picture.least_height = 8000
+    if picture.id < 99 { picture.pin = :together }
+  }
+
+  tab = open_stored("gallery", json.encode(gallery))
+  tab.resize(360, 740)
+  expect reason(tab)[0].ends_with("_1 can't reach its least height")
+  expect reason(tab)[1].split_text("PXL").list().size == 100
+  expect reason(tab)[1].ends_with("_100, the most it can get is 80 px.")
+  expect not tab.overflows_horizontally(css("html, #no-layout"))
 }
