@@ -67,8 +67,8 @@ server. The gallery is saved in the browser.
 - **A least height** is a whole number from 1 to 8000 px, typed as digits alone. Blank clears it,
   and anything else is refused with a message. Each change is one step of Undo. It stays with its
   picture through every other edit, and nothing lowers it unasked.
-- **The filmstrip and the list of sizes show it,** and its tiles are marked. The list only has that
-  column while some picture has one. The CSV never does.
+- **The filmstrip and the list of sizes show it,** and its tiles are marked. The list only has its
+  "At least" column while some picture has one. The CSV never does.
 - **A row is allowed only if its height, as drawn, reaches every least height in it.**
 - **With *Stretch the last row* off,** the last row rests at the preferred height or its greatest
   least height, whichever is more. If filling the width would make it taller than that, before
@@ -115,7 +115,8 @@ server. The gallery is saved in the browser.
   exceeds the lowest total so far at that picture, Play goes on to that picture's choice. Stepping
   by hand reaches every row, and the table lists them all.
 - **The table of attempts scrolls to the row on trial,** or at a choice to the one that's kept. The
-  page itself never scrolls for that.
+  page itself never scrolls for that, so beside the layouts the table is only as tall as the window
+  has room for.
 - **Both layouts are at one scale.** If a step is too tall for the room, both shrink.
 - **The note over a route** that stops short of the last picture is "If picture N were the last"
   while *Stretch the last row* is on. With it off, the note is "With a break after picture N",
@@ -139,17 +140,21 @@ always ends, without a panic. The claims are in [layout.stet](site/src/rules/lay
 - **Spare pixels are spread out.** Each picture's width is less than a pixel from its share of the
   row, by measured proportions.
 - **Every justified row, with its gaps, fills the width to the exact pixel.** A last row that isn't
-  stretched has the preferred height, and never overflows.
+  stretched has its resting height, and never overflows.
+- **No picture is shorter than its least height.**
 - **Pins are honored.** A forced break starts a new row, and a kept pair is side by side.
 - **The total is the sum of the rows' scores,** at the heights that they're drawn at.
 
-Those six hold for both layouts.
+Those seven hold for both layouts.
 
-- **The best route has the lowest total score** of all layouts whose rows fit and honor the pins. Of
-  those that tie, it's the one described above. There's a result whenever there's such a layout, and
-  always if no pair is kept together.
-- **Fill as you go finds a layout just when the search does.** When neither does, there's a run of
-  pictures to name, which are kept together and don't fit in a row.
+- **The best route has the lowest total score** of all layouts whose rows fit and honor the pins and
+  least heights. Of those that tie, it's the one described above. There's a result whenever there's
+  such a layout, and always if no pair is kept together and no picture has a least height.
+- **Fill as you go finds a layout just when the search does.** When neither does, there's a reason
+  to give ([least.stet](site/src/rules/least.stet)). It's pictures that are kept together and don't
+  fit in a row, if there are any, and otherwise the first picture that can't reach its least height.
+- **"The most it can get" is true.** No row that her pins let that picture be in is taller. With its
+  least height lowered to that, the row of it and those that it's kept with has just that height.
 - **Fill as you go breaks where it should.** Nothing that a row took made its score worse, and the
   next picture, with any that are kept with it, would have made it worse or wasn't allowed
   ([greedy.stet](site/src/rules/greedy.stet)).
@@ -179,28 +184,41 @@ proved too. The other claims here, and most under *Editing*, cover the calls tha
 - **The replay has the search's own routes,** and tries every allowed row that starts where a route
   has got to ([replay.stet](site/src/rules/replay.stet)). If the gallery has a layout, a stop lacks
   a route only when it's between a kept pair ([search.stet](site/src/rules/search.stet)).
+- **In any route that's tried, no picture is cropped or shorter than its least height**
+  ([layout.stet](site/src/rules/layout.stet)). For fill as you go partway, that's only tested.
+- **Once Play gives up on a picture's rows, no longer one could win.** Each has a score of its own
+  that's above the lowest total so far ([replay.stet](site/src/rules/replay.stet)). That Play skips
+  just those rows is only tested.
+- **What a least height adds** is the best total, less the best with just that one cleared. There's
+  such a figure whenever there's a layout, and it's never negative
+  ([least.stet](site/src/rules/least.stet)).
 - **Fill as you go's total counts its finished rows, and no others.** When it has no unfinished row,
   the route that the search keeps for that picture never has a higher total
   ([progress.stet](site/src/rules/progress.stet)).
 - **The cost of keeping the favorite's earlier row** is the lowest total of the layouts that honor
-  the pins and have that row, and there always is one. It's the row before the last change in the
-  favorite's history ([favorite.stet](site/src/rules/favorite.stet)). Each entry in that history is
-  its row and height on a kept route, and none is missing. Their order is only tested.
-- **The list of sizes has one line for each picture,** in order, with its name and its tile's
-  figures ([sizes.stet](site/src/rules/sizes.stet)).
+  the pins and least heights and have that row, and there always is one. It's the row before the
+  last change in the favorite's history ([favorite.stet](site/src/rules/favorite.stet)). Each entry
+  in that history is its row and height on a kept route, and none is missing. Their order is only
+  tested.
+- **The list of sizes has one line for each picture,** in order, with its name, its least height and
+  its tile's figures ([sizes.stet](site/src/rules/sizes.stet)).
 
 ### Editing
 
 These are **proved** in [editing.stet](site/src/rules/editing.stet),
-[pins.stet](site/src/rules/pins.stet) and [setting.stet](site/src/rules/setting.stet).
+[pins.stet](site/src/rules/pins.stet), [least.stet](site/src/rules/least.stet) and
+[setting.stet](site/src/rules/setting.stet).
 
 - **A pin goes just when its two pictures are parted.** Through adding, removing and reordering, two
   pictures that are still neighbors keep the pin between them, and new neighbors have none.
 - **Those edits leave her settings alone,** and her favorite too unless it's removed. Adding never
   panics.
-- **Setting a pin, clearing them all, or changing a measurement changes nothing else.**
+- **Each picture keeps its least height through those edits,** and a new one has none.
+- **Setting a pin or a least height, clearing the pins, or changing a measurement changes nothing
+  else.**
 - **A saved gallery's pictures get their own ids** if any were repeated by hand, and keep their
-  order, names, proportions and pins. That the favorite is still the same picture is only tested.
+  order, names, proportions, pins and least heights. That the favorite is still the same picture is
+  only tested.
 
 The first is for a gallery in which no two pictures share an id. Adding and removing are proved to
 keep that so, and every change is checked for it before it's saved.
@@ -211,7 +229,7 @@ These are **proved** in [earlier.stet](site/src/rules/earlier.stet). Setting a g
 right moments, storing the list and opening from it are only tested.
 
 - **A gallery counts as hers** just when it has pictures, and their names, proportions or order
-  differ from each example's. So no pin, setting or favorite makes an example hers.
+  differ from each example's. So no pin, least height, setting or favorite makes an example hers.
 - **One that's set aside goes first, exactly as it is,** and isn't listed twice. The others keep
   their order, up to five in all, and only the fifth can be pushed off.
 - **It stays listed however often any four others are set aside,** unless the list was edited by
@@ -229,14 +247,16 @@ prove them there. A saved gallery that breaks them gives way to the example.
 - All that's drawn and listed. Page tests read back the figures, arcs, tiles and the CSV.
 - The order of the replay's steps, what each one shows, and the captions.
 - The pins that are offered, which are single pins within four places of the favorite.
-- Reading names, proportions and files, renaming and reshaping, saving, two tabs and Undo.
+- The counts of rows that are ruled out, and the scrolling of the table of attempts.
+- Reading names, proportions, least heights and files, renaming and reshaping, saving, two tabs and
+  Undo, and that a gallery which was saved before there were least heights still opens.
 - The notices that a gallery was set aside, couldn't be stored or couldn't be read.
 - The new order after a drag, which comes from extra/sortable.
 
 [model.tests](site/src/rules/model.tests) is a separate, plain version of the rules. Both layouts'
 breaks, heights and scores are compared with it on galleries of up to 100 pictures, with sides up to
 100,000, and one such gallery is read back from the page. It checks the steps, the favorite and the
-offers on smaller ones.
+offers on smaller ones. Those tests of the rules run both with least heights and without.
 
 ## The code
 
