@@ -83,6 +83,33 @@ server. The gallery is saved in the browser.
   with just that one cleared. Its history, the cost of keeping its earlier row and the offered pins
   honor every least height.
 
+## Matching pictures
+
+- **Pictures match** if their proportions are equal as fractions, however they were entered. So 3:2,
+  1.5 and 6000×4000 match, and 3001×2000 matches none of them. They needn't be neighbors, but only
+  those in one row are compared.
+- **A row's widths come from rounding its pictures' edges** to the nearest pixel. They stand unless
+  two pictures that match would differ.
+- **Any other row is evened out,** and its other pictures take up the difference. It gets the widths
+  whose distances from the unrounded ones add up to the least. If that ties, it gets those in which
+  the leftmost picture that differs is wider. The unrounded widths go by measured proportions, as
+  the row's height does.
+- **A last row that's left unstretched** has no difference to take up. When it's evened out, each
+  picture goes to the pixel that's nearest by its exact proportions, and a half goes up. So does a
+  row of fill as you go that's unfinished and isn't yet full.
+- **This holds in both layouts and at every step of the search,** and changes no break, height or
+  score. The favorite's panel, the list of sizes and the CSV give the widths and places as drawn.
+
+Three older rules come first: a justified row fills the width, each width is less than a pixel from
+its share, and no row overflows. Where evening out would break one:
+
+- **A justified row gets the closest even widths that keep those rules.** If there are none, its
+  rounded edges stand, and matching pictures differ by a pixel. Three squares in 601 px are 200, 201
+  and 200. `1:1 1:1 1:1 1:1 2:1` in 1203 px is 201, 200, 201, 200 and 401, since even squares would
+  put the last picture two pixels from its share.
+- **An unstretched row that its nearest pixels would push over the edge** gets the closest even
+  widths that fit. There always are some.
+
 ## Keeping her gallery
 
 - **A gallery of her own is set aside** in the browser when anything under *Start from…*, or *Remove
