@@ -9,7 +9,8 @@ import ./route { Route, is_layout, is_route, total_score, wins_tie }
 import ./row { Row, Stop, falls_short, height, score, stretch }
 import ./runs { runs_are_allowed, runs_are_allowed_in_a_layout }
 import ./search { attempts, best_route, best_routes, has_no_pairs_or_least_heights }
-import ./tiles { Tile, are_placed, edges_give_shares, is_drawn, nothing_is_too_short, place }
+import ./tiles { Tile, are_placed, is_drawn, nothing_is_too_short, place }
+import ./widths { edges_give_shares }
 
 pub data Layout { route: Route = Route {}, tiles: List<Tile> = [] }
 

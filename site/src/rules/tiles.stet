@@ -7,6 +7,7 @@ import ./row {
   resting_height, total_aspect,
 }
 import ./shape { Shape, square }
+import ./widths { widths_of }
 
 part proofs/tiles
 
@@ -128,7 +129,7 @@ pub spec fn is_drawn(gallery: Gallery, row: Row, number: Int, tiles: [Tile]) -> 
   row.end <= tiles.size <= gallery.pictures.size and every i in row.start..row.end {
     tiles[i].row == number
       and tiles[i].height == height(gallery, row)
-      and tiles[i].width == edge(gallery, row, i + 1) - edge(gallery, row, i)
+      and tiles[i].width == widths_of(gallery, row)[i - row.start]
   }
 }
 
@@ -140,37 +141,17 @@ fn place_row(gallery: Gallery, row: Row, number: Int, top: Int) -> List<Tile> {
     tile.row == number and tile.y == top and tile.height == height(gallery, row)
   }
 
-  claim every i, tile in result { is_uncropped(tile, gallery.pictures[row.start + i].shape) }
-  claim every i, tile in result {
-    tile.width == edge(gallery, row, row.start + i + 1) - edge(gallery, row, row.start + i)
+  claim every i, tile in result { is_uncropped(tile, gallery.pictures[row.start + i].shape) } by {
+    spec shape = gallery.pictures[row.start + i].shape
+    rounding_keeps_shape(scale(gallery, row), shape, tile.width, tile.height)
   }
 
+  claim every i, tile in result { tile.width == widths_of(gallery, row)[i] }
   claim every i in 1..result.size { is_beside(gallery, result[i - 1], result[i]) }
 
-  proof last_edge_is_the_margin(gallery, row)
-  List.filled_by(row.end - row.start, i => tile_at(gallery, row, row.start + i, number, top))
-}
-
-// It's the edges that are rounded, and not the widths, so errors can't add up along the row.
-fn tile_at(gallery: Gallery, row: Row, index: Int, number: Int, top: Int) -> Tile {
-  require is_allowed(gallery, row) and row.has(index)
-  claim is_uncropped(result, gallery.pictures[index].shape)
-
-  (left, right) = (edge(gallery, row, index), edge(gallery, row, index + 1))
-  proof rounding_keeps_shape(
-    scale(gallery, row),
-    aspect_before(gallery, row, index),
-    gallery.pictures[index].shape,
-    right - left,
-    height(gallery, row),
-  )
-  x = left + gallery.gap * (index - row.start)
-  Tile { row: number, x, y: top, width: right - left, height: height(gallery, row) }
-}
-
-// Where a picture of this row would begin if there were no gaps.
-fn edge(gallery: Gallery, row: Row, index: Int) -> Int {
-  require row.start <= index <= row.end <= gallery.pictures.size
-
-  scale(gallery, row).apply(aspect_before(gallery, row, index))
+  (widths, tall) = (widths_of(gallery, row), height(gallery, row))
+  List.filled_by(widths.size, i => {
+    x = widths[..i].sum() + gallery.gap * i
+    Tile { row: number, x, y: top, width: widths[i], height: tall }
+  })
 }

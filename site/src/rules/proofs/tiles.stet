@@ -1,37 +1,20 @@
 // The arithmetic behind the claims in tiles.stet.
 part of tiles
 
-// A row's last edge is all of its room, so the row fills the width unless it may fall short.
-proof fn last_edge_is_the_margin(gallery: Gallery, row: Row) {
-  require is_allowed(gallery, row)
-  claim edge(gallery, row, row.start) == 0
-  claim room(gallery, row) == gallery.width - gallery.gap * (row.end - row.start - 1)
-  claim if falls_short(gallery, row) {
-    edge(gallery, row, row.end) <= room(gallery, row)
-      and height(gallery, row) == resting_height(gallery, row)
-  } else {
-    edge(gallery, row, row.end) == room(gallery, row)
-  }
-}
-
-// Two rounded edges are less than a pixel from the exact width, and the height is within a half.
-// The other half more than covers what was dropped from the aspect.
-proof fn rounding_keeps_shape(row_scale: Scale, before: Int, shape: Shape, wide: Int, tall: Int) {
+// The width is less than a pixel from its share, and the height is within a half. The other half
+// more than covers what was dropped from the aspect.
+proof fn rounding_keeps_shape(row_scale: Scale, shape: Shape, wide: Int, tall: Int) {
   spec (pixels, per, aspect) = (row_scale.pixels, row_scale.per, shape.aspect())
 
   require aspect * pixels >= per and square * pixels >= per and per >= 1_000_000
-  require before >= 0 and before + aspect <= max_total_aspect
-  require wide == row_scale.apply(before + aspect) - row_scale.apply(before)
+  require (wide - 1) * per < aspect * pixels < (wide + 1) * per
   require tall == row_scale.apply(square)
 
   claim wide >= 1 and tall >= 1
   claim (wide - 1) * shape.height <= (tall + 1) * shape.width
   claim (tall - 1) * shape.width <= (wide + 1) * shape.height
 
-  // This is the width's error of rounding, multiplied by `per`.
-  prove (wide - 1) * per < aspect * pixels < (wide + 1) * per
-
-  // And this is the height's.
+  // This is the height's error of rounding, multiplied by `per`.
   prove (2 * tall - 1) * per <= 2 * square * pixels < (2 * tall + 1) * per
   not_too_wide(shape.width, shape.height, aspect, pixels, per, wide, tall)
   not_too_tall(shape.width, shape.height, aspect, pixels, per, wide, tall)
@@ -76,36 +59,6 @@ proof fn not_too_tall(
   prove 2 * down * pixels <= 320_000 * across <= per * across
 }
 
-// Each edge is within half a pixel, so the width between two is within one.
-pub proof fn edges_give_shares(gallery: Gallery, row: Row) {
-  require is_allowed(gallery, row)
-  claim every i in row.start..row.end {
-    is_its_share(
-      gallery,
-      row,
-      gallery.pictures[i],
-      edge(gallery, row, i + 1) - edge(gallery, row, i),
-    )
-  } by {
-    width_is_close(
-      scale(gallery, row),
-      aspect_before(gallery, row, i),
-      gallery.pictures[i].shape.aspect(),
-    )
-  }
-
-  prove total_aspect(gallery, row) == meaning.span(gallery, row)
-  prove resting_height(gallery, row) == meaning.rests_at(gallery, row)
-  prove falls_short(gallery, row) == meaning.is_left_short(gallery, row)
-}
-
-proof fn width_is_close(row_scale: Scale, before: Int, aspect: Int) {
-  require before >= 0 and aspect >= 0 and before + aspect <= max_total_aspect
-
-  spec wide = row_scale.apply(before + aspect) - row_scale.apply(before)
-  claim (wide * row_scale.per - aspect * row_scale.pixels).abs() < row_scale.per
-}
-
 // Once the rows and the pictures' sizes are settled, the rules leave only one place for each tile.
 pub proof fn rows_decide_tiles(
   one: Gallery,
@@ -122,7 +75,7 @@ pub proof fn rows_decide_tiles(
     is_drawn(one, row, number, these)
       and is_drawn(other, row, number, those)
       and height(one, row) == height(other, row)
-      and every i in row.start..row.end + 1 { edge(one, row, i) == edge(other, row, i) }
+      and widths_of(one, row) == widths_of(other, row)
   }
 
   claim these == those

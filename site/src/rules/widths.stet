@@ -1,0 +1,31 @@
+// How wide each of a row's pictures is drawn, in whole pixels.
+import ./gallery { Gallery }
+import ./meaning { is_its_share }
+import ./row {
+  Row, Scale, aspect_before, falls_short, height, is_allowed, max_total_aspect, resting_height, room,
+  scale, total_aspect,
+}
+
+part proofs/widths
+
+pub fn widths_of(gallery: Gallery, row: Row) -> List<Int> {
+  require is_allowed(gallery, row)
+
+  between_edges(gallery, row)
+}
+
+// It's the edges that are rounded, and not the widths, so errors can't add up along the row.
+fn between_edges(gallery: Gallery, row: Row) -> List<Int> {
+  require row.end <= gallery.pictures.size
+
+  List.filled_by(row.end - row.start, i => {
+    edge(gallery, row, row.start + i + 1) - edge(gallery, row, row.start + i)
+  })
+}
+
+// Where a picture of this row would begin if there were no gaps.
+fn edge(gallery: Gallery, row: Row, index: Int) -> Int {
+  require row.start <= index <= row.end <= gallery.pictures.size
+
+  scale(gallery, row).apply(aspect_before(gallery, row, index))
+}
