@@ -1,5 +1,5 @@
 // A slow, plain model of README.md's rules. It shares the types with the code, and nothing else.
-import ./gallery { Gallery }
+import ./gallery { Gallery, Picture }
 import ./layout { Layout, rate }
 
 // README.md has aspects rounded down to whole 72,072,000ths. `:exact` leaves that out.
@@ -114,4 +114,48 @@ pub fn filled_rows(gallery: Gallery) -> Rows? {
   }
 
   rows
+}
+
+// Tries every way to round a row's pictures up or down, so it's only for a dozen or so. Lengths are
+// whole numbers of `unit`ths of a pixel, so that ties are exact.
+pub fn plain_widths(gallery: Gallery, row: PlainRow) -> List<Int> {
+  pictures = gallery.pictures[row.start..row.end]
+  aspects = pictures.map(picture => Int(picture.shape.width) * 72_072_000 / picture.shape.height)
+  room = gallery.width - gallery.gap * (pictures.size - 1)
+  rest = max(Int(gallery.row_height), pictures.filter_map(it => it.least_height).max() else 1)
+  is_resting = row.end == gallery.pictures.size
+    and not gallery.fills_last_row
+    and rest * aspects.sum() < room * 72_072_000
+
+  unit = if is_resting { 72_072_000 } else { aspects.sum() }
+  shares = aspects.map(aspect => aspect * if is_resting { rest } else { room })
+  edges = List.filled_by(shares.size + 1, i => (2 * shares[..i].sum() + unit) / (2 * unit))
+  rounded = List.filled_by(shares.size, i => edges[i + 1] - edges[i])
+  if are_even(pictures, rounded) or is_resting { return rounded }
+
+  var choices: List<List<Int>> = [[]]
+  for share in shares {
+    near = [share / unit, share / unit + 1].filter(width => (width * unit - share).abs() < unit)
+    choices = choices
+      .flat_map(widths => near.map(width => widths + [width]))
+      .filter(widths => are_even(pictures, widths))
+  }
+
+  choices.retain(widths => widths.sum() == room)
+  choices.min_by(widths => {
+    distances = List.filled_by(widths.size, i => (widths[i] * unit - shares[i]).abs())
+    (distances.sum(), widths.map(width => -width))
+  }) else rounded
+}
+
+pub fn are_even(pictures: [Picture], widths: [Int]) -> Bool {
+  for i, width in widths {
+    for j, other_width in widths {
+      (one, other) = (pictures[i].shape, pictures[j].shape)
+      is_match = Int(one.width) * other.height == Int(one.height) * other.width
+      if is_match and width != other_width { return false }
+    }
+  }
+
+  true
 }

@@ -23,6 +23,11 @@ pub fn Shape.aspect(self) -> Aspect {
   @width * square / @height
 }
 
+// Whether the proportions are equal as fractions. Equal aspects aren't enough, as those are rounded.
+pub fn Shape.matches(self, other: Shape) -> Bool {
+  Int(@width) * other.height == Int(other.width) * @height
+}
+
 // Small numbers read as a ratio, and large ones as a size in pixels.
 pub fn Shape.label(self) -> Text {
   if min(@width, @height) > 100 { "{@width}×{@height}" } else { "{@width}:{@height}" }

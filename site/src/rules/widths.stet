@@ -1,9 +1,10 @@
 // How wide each of a row's pictures is drawn, in whole pixels.
+import ./evening { Strip }
 import ./gallery { Gallery }
 import ./meaning { is_its_share }
 import ./row {
-  Row, Scale, aspect_before, falls_short, height, is_allowed, max_total_aspect, resting_height, room,
-  scale, total_aspect,
+  Row, Scale, aspect_before, falls_short, height, is_allowed, max_total_aspect, resting_height,
+  room, scale, total_aspect,
 }
 
 part proofs/widths
@@ -11,7 +12,21 @@ part proofs/widths
 pub fn widths_of(gallery: Gallery, row: Row) -> List<Int> {
   require is_allowed(gallery, row)
 
-  between_edges(gallery, row)
+  (strip, rounded) = (strip_of(gallery, row), between_edges(gallery, row))
+  if strip.is_even(rounded) or falls_short(gallery, row) { return rounded }
+
+  // Three squares can't share 601 px evenly, and it matters more that they fill the width.
+  strip.closest_even() else rounded
+}
+
+fn strip_of(gallery: Gallery, row: Row) -> Strip {
+  require row.end <= gallery.pictures.size
+
+  Strip {
+    shapes: gallery.pictures[row.start..row.end].map(picture => picture.shape),
+    scale: scale(gallery, row),
+    room: room(gallery, row),
+  }
 }
 
 // It's the edges that are rounded, and not the widths, so errors can't add up along the row.

@@ -1,0 +1,88 @@
+import random
+import ./entry { read_entries }
+import ./helpers { Shoot, Sketch, drawn_gallery, either_way, gallery_of }
+import ./layout
+import ./model { plain_row, plain_widths, rows_of }
+
+fn typed(list: Str, width: Int, gap: Int = 8) -> Gallery {
+  shapes = read_entries(list).map(entry => (Int(entry.shape.width), Int(entry.shape.height)))
+  Gallery { ..gallery_of(shapes), width, gap }
+}
+
+fn as_one_row(gallery: Gallery) -> List<Int> {
+  widths_of(gallery, Row { start: 0, end: gallery.pictures.size })
+}
+
+test "pictures match however they were entered, and needn't be neighbors" {
+  expect as_one_row(typed("3:2, 6000x4000, 2:3, 1.5", 1008)) == [286, 286, 126, 286]
+}
+
+test "pictures that nearly match are left as they are" {
+  expect as_one_row(typed("3:2, 3001x2000, 2:3, 1:1", 1000)) == [314, 313, 140, 209]
+
+  // These two are even measured the same.
+  twins = typed("99999x100000, 99998x99999, 1:1", 601, gap: 0)
+  expect twins.pictures[0].shape.aspect() == twins.pictures[1].shape.aspect()
+  expect as_one_row(twins) == [200, 201, 200]
+}
+
+// The last two shares are 153.85 and 184.62, so 154 and 184 would be closer.
+test "a row whose matching pictures already agree stays, though other widths are closer" {
+  expect as_one_row(typed("1:1, 1:1, 2:3, 4:5", 800, gap: 0)) == [231, 231, 153, 185]
+}
+
+test "of widths that are equally close, the leftmost picture that differs is wider" {
+  expect as_one_row(typed("2:3, 2:3, 2:1, 2:1", 996, gap: 0)) == [125, 125, 373, 373]
+  expect as_one_row(typed("2:1, 2:1, 2:3, 2:3", 996, gap: 0)) == [374, 374, 124, 124]
+  expect as_one_row(typed("2:3, 2:1, 2:1, 2:3", 996, gap: 0)) == [125, 373, 373, 125]
+}
+
+test "matching pictures differ if they couldn't otherwise fill the width" {
+  expect as_one_row(typed("1:1, 1:1, 1:1", 601, gap: 0)) == [200, 201, 200]
+  expect as_one_row(typed("2:3, 2:3, 2:1, 2:1", 997, gap: 0)) == [125, 124, 374, 374]
+}
+
+test "matching pictures differ if another would be a pixel or more from its share" {
+  expect as_one_row(typed("1:1 1:1 1:1 1:1 2:1", 1203, gap: 0)) == [201, 200, 201, 200, 401]
+
+  // The last share is exactly 401.
+  expect as_one_row(typed("1:1 1:1 2:1", 802, gap: 0)) == [201, 200, 401]
+}
+
+const usual: List<(Int, Int)> = [
+  (3, 2), (6000, 4000), (2, 3), (1, 1), (2, 1), (4, 3), (16, 9), (4, 5), (3001, 2000), (1179, 2556),
+]
+
+// With few shapes and every width in turn, rows often have matches, ties and no even widths.
+test "a row's widths are the model's" (seed: Int) {
+  var rng = random.new(seed)
+  kinds = 2 + rng.below(usual.size - 1)
+  shapes = List.filled_by(2 + rng.below(9), _ => usual[rng.below(kinds)])
+  (least_width, gap) = (200 + rng.below(2000), rng.below(10))
+  for width in least_width..least_width + 40 {
+    gallery = Gallery { ..gallery_of(shapes), width, gap }
+    plain = plain_row(gallery, 0, shapes.size) else panic("so few pictures fit")
+    expect as_one_row(gallery) == plain_widths(gallery, plain)
+  }
+}
+
+fn expect_the_models_tiles(gallery: Gallery) {
+  for found in [layout.best(gallery), layout.simple(gallery)] {
+    drawn = found else continue
+    for plain in rows_of(gallery, drawn) {
+      if plain.end - plain.start > 12 { continue }
+      var left = 0
+      for i, width in plain_widths(gallery, plain) {
+        tile = drawn.tiles[plain.start + i]
+        expect (tile.x, tile.width) == (left, width)
+        left += width + gallery.gap
+      }
+    }
+  }
+}
+
+test "both layouts have the model's widths and left edges" (shoot: Shoot, seed: Int) {
+  expect_the_models_tiles(either_way(drawn_gallery(shoot, seed, 30), seed))
+}
+
+test "so do those on extreme pages" (sketch: Sketch) { expect_the_models_tiles(sketch.gallery(12)) }
