@@ -4,7 +4,8 @@ import ./row { Scale }
 import ./shape { Shape }
 
 // A row's pictures, with the scale that they're drawn at and the width that the gaps leave them.
-pub data Strip { shapes: List<Shape>, scale: Scale, room: Int }
+// Unless the row may fall short, they have to take up all of that room.
+pub data Strip { shapes: List<Shape>, scale: Scale, room: Int, may_fall_short: Bool }
   where shapes.size <= max_pictures and 0 <= room <= 8000
 
 // Whether pictures that match have the same width.
@@ -19,24 +20,26 @@ pub fn Strip.is_even(self, widths: [Int]) -> Bool {
 }
 
 // Each width has to be less than a pixel from its share. So every picture starts out rounded down,
-// and the choice is which sets of matching pictures get a spare pixel each. This is none if no sets
-// add up to the spare pixels.
+// and the choice is which sets of matching pictures get a spare pixel each. This is none if no choice
+// suits the room.
 pub fn Strip.closest_even(self) -> List<Int>? {
   narrowest = @shapes.map(shape => @rounded_down(shape))
   spare = @room - narrowest.sum()
   if spare < 0 { return none }
 
-  // For each number of spare pixels, the closest widths that give them to the sets so far.
-  var closest = List.filled_by(spare + 1, given => if given == 0 { some(narrowest) } else { none })
+  // For each number of spare pixels, the closest widths that offer them to the sets so far.
+  var closest = List.filled_by(spare + 1, pixels => {
+    if pixels == 0 or @may_fall_short { some(narrowest) } else { none }
+  })
 
   // Each set starts further left than those before it, so it wins a tie by being wider.
   for first in reverse 0..@shapes.size {
     shape = @shapes[first]
     if @is_whole(shape) or @shapes[..first].any(other => other.matches(shape)) { continue }
     count = @shapes.count(other => other.matches(shape))
-    closest = List.filled_by(spare + 1, given => {
-      if given < count { return closest[given] }
-      @closer(closest[given - count].map(widths => @widened(widths, shape)), closest[given])
+    closest = List.filled_by(spare + 1, pixels => {
+      if pixels < count { return closest[pixels] }
+      @closer(closest[pixels - count].map(widths => @widened(widths, shape)), closest[pixels])
     })
   }
 

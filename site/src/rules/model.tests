@@ -131,7 +131,10 @@ pub fn plain_widths(gallery: Gallery, row: PlainRow) -> List<Int> {
   shares = aspects.map(aspect => aspect * if is_resting { rest } else { room })
   edges = List.filled_by(shares.size + 1, i => (2 * shares[..i].sum() + unit) / (2 * unit))
   rounded = List.filled_by(shares.size, i => edges[i + 1] - edges[i])
-  if are_even(pictures, rounded) or is_resting { return rounded }
+  if are_even(pictures, rounded) { return rounded }
+
+  each_nearest = pictures.map(it => nearest(F64(rest * it.shape.width) / F64(it.shape.height)))
+  if is_resting and each_nearest.sum() <= room { return each_nearest }
 
   var choices: List<List<Int>> = [[]]
   for share in shares {
@@ -141,7 +144,7 @@ pub fn plain_widths(gallery: Gallery, row: PlainRow) -> List<Int> {
       .filter(widths => are_even(pictures, widths))
   }
 
-  choices.retain(widths => widths.sum() == room)
+  choices.retain(widths => widths.sum() == room or (is_resting and widths.sum() < room))
   choices.min_by(widths => {
     distances = List.filled_by(widths.size, i => (widths[i] * unit - shares[i]).abs())
     (distances.sum(), widths.map(width => -width))

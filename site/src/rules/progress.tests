@@ -19,3 +19,9 @@ test "an unfinished row that's already too full stays within the page" {
   expect progress(gallery, 1).layout(gallery).tiles.map(tile => (tile.width, tile.height))
     == [(600, 30)]
 }
+
+test "matching pictures in an unfinished row have the same width" {
+  gallery = gallery_of([(2, 3), (2, 3), (2, 3), (1, 1)])
+  expect progress(gallery, 3).layout(gallery).tiles.map(tile => (tile.x, tile.width))
+    == [(0, 133), (133, 133), (266, 133)]
+}

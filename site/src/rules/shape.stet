@@ -28,6 +28,13 @@ pub fn Shape.matches(self, other: Shape) -> Bool {
   Int(@width) * other.height == Int(other.width) * @height
 }
 
+// Its width at this height, to the nearest pixel by its exact proportions. A half goes up.
+pub fn Shape.width_at(self, tall: Int) -> Int {
+  require 0 <= tall <= 8000
+
+  (2 * tall * @width + @height) / (2 * @height)
+}
+
 // Small numbers read as a ratio, and large ones as a size in pixels.
 pub fn Shape.label(self) -> Text {
   if min(@width, @height) > 100 { "{@width}×{@height}" } else { "{@width}:{@height}" }

@@ -13,7 +13,13 @@ pub fn widths_of(gallery: Gallery, row: Row) -> List<Int> {
   require is_allowed(gallery, row)
 
   (strip, rounded) = (strip_of(gallery, row), between_edges(gallery, row))
-  if strip.is_even(rounded) or falls_short(gallery, row) { return rounded }
+  if strip.is_even(rounded) { return rounded }
+
+  // A row that's left short has no difference to take up, but it still mustn't overflow.
+  if strip.may_fall_short {
+    nearest = strip.shapes.map(shape => shape.width_at(resting_height(gallery, row)))
+    if nearest.sum() <= strip.room { return nearest }
+  }
 
   // Three squares can't share 601 px evenly, and it matters more that they fill the width.
   strip.closest_even() else rounded
@@ -26,6 +32,7 @@ fn strip_of(gallery: Gallery, row: Row) -> Strip {
     shapes: gallery.pictures[row.start..row.end].map(picture => picture.shape),
     scale: scale(gallery, row),
     room: room(gallery, row),
+    may_fall_short: falls_short(gallery, row),
   }
 }
 

@@ -49,6 +49,40 @@ test "matching pictures differ if another would be a pixel or more from its shar
   expect as_one_row(typed("1:1 1:1 2:1", 802, gap: 0)) == [201, 200, 401]
 }
 
+fn unstretched(list: Str, width: Int, row_height: Int = 200) -> List<Int> {
+  as_one_row(Gallery { ..typed(list, width), row_height, fills_last_row: false })
+}
+
+test "in an unstretched row that's evened out, each picture goes to its nearest pixel" {
+  expect unstretched("2:3, 2:3, 2:3", 1000) == [133, 133, 133]
+  expect unstretched("2:3, 2:3, 4:3", 1000) == [133, 133, 267]
+
+  // A half goes up, even one that's measured as a little less.
+  expect unstretched("3:2, 3:2", 1000, row_height: 201) == [302, 302]
+  expect unstretched("1179x2556, 1179x2556", 1000, row_height: 142) == [66, 66]
+}
+
+test "an unstretched row that needs no evening out keeps its rounded edges" {
+  expect unstretched("2:3, 5:3", 1000) == [133, 334]
+  expect unstretched("2:3, 5:3, 2:3", 1000) == [133, 334, 133]
+}
+
+test "an unstretched row is evened out at the least height that holds it up" {
+  var gallery = Gallery { ..typed("2:3, 2:3, 2:3", 1000), fills_last_row: false }
+  gallery.pictures[1].least_height = 250
+  expect as_one_row(gallery) == [167, 167, 167]
+}
+
+// Each share is 266.67, and the gaps take 32 px.
+test "an unstretched row is rounded down where its nearest pixels would overflow" {
+  five = "4:3 ".repeat(5)
+  expect unstretched(five, 1367) == [267, 267, 267, 267, 267]
+  expect unstretched(five, 1366) == [266, 266, 266, 266, 266]
+
+  // These shares are 100.5 and 301.5, and 805 px leave room to round up just one pair.
+  expect unstretched("1:2 3:2 3:2 1:2", 829, row_height: 201) == [101, 301, 301, 101]
+}
+
 const usual: List<(Int, Int)> = [
   (3, 2), (6000, 4000), (2, 3), (1, 1), (2, 1), (4, 3), (16, 9), (4, 5), (3001, 2000), (1179, 2556),
 ]
@@ -58,9 +92,21 @@ test "a row's widths are the model's" (seed: Int) {
   var rng = random.new(seed)
   kinds = 2 + rng.below(usual.size - 1)
   shapes = List.filled_by(2 + rng.below(9), _ => usual[rng.below(kinds)])
-  (least_width, gap) = (200 + rng.below(2000), rng.below(10))
-  for width in least_width..least_width + 40 {
+  (narrowest, gap) = (200 + rng.below(2000), rng.below(10))
+  for width in narrowest..narrowest + 40 {
     gallery = Gallery { ..gallery_of(shapes), width, gap }
+    plain = plain_row(gallery, 0, shapes.size) else panic("so few pictures fit")
+    expect as_one_row(gallery) == plain_widths(gallery, plain)
+  }
+}
+
+test "so are those of an unstretched row that only just falls short" (seed: Int) {
+  var rng = random.new(seed)
+  shapes = List.filled_by(5 + rng.below(5), _ => usual[rng.below(usual.size)])
+  lowest = 100 + rng.below(300)
+  for row_height in lowest..lowest + 40 {
+    filled = shapes.sum(((across, down)) => row_height * across * 1000 / down) / 1000
+    gallery = Gallery { ..gallery_of(shapes), width: filled + 1, row_height, fills_last_row: false }
     plain = plain_row(gallery, 0, shapes.size) else panic("so few pictures fit")
     expect as_one_row(gallery) == plain_widths(gallery, plain)
   }
