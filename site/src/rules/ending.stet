@@ -4,6 +4,7 @@ import ./route { Route, is_layout, is_route, total_score, wins_tie }
 import ./row { Row, Stop, is_allowed, scale, score }
 import ./search { best_route, best_routes }
 import ./tiles { place, rows_decide_tiles }
+import ./widths { widths_are_the_same_alone, widths_of }
 
 part proofs/ending
 

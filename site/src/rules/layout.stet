@@ -2,7 +2,7 @@
 import ./gallery { Gallery }
 import ./greedy { fill_as_you_go }
 import ./meaning {
-  is_acceptable, is_its_share, row_height, search_follows_the_rules, sum_of_scores,
+  are_its_widths, is_acceptable, is_its_share, row_height, search_follows_the_rules, sum_of_scores,
 }
 import ./least { obstacle }
 import ./route { Route, is_layout, is_route, total_score, wins_tie }
@@ -10,7 +10,7 @@ import ./row { Row, Stop, falls_short, height, score, stretch }
 import ./runs { runs_are_allowed, runs_are_allowed_in_a_layout }
 import ./search { attempts, best_route, best_routes, has_no_pairs_or_least_heights }
 import ./tiles { Tile, are_placed, is_drawn, nothing_is_too_short, place }
-import ./widths { edges_give_shares }
+import ./widths { widths_of }
 
 pub data Layout { route: Route = Route {}, tiles: List<Tile> = [] }
 
@@ -78,7 +78,18 @@ pub proof fn widths_are_fair(gallery: Gallery, layout: Layout) {
       is_its_share(gallery, cut, gallery.pictures[index], layout.tiles[index].width)
     }
   } by {
-    edges_give_shares(gallery, cut)
+    prove meaning.are_fair(gallery, cut, widths_of(gallery, cut))
+  }
+}
+
+// In either finished layout, and in any route on the way, each row has the widths that the written
+// rules give it.
+pub proof fn widths_follow_the_rules(gallery: Gallery, layout: Layout) {
+  require shows_its_route(gallery, layout)
+  claim every cut in layout.route.rows {
+    are_its_widths(gallery, cut, layout.tiles[cut.start..cut.end].map(tile => tile.width))
+  } by {
+    prove layout.tiles[cut.start..cut.end].map(tile => tile.width) == widths_of(gallery, cut)
   }
 }
 
@@ -92,6 +103,10 @@ pub proof fn tried_routes_are_well_drawn(gallery: Gallery, end: Stop) {
     tiles = of(gallery, attempt.route(routes)).tiles
     tiles.size == end and are_placed(gallery, tiles) and nothing_is_too_short(gallery, tiles)
   }
+
+  claim every attempt in attempts(gallery, routes, end) {
+    shows_its_route(gallery, of(gallery, attempt.route(routes)))
+  }
 }
 
 // The page shows both layouts, or else says why it can't. It's never left with neither.
@@ -102,8 +117,12 @@ pub proof fn there_are_two_layouts_or_a_reason(gallery: Gallery) {
 
 // Whether every picture has a tile that keeps the rules, in the row that was scored for it.
 pub spec fn shows_all(gallery: Gallery, layout: Layout) -> Bool {
-  is_route(gallery, layout.route, gallery.pictures.size)
-    and layout.tiles.size == gallery.pictures.size
+  layout.tiles.size == gallery.pictures.size and shows_its_route(gallery, layout)
+}
+
+// The same, for just the pictures that the route has got to.
+pub spec fn shows_its_route(gallery: Gallery, layout: Layout) -> Bool {
+  is_route(gallery, layout.route, layout.tiles.size)
     and are_placed(gallery, layout.tiles)
     and every number, row in layout.route.rows { is_drawn(gallery, row, number, layout.tiles) }
 }

@@ -69,6 +69,92 @@ pub spec fn is_its_share(gallery: Gallery, cut: Row, picture: Picture, width: In
   }
 }
 
+// Whether each width is less than a pixel from its share, and together they fill the row. One
+// that's left short only has to stay within the page.
+pub spec fn are_fair(gallery: Gallery, cut: Row, widths: [Int]) -> Bool {
+  widths.size == pictures_of(gallery, cut).size
+    and (every i, picture in pictures_of(gallery, cut) {
+      is_its_share(gallery, cut, picture, widths[i])
+    })
+    and widths.sum() <= less_gaps(gallery, cut)
+    and (widths.sum() == less_gaps(gallery, cut) or is_left_short(gallery, cut))
+}
+
+// Whether pictures whose proportions are equal as fractions have the same width.
+pub spec fn are_even(gallery: Gallery, cut: Row, widths: [Int]) -> Bool {
+  widths.size == pictures_of(gallery, cut).size and every i, one in pictures_of(gallery, cut) {
+    every j, other in pictures_of(gallery, cut) {
+      if one.shape.width * other.shape.height == other.shape.width * one.shape.height {
+        widths[i] == widths[j]
+      }
+    }
+  }
+}
+
+// Before rounding, a measure is drawn `measure * drawn_at / measured_by` pixels wide in this row.
+pub spec fn drawn_at(gallery: Gallery, cut: Row) -> Int {
+  if is_left_short(gallery, cut) { rests_at(gallery, cut) } else { less_gaps(gallery, cut) }
+}
+
+pub spec fn measured_by(gallery: Gallery, cut: Row) -> Int {
+  if is_left_short(gallery, cut) { parts } else { span(gallery, cut) }
+}
+
+// The pixel that's nearest to where the row's first few pictures end, if there are no gaps.
+pub spec fn rounded_edge(gallery: Gallery, cut: Row, count: Int) -> Int {
+  before = pictures_of(gallery, cut)[..count].sum(measured)
+  nearest(before * drawn_at(gallery, cut), measured_by(gallery, cut))
+}
+
+pub spec fn between_rounded_edges(gallery: Gallery, cut: Row) -> List<Int> {
+  range_list(0, pictures_of(gallery, cut).size)
+    .map(i => rounded_edge(gallery, cut, i + 1) - rounded_edge(gallery, cut, i))
+}
+
+// Each picture's nearest pixel at the resting height, by its exact proportions.
+pub spec fn nearest_pixels(gallery: Gallery, cut: Row) -> List<Int> {
+  pictures_of(gallery, cut)
+    .map(it => nearest(rests_at(gallery, cut) * it.shape.width, it.shape.height))
+}
+
+// How far the first few widths are from the unrounded ones in all, multiplied by `measured_by`.
+pub spec fn distance(gallery: Gallery, cut: Row, widths: [Int], count: Int) -> Int {
+  if count <= 0 or count > widths.size or count > pictures_of(gallery, cut).size { return 0 }
+  unrounded = measured(pictures_of(gallery, cut)[count - 1]) * drawn_at(gallery, cut)
+  distance(gallery, cut, widths, count - 1)
+    + (widths[count - 1] * measured_by(gallery, cut) - unrounded).abs()
+}
+
+pub spec fn is_closer(gallery: Gallery, cut: Row, widths: [Int], other: [Int]) -> Bool {
+  mine = distance(gallery, cut, widths, widths.size)
+  theirs = distance(gallery, cut, other, other.size)
+  mine < theirs or (mine == theirs and is_wider_first(widths, other))
+}
+
+// Whether these are the widths that README.md gives the row, under "Matching pictures".
+pub spec fn are_its_widths(gallery: Gallery, cut: Row, widths: [Int]) -> Bool {
+  (rounded, each_nearest) = (between_rounded_edges(gallery, cut), nearest_pixels(gallery, cut))
+  if are_even(gallery, cut, rounded) { return widths == rounded }
+  if is_left_short(gallery, cut) and each_nearest.sum() <= less_gaps(gallery, cut) {
+    return widths == each_nearest
+  }
+
+  are_fair(gallery, cut, widths)
+    and (are_even(gallery, cut, widths) or widths == rounded)
+    and every other: List<Int> {
+      if are_fair(gallery, cut, other) and are_even(gallery, cut, other) {
+        are_even(gallery, cut, widths) and is_closer(gallery, cut, widths, other)
+      }
+    }
+}
+
+// Whether the widths are the same, or the leftmost picture that differs is wider in the first.
+pub spec fn is_wider_first(widths: [Int], other: [Int]) -> Bool {
+  widths.size == other.size and every i in 0..widths.size {
+    if every left in 0..i { widths[left] == other[left] } { widths[i] >= other[i] }
+  }
+}
+
 // The percentage by which the larger of two heights exceeds the smaller, squared.
 pub spec fn penalty(actual: Int, preferred: Int) -> Int {
   percent = nearest(100 * (actual - preferred).abs(), min(actual, preferred))

@@ -23,7 +23,8 @@ pub fn Shape.aspect(self) -> Aspect {
   @width * square / @height
 }
 
-// Whether the proportions are equal as fractions. Equal aspects aren't enough, as those are rounded.
+// Whether the proportions are equal as fractions. Equal aspects aren't enough, as those are
+// rounded.
 pub fn Shape.matches(self, other: Shape) -> Bool {
   Int(@width) * other.height == Int(other.width) * @height
 }
@@ -31,6 +32,7 @@ pub fn Shape.matches(self, other: Shape) -> Bool {
 // Its width at this height, to the nearest pixel by its exact proportions. A half goes up.
 pub fn Shape.width_at(self, tall: Int) -> Int {
   require 0 <= tall <= 8000
+  claim 0 <= result <= tall * max_elongation
 
   (2 * tall * @width + @height) / (2 * @height)
 }

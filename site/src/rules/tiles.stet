@@ -1,13 +1,12 @@
 // Turns rows into whole pixels: where each picture goes, and its size.
 import ./gallery { Gallery, Pin, max_pictures }
-import ./meaning { is_its_share }
 import ./route { is_layout, some_row_has }
 import ./row {
   Row, Scale, falls_short, height, is_allowed, scale, aspect_before, max_total_aspect, room,
   resting_height, total_aspect,
 }
 import ./shape { Shape, square }
-import ./widths { widths_of }
+import ./widths { fair_widths_are_in_range, scale_follows_the_rules, widths_of }
 
 part proofs/tiles
 
@@ -150,6 +149,8 @@ fn place_row(gallery: Gallery, row: Row, number: Int, top: Int) -> List<Tile> {
   claim every i in 1..result.size { is_beside(gallery, result[i - 1], result[i]) }
 
   (widths, tall) = (widths_of(gallery, row), height(gallery, row))
+  proof scale_follows_the_rules(gallery, row)
+  proof fair_widths_are_in_range(gallery, row, widths)
   List.filled_by(widths.size, i => {
     x = widths[..i].sum() + gallery.gap * i
     Tile { row: number, x, y: top, width: widths[i], height: tall }

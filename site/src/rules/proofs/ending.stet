@@ -72,5 +72,9 @@ proof fn tiles_are_the_same_alone(gallery: Gallery, stop: Stop, rows: [Row]) {
   claim place(alone, rows) == place(gallery, rows)
 
   rows_are_the_same_alone(gallery, stop, rows, stop)
+  prove every row in rows { widths_of(alone, row) == widths_of(gallery, row) } by {
+    widths_are_the_same_alone(gallery, stop, row)
+  }
+
   rows_decide_tiles(gallery, alone, rows, stop, place(gallery, rows), place(alone, rows))
 }
