@@ -95,12 +95,14 @@ fn Strip.error(self, shape: Shape, width: Int) -> Int {
   if width == @rounded_down(shape) { fraction } else { @scale.per - fraction }
 }
 
+// The widths' errors, added up.
 fn Strip.distance(self, widths: [Int]) -> Int {
   require widths.size == @shapes.size
   claim result == @distance_to(widths, widths.size)
 
   var sum = 0
   for i, width in widths {
+    // This is far from overflowing.
     invariant sum == @distance_to(widths, i) and 0 <= sum <= i * max_total_aspect
 
     sum += @error(@shapes[i], width)

@@ -44,6 +44,7 @@ pub spec fn Strip.beats(self, widths: [Int], other: [Int]) -> Bool {
   mine < theirs or (mine == theirs and is_wider_first(widths, other))
 }
 
+// Whether this is the choice that beats all others, or none if there's no choice.
 pub spec fn Strip.is_closest(self, found: List<Int>?, first: Int, room: Int) -> Bool {
   (if found is some(widths) { @is_choice(widths, first, room) }) and every other: List<Int> {
     if @is_choice(other, first, room) { found is some(widths) and @beats(widths, other) }
@@ -61,8 +62,6 @@ proof fn start_is_closest(strip: Strip, narrowest: List<Int>) {
   require narrowest == strip.shapes.map(shape => strip.rounded_down(shape))
   claim every other: List<Int> {
     if strip.are_near(other) { other.sum() >= narrowest.sum() }
-  } by {
-    sums_keep_order(narrowest, other)
   }
 
   claim strip.is_choice(narrowest, strip.shapes.size, narrowest.sum())
@@ -87,7 +86,6 @@ pub proof fn rounding_down_fits(strip: Strip, widths: List<Int>) {
 
   spec narrowest = strip.shapes.map(shape => strip.rounded_down(shape))
   start_is_closest(strip, narrowest)
-  prove strip.is_choice(narrowest, 0, strip.room)
 }
 
 proof fn sums_keep_order(low: [Int], high: [Int]) {
@@ -123,13 +121,6 @@ proof fn nothing_to_round_up(strip: Strip, closest: [List<Int>?], first: Int) {
     }
   } by {
     matches_are_alike(strip.shapes[i], strip.shapes[first])
-  }
-
-  prove every other: List<Int> {
-    every pixels in 0..closest.size {
-      strip.is_choice(other, first, strip.least_room() + pixels)
-        == strip.is_choice(other, first + 1, strip.least_room() + pixels)
-    }
   }
 }
 
@@ -251,6 +242,4 @@ proof fn widened_is_closest(
     prove strip.beats(narrow, other_narrow)
     widening_costs_the_same(strip, shape, wide, narrow, other, other_narrow, strip.shapes.size)
   }
-
-  widening_keeps_choices(strip, first, wide, narrow, room)
 }

@@ -18,7 +18,6 @@ pub proof fn fair_widths_are_in_range(gallery: Gallery, row: Row, widths: [Int])
 
   choices_are_fair_and_even(gallery, row, strip_of(gallery, row), widths)
   prove every width in widths { width >= 0 }
-  prove every width in widths { width <= widths.sum() }
 }
 
 // A row's last edge is all of its room, so the row fills the width unless it may fall short.
@@ -125,7 +124,6 @@ proof fn nearest_is_close(shape: Shape, tall: Int) {
   spec (wide, across, down) = (shape.width_at(tall), shape.width, shape.height)
   prove (2 * wide - 1) * down <= 2 * tall * across < (2 * wide + 1) * down
   prove tall * shape.aspect() * down <= tall * across * square <= tall * (shape.aspect() + 1) * down
-  prove 2 * tall * shape.aspect() < (2 * wide + 1) * square
   prove (2 * wide - 1) * square <= 2 * tall * (shape.aspect() + 1)
 }
 
@@ -214,6 +212,5 @@ pub proof fn widths_are_the_same_alone(gallery: Gallery, stop: Stop, row: Row) {
   claim widths_of(alone, row) == widths_of(gallery, row)
 
   prove identical(strip_of(alone, row), strip_of(gallery, row))
-  prove every i in row.start..row.end + 1 { edge(alone, row, i) == edge(gallery, row, i) }
   prove identical(between_edges(alone, row), between_edges(gallery, row))
 }
