@@ -1,10 +1,7 @@
 // Turns rows into whole pixels: where each picture goes, and its size.
 import ./gallery { Gallery, Pin, max_pictures }
 import ./route { is_layout, some_row_has }
-import ./row {
-  Row, Scale, falls_short, height, is_allowed, scale, aspect_before, max_total_aspect, room,
-  resting_height, total_aspect,
-}
+import ./row { Row, Scale, height, is_allowed, scale }
 import ./shape { Shape, square }
 import ./widths { fair_widths_are_in_range, scale_follows_the_rules, widths_of }
 

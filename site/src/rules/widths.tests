@@ -132,3 +132,12 @@ test "both layouts have the model's widths and left edges" (shoot: Shoot, seed: 
 }
 
 test "so do those on extreme pages" (sketch: Sketch) { expect_the_models_tiles(sketch.gallery(12)) }
+
+test "a row of a hundred pictures is evened out, though nearly all of them differ" {
+  shapes = List.filled_by(100, i => (3000 + 7 * (i % 90), 2000))
+  for width in 7990..=8000 {
+    gallery = Gallery { ..gallery_of(shapes), width, row_height: 40 }
+    widths = as_one_row(gallery)
+    expect widths.sum() == width and widths[90..] == widths[..10]
+  }
+}
