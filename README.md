@@ -93,7 +93,7 @@ server. The gallery is saved in the browser.
 - **Any other row is evened out,** and its other pictures take up the difference. It gets the widths
   whose distances from the unrounded ones add up to the least. If that ties, it gets those in which
   the leftmost picture that differs is wider. The unrounded widths go by measured proportions, as
-  the row's height does.
+  the row's height does, so with unusual proportions a millionth can settle what's really a tie.
 - **A last row that's left unstretched** has no difference to take up. When it's evened out, each
   picture goes to the pixel that's nearest by its exact proportions, and a half goes up. So does a
   row of fill as you go that's unfinished and isn't yet full.
@@ -109,6 +109,9 @@ its share, and no row overflows. Where evening out would break one:
   put the last picture two pixels from its share.
 - **An unstretched row that its nearest pixels would push over the edge** gets the closest even
   widths that fit. There always are some.
+
+**An open question:** may evening out move a picture a pixel or more from its share? Here it may
+not. Allowing that would even out some more rows, at a greater cost to the other pictures' shapes.
 
 ## Keeping her gallery
 
@@ -171,8 +174,13 @@ always ends, without a panic. The claims are in [layout.stet](site/src/rules/lay
 - **No picture is shorter than its least height.**
 - **Pins are honored.** A forced break starts a new row, and a kept pair is side by side.
 - **The total is the sum of the rows' scores,** at the heights that they're drawn at.
+- **Matching pictures in a row have the same width,** unless it's a justified row that no such
+  widths could fill with each less than a pixel from its share.
+- **Each row has just the widths that *Matching pictures* gives it:** its rounded edges if those are
+  even, and otherwise the nearest pixels or the closest even widths, with ties settled as it says
+  ([widths.stet](site/src/rules/widths.stet)).
 
-Those seven hold for both layouts.
+Those nine hold for both layouts.
 
 - **The best route has the lowest total score** of all layouts whose rows fit and honor the pins and
   least heights. Of those that tie, it's the one described above. There's a result whenever there's
@@ -186,10 +194,11 @@ Those seven hold for both layouts.
   next picture, with any that are kept with it, would have made it worse or wasn't allowed
   ([greedy.stet](site/src/rules/greedy.stet)).
 
-Which layouts count, and each row's height and score, are written out in
+Which layouts count, and each row's height, score and widths, are written out in
 [meaning.stet](site/src/rules/meaning.stet), which shares no code with the search. The search's own
-versions are proved to agree with it. Both go by proportions as they're measured, and
-[precision.stet](site/src/rules/precision.stet) proves how close that is to the exact ones:
+versions are proved to agree with it. Both go by proportions as they're measured, except for matches
+and an unstretched row's nearest pixels. [precision.stet](site/src/rules/precision.stet) proves how
+close that is to the exact ones:
 
 - **A stretched row's height is the nearest pixel** to its exact height, or to one that's at most a
   millionth greater. A last row is judged too tall to stretch within the same margin.
@@ -211,8 +220,9 @@ proved too. The other claims here, and most under *Editing*, cover the calls tha
 - **The replay has the search's own routes,** and tries every allowed row that starts where a route
   has got to ([replay.stet](site/src/rules/replay.stet)). If the gallery has a layout, a stop lacks
   a route only when it's between a kept pair ([search.stet](site/src/rules/search.stet)).
-- **In any route that's tried, no picture is cropped or shorter than its least height**
-  ([layout.stet](site/src/rules/layout.stet)). For fill as you go partway, that's only tested.
+- **In any route that's tried, no picture is cropped or shorter than its least height,** and the
+  rows are evened out as in a finished layout ([layout.stet](site/src/rules/layout.stet)). For fill
+  as you go partway, that's only tested.
 - **Once Play gives up on a picture's rows, no longer one could win.** Each has a score of its own
   that's above the lowest total so far ([replay.stet](site/src/rules/replay.stet)). That Play skips
   just those rows is only tested.
@@ -283,7 +293,8 @@ prove them there. A saved gallery that breaks them gives way to the example.
 [model.tests](site/src/rules/model.tests) is a separate, plain version of the rules. Both layouts'
 breaks, heights and scores are compared with it on galleries of up to 100 pictures, with sides up to
 100,000, and one such gallery is read back from the page. It checks the steps, the favorite and the
-offers on smaller ones. Those tests of the rules run both with least heights and without.
+offers on smaller ones. Those tests of the rules run both with least heights and without. Widths are
+compared with it in rows of up to a dozen pictures, for which it tries every way to round them.
 
 ## The code
 
