@@ -158,33 +158,39 @@ not. Allowing that would even out some more rows, at a greater cost to the other
 
 ## The rules
 
+The proofs are about the functions that work things out. That the page calls them with the right
+values, and shows and saves what they return, is only tested.
+
 ### The finished layouts
 
-These are **proved** for every gallery within those limits, and so is that working out either layout
-always ends, without a panic. The claims are in [layout.stet](site/src/rules/layout.stet).
+These are **proved** of both layouts, for every gallery within the limits above. So is that working
+out either one always ends, without a panic. The claims are in
+[layout.stet](site/src/rules/layout.stet).
 
 - **Pictures keep their order.** Each has one place, which is one gap to the right of the picture
   before it, or else at the start of the next row.
 - **Nothing is cropped beyond pixel rounding.** Changing a picture's width and height by at most a
   pixel each would give it exactly the proportions that it has in the gallery.
 - **Spare pixels are spread out.** Each picture's width is less than a pixel from its share of the
-  row, by measured proportions.
+  row, which is its width before rounding.
 - **Every justified row, with its gaps, fills the width to the exact pixel.** A last row that isn't
   stretched has its resting height, and never overflows.
 - **No picture is shorter than its least height.**
 - **Pins are honored.** A forced break starts a new row, and a kept pair is side by side.
 - **The total is the sum of the rows' scores,** at the heights that they're drawn at.
-- **Matching pictures in a row have the same width,** unless it's a justified row that no such
-  widths could fill with each less than a pixel from its share.
+- **Matching pictures in a row have the same width wherever they can.** They differ only in a
+  justified row that couldn't otherwise be filled without putting some picture a pixel or more from
+  its share.
 - **Each row has just the widths that *Matching pictures* gives it:** its rounded edges if those are
   even, and otherwise the nearest pixels or the closest even widths, with ties settled as it says
   ([widths.stet](site/src/rules/widths.stet)).
 
-Those nine hold for both layouts.
+These are **proved** of how the breaks are chosen:
 
 - **The best route has the lowest total score** of all layouts whose rows fit and honor the pins and
-  least heights. Of those that tie, it's the one described above. There's a result whenever there's
-  such a layout, and always if no pair is kept together and no picture has a least height.
+  least heights. Of those that tie, it's the one with the shortest last row, and so on up. There's a
+  result whenever there's such a layout, and always if no pair is kept together and no picture has a
+  least height.
 - **Fill as you go finds a layout just when the search does.** When neither does, there's a reason
   to give ([least.stet](site/src/rules/least.stet)). It's pictures that are kept together and don't
   fit in a row, if there are any, and otherwise the first picture that can't reach its least height.
@@ -192,39 +198,42 @@ Those nine hold for both layouts.
   least height lowered to that, the row of it and those that it's kept with has just that height.
 - **Fill as you go breaks where it should.** Nothing that a row took made its score worse, and the
   next picture, with any that are kept with it, would have made it worse or wasn't allowed
-  ([greedy.stet](site/src/rules/greedy.stet)).
+  ([greedy.stet](site/src/rules/greedy.stet)). That the finished layout uses those very breaks is
+  only tested.
 
 Which layouts count, and each row's height, score and widths, are written out in
 [meaning.stet](site/src/rules/meaning.stet), which shares no code with the search. The search's own
-versions are proved to agree with it. Both go by proportions as they're measured, except for matches
-and an unstretched row's nearest pixels. [precision.stet](site/src/rules/precision.stet) proves how
-close that is to the exact ones:
+versions are proved to agree with it. Both measure proportions to a millionth, and use exact ones
+only for matches and an unstretched row's nearest pixels.
+[precision.stet](site/src/rules/precision.stet) proves how little that changes:
 
 - **A stretched row's height is the nearest pixel** to its exact height, or to one that's at most a
   millionth greater. A last row is judged too tall to stretch within the same margin.
 - **A row fits** if each picture would get 1.000001 px each way, and only if each would get
   0.999999.
 
-So the total is the lowest by measured proportions. That exact ones give the same breaks is only
-tested, and can be false for a gallery with a row inside those margins.
+So the total is the lowest by measured proportions. Exact ones can give other breaks if a row is
+inside those margins. That they otherwise give the same breaks is only tested.
 
 ### The steps and the favorite
 
-These are **proved** of the functions behind them. That the replay is worked out without a panic is
-proved too. The other claims here, and most under *Editing*, cover the calls that return.
+These are **proved**. Like most under *Editing*, they say that an answer is right, and don't rule out
+a panic. Running the search and listing its steps is proved never to panic.
 
 - **"If picture N were the last" is true.** Under it, a route that the search has kept is the very
   one that a gallery of just those pictures gets, even when several tie. That route, or one that's
   being tried, has the same total and the same tiles there
   ([ending.stet](site/src/rules/ending.stet)).
-- **The replay has the search's own routes,** and tries every allowed row that starts where a route
-  has got to ([replay.stet](site/src/rules/replay.stet)). If the gallery has a layout, a stop lacks
-  a route only when it's between a kept pair ([search.stet](site/src/rules/search.stet)).
+- **The search that she steps through is the one that gave the result.** It tries every allowed row
+  that starts where a route has got to ([replay.stet](site/src/rules/replay.stet)). That each of
+  those rows gets a step, in order, is only tested.
+- **If the gallery has a layout, a route ends at every picture,** except one that's kept together
+  with the next ([search.stet](site/src/rules/search.stet)).
 - **In any route that's tried, no picture is cropped or shorter than its least height,** and the
   rows are evened out as in a finished layout ([layout.stet](site/src/rules/layout.stet)). For fill
   as you go partway, that's only tested.
-- **Once Play gives up on a picture's rows, no longer one could win.** Each has a score of its own
-  that's above the lowest total so far ([replay.stet](site/src/rules/replay.stet)). That Play skips
+- **Play's rule for skipping never rules out a winner.** Each row that it rules out scores more, by
+  itself, than the lowest total so far ([replay.stet](site/src/rules/replay.stet)). That Play skips
   just those rows is only tested.
 - **What a least height adds** is the best total, less the best with just that one cleared. There's
   such a figure whenever there's a layout, and it's never negative
@@ -232,13 +241,14 @@ proved too. The other claims here, and most under *Editing*, cover the calls tha
 - **Fill as you go's total counts its finished rows, and no others.** When it has no unfinished row,
   the route that the search keeps for that picture never has a higher total
   ([progress.stet](site/src/rules/progress.stet)).
-- **The cost of keeping the favorite's earlier row** is the lowest total of the layouts that honor
-  the pins and least heights and have that row, and there always is one. It's the row before the
-  last change in the favorite's history ([favorite.stet](site/src/rules/favorite.stet)). Each entry
-  in that history is its row and height on a kept route, and none is missing. Their order is only
-  tested.
-- **The list of sizes has one line for each picture,** in order, with its name, its least height and
-  its tile's figures ([sizes.stet](site/src/rules/sizes.stet)).
+- **The favorite's history has its row and height on each kept route that reaches it**
+  ([favorite.stet](site/src/rules/favorite.stet)). Their order is only tested.
+- **The favorite's earlier row can always be kept.** That's its row before the last change in its
+  history. The total for keeping it is the lowest of the layouts that have that row, and honor the
+  pins and least heights. The panel shows that less the best total, which is only tested.
+- **The list of sizes has one line for each picture,** in order, with its name, its least height,
+  and the row, size and place that the layout gives it ([sizes.stet](site/src/rules/sizes.stet)).
+  Writing it out as CSV is only tested.
 
 ### Editing
 
@@ -251,14 +261,13 @@ These are **proved** in [editing.stet](site/src/rules/editing.stet),
 - **Those edits leave her settings alone,** and her favorite too unless it's removed. Adding never
   panics.
 - **Each picture keeps its least height through those edits,** and a new one has none.
-- **Setting a pin or a least height, clearing the pins, or changing a measurement changes nothing
-  else.**
-- **A saved gallery's pictures get their own ids** if any were repeated by hand, and keep their
-  order, names, proportions, pins and least heights. That the favorite is still the same picture is
-  only tested.
+- **Setting a pin, a least height, the width, the row height or the gap changes nothing else.** Nor
+  does clearing the pins.
 
-The first is for a gallery in which no two pictures share an id. Adding and removing are proved to
-keep that so, and every change is checked for it before it's saved.
+Each picture has a hidden id, and the rule about pins needs those to differ. Adding and removing are
+proved to keep them so, and every change is checked for it before it's saved. If a saved gallery was
+edited by hand to repeat one, its pictures are proved to get new ids and keep all else. That the
+favorite is then still the same picture is only tested.
 
 ### Her earlier galleries
 
@@ -269,8 +278,9 @@ right moments, storing the list and opening from it are only tested.
   differ from each example's. So no pin, least height, setting or favorite makes an example hers.
 - **One that's set aside goes first, exactly as it is,** and isn't listed twice. The others keep
   their order, up to five in all, and only the fifth can be pushed off.
-- **It stays listed however often any four others are set aside,** unless the list was edited by
-  hand to have repeats.
+- **It can't be pushed off until five different ones have been set aside since,** unless the list
+  was edited by hand to have repeats. Each version of a gallery counts as a different one, even if
+  only a pin, a setting or the favorite was changed.
 
 ### Checked at run time
 
@@ -279,10 +289,8 @@ prove them there. A saved gallery that breaks them gives way to the example.
 
 ### Only tested
 
-- That the page calls those functions with the right values, and shows what they return with the
-  right words. That includes subtracting the best total from the favorite's cost.
-- All that's drawn and listed. Page tests read back the figures, arcs, tiles and the CSV.
-- The order of the replay's steps, what each one shows, and the captions.
+- All that the page draws and says. Page tests read back the figures, arcs, tiles and the CSV.
+- What each step of the search shows, and the captions.
 - The pins that are offered, which are single pins within four places of the favorite.
 - The counts of rows that are ruled out, and the scrolling of the table of attempts.
 - Reading names, proportions, least heights and files, renaming and reshaping, saving, two tabs and
