@@ -73,3 +73,72 @@ These may be meant, but each could hurt her. README.md names the first five.
 - **Files go to whichever gallery is open when the last has been read.** Thirty large ones took 4 s.
   An example that was chosen meanwhile got them all, and hers got none.
 - **A page width of `1200px` or `1200.5` is dropped with no message,** though 9000 gets one.
+
+## 2027-01-09, again, at 66d0b21
+
+I looked where the review above didn't, and its bugs aren't repeated here. Again no wrong layout or
+figure turned up. There are four more bugs in the page around them.
+
+### What I tried
+
+All of it was in Chromium. Touch and high contrast were its emulations of them.
+
+- 300 random galleries of up to 14 pictures, with pins, least heights and many matches, against a
+  model of my own. At all 6,774 steps of their searches, both layouts' tiles and totals, the table
+  of attempts and the counts of rows that are ruled out agreed. So did the favorite's history, the
+  cost of its earlier row and the cost of its least height.
+- About 4,200 random clicks, keys and edits, with Play among them. Nothing panicked.
+- The shortcuts from different controls, touch drags, typing and then using another control, Back
+  after another tab's change, blocked storage, dropped files and folders, sorting the sizes,
+  printing 100 of them, dark mode, high contrast, and short windows.
+
+### Bugs, worst first
+
+1. **Under *Edit list*, Ctrl+Z undoes the wrong change.**
+   - *Input:* in the coast, open *Edit list*, type a least height of 200 for Puffin, and click the ×
+     that removes Shell. Press Ctrl+Z, and click *Done*.
+   - *Right:* Shell is back, and Puffin still has its 200. The page lists Ctrl+Z as Undo, and the
+     removal was the last change. At the very least, Puffin keeps its least height.
+   - *Seen:* Shell is still gone, Puffin's least height is cleared too, and that's saved with no
+     message. A new name or new proportions are lost in the same way. The Undo button can bring them
+     back, if she notices.
+2. **A typed least height is thrown away by the search's slider.**
+   - *Input:* in the coast, type 200 as Puffin's least height in its panel. Without pressing Enter,
+     click the middle of the slider under "Watch the search". Then skip to the result.
+   - *Right:* Puffin has its least height and is 307 × 205, as it is if she clicks "Watch the
+     search" or "Step back" instead.
+   - *Seen:* the field is blank, Puffin is still 253 × 168, and there's no message. A finger's drag
+     on that slider loses it too.
+3. **On a touch screen, a typed width overrides a later drag of its slider.**
+   - *Input:* type 1200 as the page width. Without pressing Enter, drag the width's slider to 736,
+     and then tap the title.
+   - *Right:* the field follows the slider, as it does with a mouse, and the width stays at 736.
+   - *Seen:* the gallery is 736 px wide while the field reads 1200. At the tap it jumps to 1200, and
+     that's saved.
+4. **In high contrast, the pictures are invisible.**
+   - *Input:* open the page with forced colors on, as in Windows' contrast themes.
+   - *Right:* each picture is a rectangle that she can see. SPEC.md has her see them as rectangles,
+     and their sizes are the page's subject.
+   - *Seen:* except for the favorite, the tiles have no fill and no edge, so both layouts are just
+     numbers and names on a blank panel. The filmstrip's other thumbnails and the bars of the
+     favorite's history are blank too.
+
+### For the owner to decide
+
+These may be meant, but each could hurt her. README.md names the first two.
+
+- **Part of a name can be taken for proportions, without warning.** `Sunset 18:30 3:2` adds two
+  pictures. In `Photo 1: 1.5, Photo 2: 1, Photo 3: 0.8`, the square becomes a 2:1 called "Photo".
+- **Measuring to a millionth can change the breaks.** README.md's case does as it says.
+- **An offered pin can replace one of hers, and doesn't say so.** In the wedding, Kiss's first offer
+  is "Break after Ada". It parts Ada and Sam, who were kept together, and the strip still says
+  "Clear 2 pins".
+- **Scrolling on a phone can change a setting.** A swipe up that starts on the gap's slider scrolled
+  the page, and also saved a gap of 30 in place of 8.
+- **In a long gallery, the favorite's panel is out of sight.** With 100 pictures in a window 900 px
+  tall, clicking tile 95 stars it, but the column beside it is blank. The panel is far above.
+- **Ctrl+Z directly after adding pictures doesn't remove them.** If she had typed a page width
+  before, a second press takes that back instead.
+- **One key can take a large width down to 1999.** Type 3840, tab to its slider and press ←.
+- **Play can't be paused by a button once there's no layout.** Give Dusk a least height of 900 while
+  it plays. The controls go, and the filmstrip plays on.
