@@ -1,5 +1,5 @@
-import test_tabs { BrowserTab, css, open_tab, role, wait }
-import ../driver { arcs, enter, margins, open_coast, open_with, tiles, totals }
+import test_tabs { BrowserTab, becomes_true, css, open_tab, role, wait }
+import ../driver { arcs, choose, enter, margins, open_coast, open_with, tiles, totals }
 
 with test_tabs
 
@@ -93,4 +93,30 @@ test "a least height shows in the filmstrip, and marks its tiles in both layouts
   expect tab.texts(css(".tile.has-least")) == ["3 Puffin", "10 Pier", "3 Puffin", "10 Pier"]
   expect tip(tab, css("#best .favorite")) == "Puffin, 307 × 205 px, least height 200 px"
   expect tip(tab, "Make Pier the favorite").starts_with("Pier, 16:9, least height 240 px. It's")
+}
+
+// Whether this picture, counting from 1, and its total are wholly within the strip.
+fn shows(tab: BrowserTab, picture: Int) -> Bool {
+  strip = tab.bounding_box(css("#filmstrip"))
+  tab.bounding_boxes(css(".frames li:nth-child({picture}), button.stop:nth-of-type({picture})"))
+      .map(box => strip.x <= box.x and box.x + box.width <= strip.x + strip.width)
+    == [true, true]
+}
+
+test "the strip follows the road trip's search, forward and then back" {
+  set_time_limit(180s)
+  tab = open_tab("/")
+  tab.resize(each(390, 1280, 1600, 1920, 2560), 900)
+  choose(tab, "Forty from a road trip")
+  tab.click("Go to the choice at picture 1")
+  for picture in 2..=40 {
+    tab.press("shift+right")
+    expect becomes_true(1s, () => shows(tab, picture))
+    if picture == 28 { expect tab.texts(css(".stop[aria-current=true]")) == ["274"] }
+  }
+
+  for picture in reverse 1..40 {
+    tab.press("shift+left")
+    expect becomes_true(1s, () => shows(tab, picture))
+  }
 }
