@@ -1,5 +1,9 @@
+import json
+import random
 import test_tabs { BrowserTab, becomes_true, css, open_tab, role, wait }
-import ../driver { arcs, choose, enter, margins, open_coast, open_with, tiles, totals }
+import ../driver { arcs, choose, enter, margins, open_coast, open_stored, open_with, tiles, totals }
+import ../rules/helpers { drawn_gallery }
+import ../rules/replay { Replay }
 
 with test_tabs
 
@@ -118,5 +122,36 @@ test "the strip follows the road trip's search, forward and then back" {
   for picture in reverse 1..40 {
     tab.press("shift+left")
     expect becomes_true(1s, () => shows(tab, picture))
+  }
+}
+
+type Move = jump | next_step | scroll_and_step | resize
+
+test "in any window, the strip shows the search's picture as soon as anything has moved it" {
+  set_time_limit(180s)
+  seed = each(0..3)
+  gallery = drawn_gallery(:cameras, seed, [12, 30, 50][seed])
+  steps = Replay(gallery).steps
+  tab = open_stored("gallery", json.encode(gallery))
+  var rng = random.new(seed), position = 0
+  for move in Move.all.repeat(6) {
+    match move {
+      :jump => {
+        position = rng.below(steps.size - 2)
+        tab.type("Step", "{position}")
+      }
+      :next_step | :scroll_and_step => {
+        if move == :scroll_and_step {
+          tab.scroll_by(css("#filmstrip"), F64(rng.below(8000) - 4000), 0.0)
+        }
+
+        position += 1
+        tab.press("right")
+      }
+      :resize => tab.resize(240 + rng.below([300, 3600][rng.below(2)]), 1000)
+    }
+
+    wait(50ms)
+    expect shows(tab, steps[position].end) and tab.bounding_box(css("html")).y == 0.0
   }
 }
