@@ -10,7 +10,7 @@ section.panel { gap: 0.1rem; padding: 0.4rem 0 0.45rem }
   min-width: calc(var(--count) * var(--cell));
   max-width: calc(var(--count) * 130px);
   margin-inline: auto;
-  padding-inline: 32px;
+  padding-inline: var(--margin);
 }
 
 ol {

@@ -1,4 +1,5 @@
 // The pictures in one line, with the pins between them. Each row of a route is an arc over them.
+import browser
 import icons { Icon }
 import ../album
 import ../rules/gallery { Picture, Pin }
@@ -11,20 +12,35 @@ import ./route_map { SearchArcs, SimpleArcs, Stops }
 // The least width of a picture's cell, which is what it has whenever the strip scrolls.
 const cell_width = 76
 
+// The room at each end of the strip. A total overhangs its picture's cell by less than this.
+const margin = 32
+
 pub view Filmstrip() {
   live count = album.gallery.pictures.size
   live reached = stepper.frame?.end else @count
 
   task follow_the_search {
     run while stepper.frame is not none
-    restart on @reached
+    restart on stepper.step
 
-    Window.scroll("filmstrip", max((@reached + 2) * cell_width - Window.size().0, 0), 0)
+    loop {
+      await next_draw()
+      scroll_to_picture(@reached)
+
+      // A phone's window changes height as the page scrolls, which shouldn't move the strip.
+      width = Window.size().0
+      while Window.size().0 == width { await Window.wait_for(["resize"]) }
+    }
   }
 
   <section class="panel" aria-label="Routes and pins">
     <div id="filmstrip" class="scroller">
-      <div class="strip" style.--count={@count} style.--cell="{cell_width}px">
+      <div
+        class="strip"
+        style.--count={@count}
+        style.--cell="{cell_width}px"
+        style.--margin="{margin}px"
+      >
         <SearchArcs/>
         <Stops/>
         <ol class="frames">
@@ -40,6 +56,18 @@ pub view Filmstrip() {
     </div>
     <Legend/>
   </section>
+}
+
+// Shows the picture with this number, and its total, a cell from the right edge if there's room.
+fn scroll_to_picture(number: Int) {
+  box = document.get_element_by_id("filmstrip") else return
+  most = margin + (number - 1) * cell_width
+  least = min(most + cell_width + margin - box.client_width, most)
+
+  // The strip glides, so a picture that's out of sight is first brought in at once.
+  in_sight = box.scroll_left.clamp(F64(least), F64(most))
+  if in_sight != box.scroll_left { box.scroll_to(left: in_sight, behavior: :instant) }
+  box.scroll_to(left: min(least + cell_width, most))
 }
 
 view Frame(index: Int, picture: Picture, is_waiting: Bool) {
