@@ -1,5 +1,5 @@
 import test_tabs { BrowserTab, css, open_tab }
-import ./driver { add, enter, tiles, totals }
+import ./driver { add, enter, open_with, tiles, totals }
 
 with test_tabs
 
@@ -45,4 +45,93 @@ test "Ctrl+Z takes back typing that she hasn't entered, and leaves the gallery" 
   tab.press("ctrl+z")
   expect tiles(tab, "best").last() == "16 Kite" and tab.value("Page width") == "1200"
   expect tab.value(new_pictures) == ""
+}
+
+// The saved gallery, and what the fields that are on the page show.
+fn state(tab: BrowserTab) -> List<Text> {
+  fields = [
+    "#new-pictures",
+    ".measurement:first-child label input",
+    ".least input",
+    "dialog li:first-of-type input:first-of-type",
+  ]
+
+  [tab.stored(:local, "gallery") else ""]
+    + fields.filter(field => tab.count(css(field)) > 0).map(field => tab.value(css(field)))
+}
+
+type Place = result | search | drawer
+
+// It goes round with Tab, so it will also reach any control that's added later.
+test "at every control Ctrl+Z takes back just her typing, or else is Undo, and Shift makes it Redo" {
+  set_time_limit(180s)
+  tab = open_with("A 1:1 B 2:1")
+  tab.click("Make A the favorite")
+  enter(tab, "Least height", "150")
+  place = each(Place.all)
+  if place == :search { tab.click("Step back") }
+  if place == :drawer { tab.click("Edit list") }
+  before = state(tab)
+  if place == :drawer { enter(tab, "Name of A", "Z") } else { enter(tab, "Page width", "700") }
+  after = state(tab)
+
+  var fields_seen = 0
+  for _ in 0..tab.count(css(if place == :drawer { "dialog :enabled" } else { ":enabled" })) + 5 {
+    if tab.count(css("input:not([type]):focus")) == 1 {
+      fields_seen += 1
+      entered = tab.value(css(":focus"))
+      tab.type(css(":focus"), "333")
+      for key in ["ctrl+shift+z", "ctrl+z"] { tab.press(key) }
+      expect tab.value(css(":focus")) == entered and state(tab) == after
+    }
+
+    tab.press("ctrl+z")
+    expect state(tab) == before
+    tab.press("ctrl+shift+z")
+    expect state(tab) == after
+    tab.press("tab")
+    expect state(tab) == after
+  }
+
+  expect fields_seen >= match place {
+    :result => 5
+    :search => 4
+    :drawer => 6
+  }
+}
+
+test "typing that she left in a field is what Ctrl+Z takes back there, and not a later entry" {
+  tab = open_tab("/")
+  tab.type(new_pictures, "Heron")
+  enter(tab, "Page width", "1200")
+  tab.press_in(new_pictures, "ctrl+z")
+  expect tab.value(new_pictures) == "" and tab.value("Page width") == "1200"
+}
+
+test "typing that changes nothing, or was refused, doesn't stand in the way of Undo" {
+  tab = open_tab("/")
+  enter(tab, "Page width", "1200")
+  match each(0..3) {
+    0 => tab.type("Page width", "1200")
+    1 => enter(tab, "Page width", "12")
+    else => enter(tab, "Page width", "01200")
+  }
+
+  tab.press("ctrl+z")
+  expect tab.value("Page width") == "1000" and totals(tab)[0] == "879"
+  tab.press("tab")
+  expect tab.value("Page width") == "1000" and tab.is_enabled("Redo")
+}
+
+test "the keys still work once the control that had the focus is disabled or gone" {
+  tab = open_with("A 1:1")
+  add(tab, "B 1:1")
+  tab.click("Edit list")
+  enter(tab, "Name of A", "Z")
+  tab.click("Remove all")
+  tab.press("ctrl+z")
+  tab.focus("Name of B")
+  for key in ["ctrl+z", "ctrl+z", "ctrl+z", "ctrl+shift+z", "ctrl+shift+z"] { tab.press(key) }
+  tab.click("Done")
+  expect tiles(tab, "best") == ["1 A", "2 B"]
 }
