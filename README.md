@@ -42,6 +42,9 @@ server. The gallery is saved in the browser.
 - **Tabs share one gallery.** If a tab has missed another's change, as it can while it's frozen, the
   next change in it isn't made. It shows the newer gallery, and says so.
 - **One step of Undo** covers a slider's drag, or all the keys that are pressed on it in a row.
+- **Ctrl+Z and Ctrl+Shift+Z are Undo and Redo,** in a field and under *Edit list* too. But while the
+  field with the focus holds typing that she hasn't entered, Ctrl+Z takes back all of that typing,
+  and Ctrl+Shift+Z does nothing. Redo doesn't bring typing back.
 - **What's typed under *Edit list* is kept** however the drawer is closed, even by Escape.
 - **A name can end in a number and a colon,** as in `Photo 3: 0.8` or `Day 2: 3:2`. The colon comes
   directly after the number, then a space, and then what would be a picture's proportions by
@@ -296,8 +299,8 @@ prove them there. A saved gallery that breaks them gives way to the example.
 - The pins that are offered, which are single pins within four places of the favorite.
 - The counts of rows that are ruled out, and the scrolling of the filmstrip and of the table of
   attempts.
-- Reading names, proportions, least heights and files, renaming and reshaping, saving, two tabs and
-  Undo, and that a gallery which was saved before there were least heights still opens.
+- Reading names, proportions, least heights and files, renaming and reshaping, saving, two tabs, Undo
+  and its keys, and that a gallery which was saved before there were least heights still opens.
 - The notices that a gallery was set aside, couldn't be stored or couldn't be read.
 - The new order after a drag, which comes from extra/sortable.
 
@@ -311,7 +314,9 @@ compared with it in rows of up to a dozen pictures, for which it tries every way
 
 `site/src/rules/` has the rules, with no vars or views, and their longer proofs are in its
 `proofs/`. `album.stet` holds the gallery, `shelf.stet` her earlier ones, and `stepper.stet` the
-step that's showing. `views/` draws them, and each view's styles and tests are beside it.
+step that's showing. `views/` draws them, and each view's styles and tests are beside it. A text
+field that shows one of the gallery's values has to give it as `data-entered` too, by which
+`typing.stet` tells what Ctrl+Z should take back.
 
 It uses Stet's look, data tables, sortable list, undo history, uploads, icons, dialog, menus,
 toasts, tooltips and shortcuts. It leaves out extra/zoomable and extra/panes, because the two

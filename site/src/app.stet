@@ -1,5 +1,4 @@
 import uploads
-import widgets/shortcuts
 import widgets/toasts
 import widgets/tooltips
 import ./album
@@ -20,11 +19,7 @@ import ./views/settings { Settings }
 import ./views/transport { Transport }
 
 view Page() {
-  var listener = shortcuts.Listener()
-
-  <main
-    on.keydown={if @listener.press(event, commands.all) is some(chosen) { commands.run(chosen) }}
-  >
+  <main on.keydown={commands.press(event)}>
     <Masthead/>
     if album.shows_unreadable_notice { <UnreadableNotice/> }
     <uploads.DropZone class="panel inputs" on.files={adding.add_files(value)}>

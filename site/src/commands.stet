@@ -2,21 +2,41 @@
 import widgets/shortcuts { Command }
 import ./album
 import ./stepper
+import ./typing
 
 pub type Action = play | back | forward | previous | next | finish | undo | redo
 
-pub const all: List<Command<Action>> = [
+const stepping: List<Command<Action>> = [
   Command { id: :play, label: "Play or pause", keys: "p" },
   Command { id: :back, label: "Step back", keys: "left" },
   Command { id: :forward, label: "Step forward", keys: "right" },
   Command { id: :previous, label: "Previous picture", keys: "shift+left" },
   Command { id: :next, label: "Next picture", keys: "shift+right" },
   Command { id: :finish, label: "Skip to the result", keys: "r" },
+]
+
+const undoing: List<Command<Action>> = [
   Command { id: :undo, label: "Undo", keys: "mod+z" },
   Command { id: :redo, label: "Redo", keys: "mod+shift+z" },
 ]
 
-pub fn run(chosen: Action) {
+pub const all = stepping + undoing
+
+var listener = shortcuts.Listener()
+
+pub fn press(key: KeyEvent) {
+  if @listener.press(key, stepping) is some(chosen) { run(chosen) } else { undo_or_redo(key) }
+}
+
+// These keys are never left to the browser, even in a text field. Its own Undo takes back the last
+// typing in any field, whether or not she has entered it.
+pub fn undo_or_redo(key: KeyEvent) {
+  chosen = @listener.press(KeyEvent { ..key, in_text_field: false }, undoing) else return
+  field = typing.unentered_field() else return run(chosen)
+  if chosen == :undo { typing.take_back(field) }
+}
+
+fn run(chosen: Action) {
   match chosen {
     :play => stepper.play_or_pause()
     :back => stepper.step_by(-1)

@@ -91,6 +91,9 @@ test "at every control Ctrl+Z takes back just her typing, or else is Undo, and S
     expect state(tab) == after
     tab.press("tab")
     expect state(tab) == after
+
+    // After the last control, Tab goes to the browser's own, whose keys the page doesn't get.
+    if tab.count(css(":focus")) == 0 { tab.press("tab") }
   }
 
   expect fields_seen >= match place {
@@ -114,7 +117,7 @@ test "typing that changes nothing, or was refused, doesn't stand in the way of U
   match each(0..3) {
     0 => tab.type("Page width", "1200")
     1 => enter(tab, "Page width", "12")
-    else => enter(tab, "Page width", "01200")
+    else => enter(tab, "Page width", each("01200", "1,200"))
   }
 
   tab.press("ctrl+z")

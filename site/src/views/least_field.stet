@@ -5,11 +5,14 @@ import ../rules/gallery { Picture }
 import ../rules/least { read_least_height, with_least_height }
 
 pub view LeastField(picture: Picture, ...input) {
+  live entered = picture.least_height.map(pixels => "{pixels}") else ""
+
   <input
     key={picture.id}
     inputmode="numeric"
     autocomplete="off"
-    value={picture.least_height.map(pixels => "{pixels}") else ""}
+    value={@entered}
+    data-entered={@entered}
     on.change={set(picture.id, value)}
     ...
   />

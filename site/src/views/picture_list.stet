@@ -4,6 +4,7 @@ import extra/sortable { Sortable }
 import widgets/dialog
 import widgets/toasts
 import ../album
+import ../commands
 import ../rules/editing
 import ../rules/entry { read_shape }
 import ../rules/gallery { Picture }
@@ -25,7 +26,13 @@ pub view PictureList() {
 
   <button class="ghost" on.click={@is_open = true}><Icon name={icons.list}/>"Edit list"</button>
   if @is_open {
-    <dialog.Sheet side={:right} aria-label="Your pictures" on.close={close()}>
+    <dialog.Sheet
+      side={:right}
+      aria-label="Your pictures"
+      on.close={close()}
+      // A key doesn't leave a dialog, so the page doesn't hear it.
+      on.keydown={commands.undo_or_redo(event)}
+    >
       <div class="drawer">
         <header>
           <h2>{album.gallery.pictures.size.with_noun("picture", "pictures")}</h2>
@@ -59,11 +66,13 @@ view Fields(picture: Picture) {
       aria-label="Name of {title(picture)}"
       placeholder={title(picture)}
       value={picture.name}
+      data-entered={picture.name}
       on.change={change_picture(picture.id, (edit it) => it.name = value.trim())}
     />
     <input
       aria-label="Proportions of {title(picture)}"
       value={picture.shape.label()}
+      data-entered={picture.shape.label()}
       on.change={reshape(picture.id, value)}
     />
     <LeastField

@@ -2,6 +2,7 @@
 import widgets/toasts
 import ../album
 import ../rules/setting { Setting }
+import ../typing
 
 pub view Settings() {
   <div class="settings">
@@ -24,7 +25,15 @@ view Measurement(setting: Setting) {
   <div class="measurement">
     <label>
       {setting.label}
-      <input inputmode="numeric" value={@pixels} on.change={set(setting, value)}/>
+      <input
+        inputmode="numeric"
+        value={@pixels}
+        data-entered={@pixels}
+        on.change={
+          set(setting, value)
+          typing.respell(event.handle, "{@pixels}")
+        }
+      />
     </label>
     <span class="muted">"px"</span>
     <input

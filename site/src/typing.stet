@@ -1,0 +1,24 @@
+// What she has typed in a field, and hasn't yet entered. To tell that from what she has, a field
+// that shows one of the gallery's values also gives it as `data-entered`.
+import browser
+
+// The field with the focus, if it holds any such typing.
+pub fn unentered_field() -> HTMLInputElement? {
+  field = try document.active_element?.as<HTMLInputElement>()
+  if field.type == "text" and field.value != entered(field) { field } else { none }
+}
+
+pub action take_back(field: HTMLInputElement) {
+  overlap if running
+
+  field.value = entered(field)
+  _ = await field.dispatch_event(Event("input", bubbles: true))
+}
+
+// A number that's entered as 1,200 would stay that way in its field, and pass for new typing.
+pub fn respell(change: EventHandle, text: Str) {
+  field = browser.event_of(change)?.target?.as<HTMLInputElement>() else return
+  field.value = text
+}
+
+fn entered(field: HTMLInputElement) -> Text { field.get_attribute("data-entered") else "" }
