@@ -48,6 +48,24 @@ test "what can't be a picture is refused, and quoted" {
   expect read("20:1 1:20") == ["=20:1", "=1:20"]
 }
 
+test "long decimals become the closest ratio of numbers up to 1000" {
+  expect read("1.333333, 0.666667, 1.7777777777777777, 1.618034, 12.3457, 8.26772x11.69291")
+    == ["=4:3", "=2:3", "=16:9", "=987:610", "=1000:81", "=70:99"]
+}
+
+test "a number and a colon end a name if long decimals follow" {
+  expect read("Photo 9: 1.77777, Photo 3: 1.42857") == ["Photo 9:=16:9", "Photo 3:=10:7"]
+}
+
+test "long decimals aren't rounded into the limit of 20:1" {
+  expect read("20.00001") fails EntryError.too_long("20.00001")
+  expect read("0.049999") fails EntryError.too_long("0.049999")
+}
+
+test "decimals that can be kept exactly are" {
+  expect read("1.33, 0.66667, 1.0078125") == ["=133:100", "=66667:100000", "=129:128"]
+}
+
 test "a shape's label reads back as that shape" (shape: Shape) {
   expect read_entries(shape.label()) == [Entry { shape }]
 }

@@ -11,6 +11,14 @@ test "typed pictures are laid out in their order" {
   expect tab.value("New pictures' proportions") == ""
 }
 
+test "ratios from a spreadsheet are added, and one that's too long is refused for that" {
+  tab = open_with("1.333333, 1.618034, 12.3457, Photo 9: 1.77777")
+  expect tab.texts(css("#sizes tbody tr > :nth-child(5)")) == ["4:3", "987×610", "1000:81", "16:9"]
+  expect tiles(tab, "best").last() == "4 Photo 9:"
+  add(tab, "20.00001")
+  expect tab.is_visible("“20.00001” has one side more than 20 times the other.")
+}
+
 test "a mistake adds nothing, and stays in the field to be mended" {
   tab = open_tab("/")
   add(tab, "3:2, 4:0")

@@ -23,6 +23,13 @@ test "proportions that can't be read are turned down" {
   expect tab.value("Proportions of Heron") == "2:3"
 }
 
+test "proportions can have long decimals" {
+  tab = open_with("Shell 1:1")
+  tab.click("Edit list")
+  enter(tab, "Proportions of Shell", "1.333333")
+  expect tab.value("Proportions of Shell") == "4:3"
+}
+
 test "a name that's half typed is kept when the drawer is closed" {
   tab = open_with("Heron 2:3")
   tab.click("Edit list")
