@@ -1,3 +1,5 @@
+import random
+
 fn read(text: Str) -> List<Text> {
   read_entries(text).map(entry => "{entry.name}={entry.shape.width}:{entry.shape.height}")
 }
@@ -105,4 +107,82 @@ test "a name never changes the proportions that come after it, however they're w
 test "no text makes it panic" (pieces: List<u8>, noise: Text) {
   alphabet: List<Text> = ["0", "7", "99999", ".", ":", "×", " ", ",", "-", noise]
   _ = read(pieces.map(piece => alphabet[piece % 10]).join("")) catch _ { return }
+}
+
+// A number as she writes it. Its decimals may be none, or may end in zeros.
+data Written { whole: Int, decimals: Text }
+
+fn Written.spelled(self) -> Text {
+  if @decimals.is_empty() { "{@whole}" } else { "{@whole}.{@decimals}" }
+}
+
+// The number in units of this many decimals, without any further ones.
+fn Written.scaled(self, places: Int) -> i128 {
+  digits = @decimals.first_bytes(places).pad_end(places).replace(" ", "0")
+  i128(@whole) * 10.pow(places) + (digits.to_int() else panic("they're digits"))
+}
+
+// What proportions with decimals should become, found by trying every height. It's none if they're
+// too long.
+fn plain_shape(across: Written, down: Written) -> Shape? {
+  if [across, down].all(it => it.spelled().replace(".", "").size <= 9) {
+    (wide, tall) = (across.scaled(9), down.scaled(9))
+    for height in 1..=100_000 {
+      if wide * height % tall != 0 or wide * height / tall > 100_000 { continue }
+      if wide > 20 * tall or tall > 20 * wide { return none }
+      return Shape { width: Int(wide * height / tall), height }
+    }
+  }
+
+  (wide, tall) = (across.scaled(6), down.scaled(6))
+  if wide > 20 * tall or tall > 20 * wide { return none }
+  var best = (1, 1)
+  for height in 1..=1000 {
+    below = Int(wide * height / tall)
+    for width in [min(below, 1000), min(below + 1, 1000)] {
+      off = (tall * width - wide * height).abs()
+      if off * best.1 < (tall * best.0 - wide * best.1).abs() * height { best = (width, height) }
+    }
+  }
+
+  Shape { width: best.0, height: best.1 }
+}
+
+fn drawn_decimals(edit rng: random.Rng) -> Text {
+  digits = ["0123456789", "09", "0005"][rng.below(3)]
+  List.filled_by(1 + rng.below(18), _ => "{Char(digits[rng.below(digits.size)])}").join("")
+}
+
+test "any number from 0.05 to 20 with decimals is that picture, alone or after a name" (seed: Int) {
+  var rng = random.new(seed)
+  number = Written {
+    whole: [0, 1, 19, rng.below(20)][rng.below(4)],
+    decimals: drawn_decimals(edit rng),
+  }
+
+  if number.scaled(2) < 5 { return }
+  shape = plain_shape(number, Written { whole: 1, decimals: "" }) else panic("it isn't too long")
+  expect read_shape(number.spelled()) == shape
+  for name in name_words + name_endings {
+    expect read_entries("{name} {number.spelled()}") == [Entry { name, shape }]
+  }
+}
+
+test "a width and a height with decimals are only ever refused for being too long" (seed: Int) {
+  var rng = random.new(seed)
+  size = 10.pow(1 + rng.below(12))
+  var sides = [
+    Written { whole: 1 + rng.below(size), decimals: drawn_decimals(edit rng) },
+    Written {
+      whole: 1 + rng.below(size),
+      decimals: if rng.chance(0.3) { "" } else { drawn_decimals(edit rng) },
+    },
+  ]
+
+  rng.shuffle(edit sides)
+  text = "{sides[0].spelled()}x{sides[1].spelled()}"
+  match plain_shape(sides[0], sides[1]) {
+    some(shape) => expect read_shape(text) == shape
+    none => expect read_shape(text) fails EntryError.too_long(_)
+  }
 }
