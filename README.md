@@ -46,6 +46,12 @@ server. The gallery is saved in the browser.
   field with the focus holds typing that she hasn't entered, Ctrl+Z takes back all of that typing,
   and Ctrl+Shift+Z does nothing. Redo doesn't bring typing back.
 - **What's typed under *Edit list* is kept** however the drawer is closed, even by Escape.
+- **Decimals are kept exactly if they can be:** if each number has up to nine digits, and the sides
+  are up to 100,000 in their lowest terms. So `1.33` is 133:100. Whole numbers always have to be
+  within those limits.
+- **Longer decimals are rounded.** Those after the sixth are ignored. What's left is refused if it's
+  longer than 20:1, and otherwise becomes the closest ratio of whole numbers up to 1000, or the
+  smaller numbers in a tie. So `1.333333` is 4:3, and `20.0000009` is 20:1.
 - **A name can end in a number and a colon,** as in `Photo 3: 0.8` or `Day 2: 3:2`. The colon comes
   directly after the number, then a space, and then what would be a picture's proportions by
   itself. So `16: 9` is one picture, and so is `21: 29.7`, since 29.7 alone is too long.
@@ -268,6 +274,10 @@ These are **proved** in [editing.stet](site/src/rules/editing.stet),
 - **Each picture keeps its least height through those edits,** and a new one has none.
 - **Setting a pin, a least height, the width, the row height or the gap changes nothing else.** Nor
   does clearing the pins.
+
+[ratio.stet](site/src/rules/ratio.stet) proves that **long decimals become the closest ratio** of
+numbers up to 1000, with the smaller numbers in a tie, and are refused just when they're longer than
+20:1. Reading their digits, and choosing which proportions to round, are only tested.
 
 Each picture has a hidden id, and the rule about pins needs those to differ. Adding and removing are
 proved to keep them so, and every change is checked for it before it's saved. If a saved gallery was

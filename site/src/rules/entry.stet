@@ -1,4 +1,6 @@
 // Reads the proportions that a person types, such as "Heron 2:3, 16:9, 6000 x 4000, 1.85".
+import big { Nat }
+import ./ratio { closest_shape }
 import ./shape { Shape, Side, max_elongation }
 
 pub data Entry { name: Text = "", shape: Shape }
@@ -45,13 +47,18 @@ pub fn read_shape(text: Str) -> Shape {
   var unified: Text = text
   for sign in signs { unified = unified.replace(sign, ":") }
   (across, down) = unified.cut(':')
-  (width, width_unit) = read_decimal(across.trim()) else fail EntryError.unreadable(text)
-  (height, height_unit) = read_decimal((down else "1").trim()) else fail EntryError.unreadable(text)
-  if width_unit == 1 and height_unit == 1 { return shape_of(width, height, text) }
+  width = read_number(across.trim()) else fail EntryError.unreadable(text)
+  height = read_number((down else "1").trim()) else fail EntryError.unreadable(text)
+  if width.decimals.is_empty() and height.decimals.is_empty() {
+    (wide, _) = width.as_fraction() else fail EntryError.unreadable(text)
+    (tall, _) = height.as_fraction() else fail EntryError.unreadable(text)
+    return shape_of(wide, tall, text)
+  }
 
-  (wide, tall) = (width * height_unit, height * width_unit)
-  common = max(greatest_divisor(wide, tall), 1)
-  shape_of(wide / common, tall / common, text)
+  if exact_sides(width, height) is some((wide, tall)) { return shape_of(wide, tall, text) }
+  (wide, tall) = (width.millionths().to_integer(), height.millionths().to_integer())
+  if wide.is_zero() and tall.is_zero() { fail EntryError.unreadable(text) }
+  closest_shape(wide, tall) else fail EntryError.too_long(text)
 }
 
 // `source` is what to call the picture if it's refused.
@@ -109,12 +116,39 @@ fn has_digit(word: Str) -> Bool { word.bytes.any(byte => byte.is_digit()) }
 fn has_decimals(word: Str) -> Bool { word.cut('.').1 is some(rest) and has_digit(rest) }
 fn has_sign(word: Str) -> Bool { signs.any(sign => word.contains(sign)) }
 
-// Reads "2.39" as 239 over 100. Nine digits are few enough for two such numbers to be multiplied.
-fn read_decimal(text: Str) -> (Int, Int)? {
+// The digits before a number's point, and those after it.
+data Number { whole: Text, decimals: Text }
+
+// It's none unless the text is a number above 0.
+fn read_number(text: Str) -> Number? {
   (whole, fraction) = text.cut('.')
   decimals = fraction else ""
-  if whole.size + decimals.size > 9 { return none }
-  (Int(try "{whole}{decimals}".parse_digits(10)), 10.pow(decimals.size))
+  digits = "{whole}{decimals}"
+  if not digits.bytes.all(byte => byte.is_digit()) or digits.bytes.all(byte => byte == '0') {
+    return none
+  }
+
+  Number { whole, decimals }
+}
+
+// 2.39 is 239 over 100. It's none beyond nine digits, so that two such numbers can be multiplied.
+fn Number.as_fraction(self) -> (Int, Int)? {
+  if @whole.size + @decimals.size > 9 { return none }
+  (Int(try "{@whole}{@decimals}".parse_digits(10)), 10.pow(@decimals.size))
+}
+
+fn Number.millionths(self) -> Nat {
+  digits = "{@whole}{"{@decimals}000000".first_bytes(6)}"
+  Nat.parse_decimal(digits, max_digits: digits.size) else panic("they're all digits")
+}
+
+// The proportions in their lowest terms, unless they have too many digits for that.
+fn exact_sides(width: Number, height: Number) -> (Side, Side)? {
+  (across, across_unit) = try width.as_fraction()
+  (down, down_unit) = try height.as_fraction()
+  (wide, tall) = (across * down_unit, down * across_unit)
+  common = greatest_divisor(wide, tall)
+  (try Side.of(wide / common), try Side.of(tall / common))
 }
 
 fn greatest_divisor(a: Int, b: Int) -> Int {

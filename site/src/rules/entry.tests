@@ -64,6 +64,29 @@ test "long decimals aren't rounded into the limit of 20:1" {
   expect read("0.049999") fails EntryError.too_long("0.049999")
 }
 
+test "decimals after the sixth are ignored, but have to be digits" {
+  expect read("20.0000009, 0.05000000001, 1.33000000000") == ["=20:1", "=1:20", "=133:100"]
+  expect read("0.0499999999") fails EntryError.too_long("0.0499999999")
+  expect read("0.00000001") fails EntryError.too_long("0.00000001")
+  expect read("0.0000000000") fails EntryError.unreadable("0.0000000000")
+  expect read("0.0000000001x0.0000000002") fails EntryError.unreadable(_)
+  expect read_shape("1.3333333px") fails EntryError.unreadable("1.3333333px")
+}
+
+test "of two ratios that are as close, the one with smaller numbers wins" {
+  // These are halfway from 1:1 to 1000:999, and from 999:1000 to 1:1.
+  expect read("1999.0000000x1998, 0.9995000000") == ["=1:1", "=1:1"]
+  expect read("1999.0000010x1998, 0.9994990000") == ["=1000:999", "=999:1000"]
+}
+
+test "only whole numbers have a limit on their digits" {
+  zeros = "0".repeat(6000)
+  expect read("200001x150000.5, 3{zeros}.5x2{zeros}, {zeros}1.5") == ["=4:3", "=3:2", "=3:2"]
+  expect read("1{zeros}.5") fails EntryError.too_long(_)
+  expect read("200000.x150000") fails EntryError.too_large("200000.x150000")
+  expect read("3000000000x2000000000") fails EntryError.unreadable(_)
+}
+
 test "decimals that can be kept exactly are" {
   expect read("1.33, 0.66667, 1.0078125") == ["=133:100", "=66667:100000", "=129:128"]
 }
