@@ -1,5 +1,5 @@
 import test_tabs { css, open_tab }
-import ../driver { arcs, caption, cells, enter, open_coast, open_with, totals }
+import ../driver { arcs, caption, cells, choose, enter, open_coast, open_with, totals }
 
 with test_tabs
 
@@ -80,4 +80,20 @@ test "the offers honor another picture's least height, and each one's cost keeps
   expect totals(tab) == ["5,123", "54,202"] and tab.is_visible("It adds 352 to the total.")
   tab.click("Make Pier the favorite")
   expect tab.is_visible("It adds 3,892 to the total.")
+}
+
+test "an offer says if it replaces a pin of hers, and that can be read on a phone" {
+  tab = open_tab("/")
+  tab.resize(360, 740)
+  choose(tab, "A wedding, with pins")
+  expect tab.texts(css("#remedies button")) == [
+    "Break after Ada 219 px score +316 Replaces your pin that keeps Ada with Sam",
+    "Break after Sam 259 px score +1,821",
+    "Break after Vows 431 px score +16,588",
+  ]
+  expect not tab.overflows_horizontally(css("html, #remedies button, #remedies span"))
+  tab.click("Make Toast the favorite")
+  expect tab.texts(css("#remedies button"))[0]
+    == "Keep Confetti with Tables 219 px score +1,006 Replaces your break after Confetti"
+  expect not tab.overflows_horizontally(css("html, #remedies button, #remedies span"))
 }
