@@ -1,5 +1,8 @@
+import json
 import test_tabs { css, open_tab }
-import ../driver { arcs, caption, cells, choose, enter, open_coast, open_with, totals }
+import ../driver { arcs, caption, cells, choose, enter, open_coast, open_stored, open_with, totals }
+import ../rules/gallery { Gallery, Pin }
+import ../rules/helpers { drawn_gallery }
 
 with test_tabs
 
@@ -96,4 +99,38 @@ test "an offer says if it replaces a pin of hers, and that can be read on a phon
   expect tab.texts(css("#remedies button"))[0]
     == "Keep Confetti with Tables 219 px score +1,006 Replaces your break after Confetti"
   expect not tab.overflows_horizontally(css("html, #remedies button, #remedies span"))
+}
+
+// The ways in which a button could tell her that she's about to lose this pin.
+fn warnings(pin: Pin, number: Int) -> List<Text> {
+  replaced = match pin {
+    :free => return []
+    :apart => "Replaces your break after Picture {number}"
+    :together => "Replaces your pin that keeps Picture {number} with Picture {number + 1}"
+  }
+
+  [replaced, "Remove the pin after Picture {number}"]
+}
+
+test "an offer names each pin that it takes away, and no other" {
+  set_time_limit(180s)
+  var gallery = drawn_gallery(:cameras, each(0..4), 8)
+  for index in 0..gallery.pictures.size - 1 {
+    gallery.pictures[index].pin = [Pin.together, :free, :apart][index % 3]
+  }
+
+  tab = open_stored("gallery", json.encode(gallery))
+  for favorite in 1..=gallery.pictures.size {
+    tab.click("Make Picture {favorite} the favorite")
+    for place, said in tab.texts(css("#remedies button")) {
+      tab.click(css("#remedies li:nth-child({place + 1}) button"))
+      after = json.decode<Gallery>(tab.stored(:local, "gallery") else "")
+      for index, picture in gallery.pictures {
+        is_lost = picture.pin != :free and after.pictures[index].pin != picture.pin
+        expect warnings(picture.pin, index + 1).count(it => said.contains(it)) == Int(is_lost)
+      }
+
+      tab.click("Undo")
+    }
+  }
 }
