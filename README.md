@@ -68,6 +68,7 @@ server. The gallery is saved in the browser.
   exact proportions would break after the second.
 - **Pins are offered within four places** of the favorite, since each takes a whole search. A pin
   further off can do better: it may cost less, or be the only one that enlarges the favorite.
+- **An offer that would replace her pin with the other kind** says so on its button.
 - **Limits.** A gallery has up to 100 pictures, each no longer than 20:1 either way. The page is 200
   to 8000 px wide, the preferred height is 40 to 2000, and the gap is up to 100.
 
@@ -306,7 +307,8 @@ prove them there. A saved gallery that breaks them gives way to the example.
 
 - All that the page draws and says. Page tests read back the figures, arcs, tiles and the CSV.
 - What each step of the search shows, and the captions.
-- The pins that are offered, which are single pins within four places of the favorite.
+- The pins that are offered, which are single pins within four places of the favorite, and their
+  warnings.
 - The counts of rows that are ruled out, and the scrolling of the filmstrip and of the table of
   attempts.
 - Reading names, proportions, least heights and files, renaming and reshaping, saving, two tabs, Undo

@@ -30,6 +30,16 @@ pub fn pin(gallery: Gallery, index: Int, kind: Pin) -> Text {
   }
 }
 
+// The warning that this pin would take the place of one of the other kind.
+pub fn replaced_pin(gallery: Gallery, index: Int, kind: Pin) -> Text? {
+  match (gallery.pictures[index].pin, kind) {
+    (:apart, :together) => "Replaces your break after {name(gallery, index)}"
+    (:together, :apart) =>
+      "Replaces your pin that keeps {name(gallery, index)} with {name(gallery, index + 1)}"
+    else => none
+  }
+}
+
 pub fn list(names: [Text]) -> Text {
   last = names.last() else return ""
   if names.size == 1 { last } else { "{names[..names.size - 1].join(", ")} and {last}" }

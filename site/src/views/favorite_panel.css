@@ -78,7 +78,18 @@ figcaption { margin: 0; color: var(--muted-foreground); font-size: 0.8rem }
 
 ul { display: grid; gap: 0.3rem; margin: 0; padding: 0; list-style: none; outline: none }
 li { min-width: 0; margin: 0 }
-li button { width: 100%; height: auto; padding-block: 0.35rem; font-variant-numeric: tabular-nums }
+
+li button {
+  flex-wrap: wrap;
+  row-gap: 0.1rem;
+  width: 100%;
+  height: auto;
+  padding-block: 0.35rem;
+  font-variant-numeric: tabular-nums;
+}
+
 li small { min-width: 5.6rem; color: var(--muted-foreground); font-weight: 400; text-align: right }
 
-.action { flex: 1; overflow-wrap: anywhere; text-align: left; white-space: normal }
+.action, .replaces { overflow-wrap: anywhere; text-align: left; white-space: normal }
+.action { flex: 1 }
+.replaces { flex-basis: 100%; color: var(--bad); font-size: 0.85rem; font-weight: 400 }

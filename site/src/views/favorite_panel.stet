@@ -110,6 +110,9 @@ view Remedies(index: Int, height: Int, total: Int) {
           <span class="action">{words.pin(album.gallery, remedy.index, remedy.pin)}</span>
           " "<b>"{remedy.height} px"</b>
           " "<small>{price(remedy, total)}</small>
+          if words.replaced_pin(album.gallery, remedy.index, remedy.pin) is some(warning) {
+            " "<span class="replaces">{warning}</span>
+          }
         </button>
       </li>
     }
