@@ -9,6 +9,16 @@ test "the result's caption says where the two ways part, and why" {
       + "ends up 2.29× too tall. The best route takes 1–4 for 361, and saves 15,852 in all."
 }
 
+test "the caption doesn't blame an awkward last row that the best route has too" {
+  tab = open_tab("/")
+  add(tab, "Kite 2:3")
+  tab.click("Break after Dusk")
+  expect caption(tab)
+    == "The two ways part at row 1. Fill as you go takes 1–3 for a score of 9, and its row of "
+      + "pictures 14–15 ends up 2.29× too tall. The best route takes 1–4 for 361, and saves 15,852 "
+      + "in all."
+}
+
 test "the caption doesn't boast when filling as you go does as well" {
   expect caption(open_with("1:1 1:1 1:1")).starts_with("Both ways agree.")
   expect caption(open_with("3:1 1:1 3:1")).starts_with("It's a tie.")
