@@ -58,6 +58,21 @@ pub fn Route.parts_from(self, other: Route) -> Int? {
   none
 }
 
+// The highest-scoring of its rows that the other route doesn't have, or the first of those that
+// tie.
+pub fn Route.worst_row_outside(self, other: Route, gallery: Gallery) -> Row? {
+  require every row in @rows { row.end <= gallery.pictures.size }
+  claim (result is none) == every row in @rows { other.rows.has(row) }
+  claim if result is some(worst) { @rows.has(worst) and not other.rows.has(worst) }
+  claim every row in @rows {
+    if result is some(worst) and not other.rows.has(row) {
+      score(gallery, row) <= score(gallery, worst)
+    }
+  }
+
+  @rows[try @parts_from(other)..].max_by(row => score(gallery, row))
+}
+
 pub fn Route.row_of(self, index: Int) -> Row? { @rows.first_where(row => row.has(index)) }
 
 pub proof fn some_row_has(gallery: Gallery, rows: [Row], count: Int, index: Int) {
