@@ -39,6 +39,8 @@ server. The gallery is saved in the browser.
   each way. If pictures that are kept together don't, the page names them and shows no layout.
 - **A pin belongs to two neighbors,** and goes if either is removed or they're moved apart. It stays
   if they swap places.
+- **The result's caption blames** fill as you go's highest-scoring row among those that the best
+  route doesn't have, or the first of them in a tie.
 - **Tabs share one gallery.** If a tab has missed another's change, as it can while it's frozen, the
   next change in it isn't made. It shows the newer gallery, and says so.
 - **One step of Undo** covers a slider's drag, or all the keys that are pressed on it in a row.
@@ -253,6 +255,9 @@ a panic. Running the search and listing its steps is proved never to panic.
 - **Fill as you go's total counts its finished rows, and no others.** When it has no unfinished row,
   the route that the search keeps for that picture never has a higher total
   ([progress.stet](site/src/rules/progress.stet)).
+- **The row that the result's caption blames** is one of fill as you go's that the best route
+  doesn't have, and none of those scores higher ([route.stet](site/src/rules/route.stet)). Which one
+  it is in a tie is only tested.
 - **The favorite's history has its row and height on each kept route that reaches it**
   ([favorite.stet](site/src/rules/favorite.stet)). Their order is only tested.
 - **The favorite's earlier row can always be kept.** That's its row before the last change in its

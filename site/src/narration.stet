@@ -77,7 +77,7 @@ pub fn of_result(gallery: Gallery, best: Route, simple: Route) -> Caption {
   }
 
   (taken, chosen) = (simple.rows[number], best.rows[number])
-  worst = simple.worst_row_outside(best, gallery) else panic("it has the row where they part")
+  worst = simple.worst_row_outside(best, gallery) else panic("they part at some row")
   where_worst = if worst.end == simple.end() {
     "its last row"
   } else {

@@ -70,7 +70,7 @@ pub fn Route.worst_row_outside(self, other: Route, gallery: Gallery) -> Row? {
     }
   }
 
-  @rows[try @parts_from(other)..].max_by(row => score(gallery, row))
+  @rows.filter(row => not other.rows.has(row)).max_by(row => score(gallery, row))
 }
 
 pub fn Route.row_of(self, index: Int) -> Row? { @rows.first_where(row => row.has(index)) }
