@@ -122,9 +122,6 @@ its share, and no row overflows. Where evening out would break one:
 - **An unstretched row that its nearest pixels would push over the edge** gets the closest even
   widths that fit. There always are some.
 
-**An open question:** may evening out move a picture a pixel or more from its share? Here it may
-not. Allowing that would even out some more rows, at a greater cost to the other pictures' shapes.
-
 ## Keeping her gallery
 
 - **A gallery of her own is set aside** in the browser when anything under *Start from…*, or *Remove
