@@ -1,0 +1,26 @@
+import test_tabs { BrowserTab, css, open_tab }
+import ./driver { open_with }
+
+with test_tabs
+
+test "a least height that she has typed is kept when she clicks the search's slider" {
+  tab = open_tab("/")
+  tab.type("Least height", "200")
+  for control in ["Step", "Skip to the result"] { tab.click(control) }
+  expect tab.value("Least height") == "200" and tab.has_text(css("#size"), "It's 307 × 205 px")
+}
+
+fn drag_by_finger(tab: BrowserTab, slider: Str) {
+  tab.finger_down(slider, 60.0, 8.0)
+  tab.finger_move(slider, 40.0, 8.0)
+  tab.finger_up()
+}
+
+test "a width that she typed doesn't take back a later drag of its slider" {
+  tab = open_tab("/")
+  tab.type("Page width", "1200")
+  drag_by_finger(tab, "Page width slider")
+  dragged = tab.value("Page width slider")
+  tab.tap(css("h1"))
+  expect dragged != "1200" and tab.value("Page width") == dragged
+}
