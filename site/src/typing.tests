@@ -24,3 +24,22 @@ test "a width that she typed doesn't take back a later drag of its slider" {
   tab.tap(css("h1"))
   expect dragged != "1200" and tab.value("Page width") == dragged
 }
+
+test "whichever slider she goes to, and however, what she had typed is entered first" {
+  set_time_limit(120s)
+  tab = open_with("A 1:1 B 2:1")
+  tab.click("Make A the favorite")
+  (field, saved) = each(("Least height", `"least_height":77`), ("Gap", `"gap":77`))
+  is_touch = each(false, true)
+  sliders = ["Page width slider", "Row height slider", "Gap slider", "Step"]
+  expect tab.count(css("[type=range]")) == sliders.size
+  for slider in sliders {
+    tab.type(field, "77")
+    if is_touch { drag_by_finger(tab, slider) } else { tab.click(slider) }
+    if slider == "{field} slider" { tab.click("Undo") }
+    expect (tab.stored(:local, "gallery") else "").contains(saved)
+    tab.press("r")
+    tab.type(field, "1")
+    tab.press("enter")
+  }
+}
