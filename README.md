@@ -47,7 +47,8 @@ server. The gallery is saved in the browser.
 - **Ctrl+Z and Ctrl+Shift+Z are Undo and Redo,** in a field and under *Edit list* too. But while the
   field with the focus holds typing that she hasn't entered, Ctrl+Z takes back all of that typing,
   and Ctrl+Shift+Z does nothing. Redo doesn't bring typing back.
-- **What's typed under *Edit list* is kept** however the drawer is closed, even by Escape.
+- **What's typed under *Edit list* is kept** however the drawer is closed, even by Escape. A setting
+  or a least height that's typed is entered as soon as she presses a slider.
 - **Decimals are kept exactly if they can be:** if each number has up to nine digits, and the sides
   are up to 100,000 in their lowest terms. So `1.33` is 133:100. Whole numbers always have to be
   within those limits.

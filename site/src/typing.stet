@@ -15,6 +15,12 @@ pub action take_back(field: HTMLInputElement) {
   _ = await field.dispatch_event(Event("input", bubbles: true))
 }
 
+// A slider acts before it takes the focus, and under a finger it never takes it. So it calls this
+// when it's pressed.
+pub fn leave_field() {
+  if unentered_field() is some(field) { field.blur() }
+}
+
 // A number that's entered as 1,200 would stay that way in its field, and pass for new typing.
 pub fn respell(change: EventHandle, text: Str) {
   field = browser.event_of(change)?.target?.as<HTMLInputElement>() else return

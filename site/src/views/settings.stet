@@ -42,6 +42,7 @@ view Measurement(setting: Setting) {
       min={setting.least}
       max={setting.usual_most}
       value={@pixels}
+      on.pointerdown={typing.leave_field()}
       on.input={set(setting, value, gesture: setting.name)}
       // A key sends a change for each pixel, which would soon use up the steps that Undo keeps.
       on.pointerup={album.end_gesture()}

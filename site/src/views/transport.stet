@@ -4,6 +4,7 @@ import ../album
 import ../narration
 import ../rules/route { Route }
 import ../stepper { Speed }
+import ../typing
 
 pub view Transport(best: Route, simple: Route) {
   live caption = match stepper.frame {
@@ -20,6 +21,7 @@ pub view Transport(best: Route, simple: Route) {
         min="0"
         max={stepper.last_position}
         value={stepper.position}
+        on.pointerdown={typing.leave_field()}
         on.input={stepper.go_to(value)}
       />
       <span class="counter">
