@@ -27,6 +27,12 @@ test "each picture that can't reach its least height is named in turn, and a but
   expect tab.is_visible("Lower it to 667 px")
 }
 
+test "a double click lowers only the least height that the page had named" {
+  tab = open_coast([("Bay", 500), ("Puffin", 700)])
+  tab.double_click("Lower it to 400 px")
+  expect tab.is_visible("Puffin can't reach its least height")
+}
+
 test "the pictures that it's kept with are named, and unlinking them lowers nothing" {
   tab = open_coast([("Puffin", 300)])
   expect totals(tab)[0] == "12,920"
