@@ -32,7 +32,11 @@ view OutOfReach(shortfall: Shortfall) {
     if others.is_empty() { "Even in a row to itself" } else { "Kept with {words.list(others)}" }
     ", the most it can get is {most} px."
   </p>
+
+  // With a key it's a new button for the next picture, so a double click doesn't lower that one
+  // too.
   <button
+    key={index}
     class="primary"
     on.click={album.replace(least.with_least_height(album.gallery, index, most))}
   >
