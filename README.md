@@ -154,8 +154,8 @@ its share, and no row overflows. Where evening out would break one:
 - **Play skips the rows that can't win.** Once a row is shorter than preferred, and its own score
   exceeds the lowest total so far at that picture, Play goes on to that picture's choice. Stepping
   by hand reaches every row, and the table lists them all.
-- **The filmstrip scrolls to the picture that the search is at,** and shows it whole, with its total.
-  She can scroll it away, until the next step or a change in the window's width.
+- **The filmstrip scrolls to the picture that the search is at,** and shows it whole, with its
+  total. She can scroll it away, until the next step or a change in the window's width.
 - **The table of attempts scrolls to the row on trial,** or at a choice to the one that's kept. The
   page itself never scrolls for that, so beside the layouts the table is only as tall as the window
   has room for.
@@ -314,8 +314,8 @@ prove them there. A saved gallery that breaks them gives way to the example.
   warnings.
 - The counts of rows that are ruled out, and the scrolling of the filmstrip and of the table of
   attempts.
-- Reading names, proportions, least heights and files, renaming and reshaping, saving, two tabs, Undo
-  and its keys, and that a gallery which was saved before there were least heights still opens.
+- Reading names, proportions, least heights and files, renaming and reshaping, saving, two tabs,
+  Undo and its keys, and that a gallery which was saved before there were least heights still opens.
 - The notices that a gallery was set aside, couldn't be stored or couldn't be read.
 - The new order after a drag, which comes from extra/sortable.
 

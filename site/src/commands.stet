@@ -15,8 +15,10 @@ const stepping: List<Command<Action>> = [
   Command { id: :finish, label: "Skip to the result", keys: "r" },
 ]
 
+const undo_keys = "mod+z"
+
 const undoing: List<Command<Action>> = [
-  Command { id: :undo, label: "Undo", keys: "mod+z" },
+  Command { id: :undo, label: "Undo", keys: undo_keys },
   Command { id: :redo, label: "Redo", keys: "mod+shift+z" },
 ]
 
@@ -35,6 +37,8 @@ pub fn undo_or_redo(key: KeyEvent) {
   field = typing.unentered_field() else return run(chosen)
   if chosen == :undo { typing.take_back(field) }
 }
+
+pub fn is_undo(key: KeyEvent) -> Bool { shortcuts.keys_of(key) == undo_keys }
 
 fn run(chosen: Action) {
   match chosen {

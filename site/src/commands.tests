@@ -111,6 +111,14 @@ test "typing that she left in a field is what Ctrl+Z takes back there, and not a
   expect tab.value(new_pictures) == "" and tab.value("Page width") == "1200"
 }
 
+test "taking back a mistake takes its message away, and leaves nothing to add" {
+  tab = open_tab("/")
+  add(tab, "Heron")
+  expect tab.has_text(css("form"), "needs its proportions")
+  tab.press("ctrl+z")
+  expect not tab.has_text(css("form"), "needs its proportions") and tab.is_disabled("Add")
+}
+
 test "typing that changes nothing, or was refused, doesn't stand in the way of Undo" {
   tab = open_tab("/")
   enter(tab, "Page width", "1200")

@@ -8,12 +8,8 @@ pub fn unentered_field() -> HTMLInputElement? {
   if field.type == "text" and field.value != entered(field) { field } else { none }
 }
 
-pub action take_back(field: HTMLInputElement) {
-  overlap if running
-
-  field.value = entered(field)
-  _ = await field.dispatch_event(Event("input", bubbles: true))
-}
+// This can't change a field that's tied to a var, which has to hear Ctrl+Z itself.
+pub fn take_back(field: HTMLInputElement) { field.value = entered(field) }
 
 // A slider acts before it takes the focus, and under a finger it never takes it. So it calls this
 // when it's pressed.
