@@ -34,8 +34,12 @@ pub fn press(key: KeyEvent) {
 // typing in any field, whether or not she has entered it.
 pub fn undo_or_redo(key: KeyEvent) {
   chosen = @listener.press(KeyEvent { ..key, in_text_field: false }, undoing) else return
-  field = typing.unentered_field() else return run(chosen)
-  if chosen == :undo { typing.take_back(field) }
+  if typing.unentered_field() is some(field) {
+    if chosen == :undo { typing.take_back(field) }
+  } else {
+    typing.start_afresh()
+    run(chosen)
+  }
 }
 
 pub fn is_undo(key: KeyEvent) -> Bool { shortcuts.keys_of(key) == undo_keys }

@@ -134,6 +134,19 @@ test "typing that changes nothing, or was refused, doesn't stand in the way of U
   expect tab.value("Page width") == "1000" and tab.is_enabled("Redo")
 }
 
+test "a value that Ctrl+Z has undone can be typed again, without leaving the field" {
+  tab = open_tab("/")
+  tab.click("Step back")  // This moves the test to Chromium, which remembers a field's last value.
+  enter(tab, "Page width", "1200")
+  typed = each("1300", "1200")
+  tab.type("Page width", typed)
+  if typed != "1200" { tab.press("ctrl+z") }
+  tab.press("ctrl+z")
+  expect tab.value("Page width") == "1000" and tab.is_focused("Page width")
+  enter(tab, "Page width", "1200")
+  expect tab.value("Page width slider") == "1200"
+}
+
 test "the keys still work once the control that had the focus is disabled or gone" {
   tab = open_with("A 1:1")
   add(tab, "B 1:1")

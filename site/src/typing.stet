@@ -4,12 +4,20 @@ import browser
 
 // The field with the focus, if it holds any such typing.
 pub fn unentered_field() -> HTMLInputElement? {
-  field = try document.active_element?.as<HTMLInputElement>()
-  if field.type == "text" and field.value != entered(field) { field } else { none }
+  field = try focused_field()
+  if field.value != entered(field) { field } else { none }
 }
 
 // This can't change a field that's tied to a var, which has to hear Ctrl+Z itself.
 pub fn take_back(field: HTMLInputElement) { field.value = entered(field) }
+
+// Until a field loses the focus, the browser compares it with what it held before she began to
+// type. If Undo changed it meanwhile, entering that earlier value would count as no change.
+pub fn start_afresh() {
+  field = focused_field() else return
+  field.blur()
+  field.focus(prevent_scroll: true)
+}
 
 // A slider acts before it takes the focus, and under a finger it never takes it. So it calls this
 // when it's pressed.
@@ -21,6 +29,11 @@ pub fn leave_field() {
 pub fn respell(change: EventHandle, text: Str) {
   field = browser.event_of(change)?.target?.as<HTMLInputElement>() else return
   field.value = text
+}
+
+fn focused_field() -> HTMLInputElement? {
+  field = try document.active_element?.as<HTMLInputElement>()
+  if field.type == "text" { field } else { none }
 }
 
 fn entered(field: HTMLInputElement) -> Text { field.get_attribute("data-entered") else "" }
