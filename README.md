@@ -43,7 +43,8 @@ server. The gallery is saved in the browser.
   route doesn't have, or the first of them in a tie.
 - **Tabs share one gallery.** If a tab has missed another's change, as it can while it's frozen, the
   next change in it isn't made. It shows the newer gallery, and says so.
-- **One step of Undo** covers a slider's drag, or all the keys that are pressed on it in a row.
+- **One step of Undo** covers a slider's drag, or all the keys that are pressed on it in a row. It
+  also covers several favorites that are chosen one after another.
 - **Ctrl+Z and Ctrl+Shift+Z are Undo and Redo,** in a field and under *Edit list* too. But while the
   field with the focus holds typing that she hasn't entered, Ctrl+Z takes back all of that typing,
   and Ctrl+Shift+Z does nothing. Redo doesn't bring typing back.
