@@ -1,6 +1,6 @@
 import json
 import test_tabs { BrowserTab, css, open_tab, wait }
-import ./driver { add, enter, open_stored, tiles, totals }
+import ./driver { add, choose, enter, open_gallery, open_stored, saved_gallery, tiles, totals }
 import ./rules/gallery { Picture }
 import ./rules/shape { Shape }
 
@@ -51,14 +51,10 @@ fn work(tab: BrowserTab, control: Control) {
       tab.click("Done")
     }
     :remove => for button in ["Edit list", "Remove Bay", "Done"] { tab.click(button) }
-    :example => for button in ["Start from…", "Panoramas on a phone"] { tab.click(button) }
+    :example => choose(tab, "Panoramas on a phone")
     :undo => tab.click("Undo")
     :redo => tab.click("Redo")
   }
-}
-
-fn stored(tab: BrowserTab) -> Gallery? {
-  json.try_decode<Gallery>(try tab.stored(:local, "gallery"))
 }
 
 test "a change is saved just when it's made to the newest gallery, which the tab then shows" {
@@ -67,14 +63,15 @@ test "a change is saved just when it's made to the newest gallery, which the tab
     for has_missed in [false, true] {
       tab = open_tab("/", browser: "{control.name}-{has_missed}")
       for button in ["Break after Stairs", "Break after Nets", "Undo"] { tab.click(button) }
-      before = stored(tab)
+      before = saved_gallery(tab)
       if has_missed { miss_a_save(tab, otter()) }
       work(tab, control)
       if has_missed {
-        expect stored(tab) == otter() and tiles(tab, "best") == ["1 Otter"]
+        expect saved_gallery(tab) == otter() and tiles(tab, "best") == ["1 Otter"]
         expect tab.is_disabled("Undo") and tab.is_disabled("Redo")
       } else {
-        expect stored(tab) != before and stored(tab)?.pictures.size == tiles(tab, "best").size
+        expect saved_gallery(tab) != before
+          and saved_gallery(tab).pictures.size == tiles(tab, "best").size
       }
 
       tab.close()
@@ -111,7 +108,7 @@ test "changes that couldn't be saved aren't taken for another tab's" {
 fn open_with_ids(ids: [Int]) -> BrowserTab {
   pictures =
     List.filled_by(ids.size, i => Picture { ..otter().pictures[0], id: ids[i], name: "P{i + 1}" })
-  open_stored("gallery", json.encode(Gallery { pictures }))
+  open_gallery(Gallery { pictures })
 }
 
 fn remove(tab: BrowserTab, place: Int) {
@@ -178,7 +175,7 @@ test "dismissing the notice leaves the unreadable text to be copied aside at her
 }
 
 test "a tab that still has her gallery doesn't call it an example when the text turns unreadable" {
-  tab = open_stored("gallery", json.encode(otter()))
+  tab = open_gallery(otter())
   tab.store(:local, "gallery", `{oops`)
   expect tiles(tab, "best") == ["1 Otter"] and not tab.is_visible(notice)
 }

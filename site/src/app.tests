@@ -1,5 +1,5 @@
 import test_tabs { css, open_tab }
-import ./driver { add, enter, margins, open_with, tiles, totals }
+import ./driver { add, choose, enter, go_to_choice, margins, open_with, tiles, totals }
 import ./examples { Example }
 
 with test_tabs
@@ -27,7 +27,8 @@ test "each example opens at its result" {
   set_time_limit(120s)
   tab = open_tab("/")
   for example in Example.all {
-    for button in ["Step back", "Start from…", example.title] { tab.click(button) }
+    tab.click("Step back")
+    choose(tab, example.title)
     expect tiles(tab, "best").size == example.gallery().pictures.size
     expect tab.texts(css(".counter")) == ["Result"]
   }
@@ -36,7 +37,7 @@ test "each example opens at its result" {
 test "starting afresh can be undone" {
   tab = open_tab("/")
   add(tab, "Otter 3:2")
-  for button in ["Start from…", "An empty gallery"] { tab.click(button) }
+  choose(tab, "An empty gallery")
   expect tab.is_visible("No pictures yet")
   expect tab.is_visible(
     "Your gallery was set aside. It's in “Start from…”, under “Your earlier galleries”."
@@ -79,11 +80,12 @@ test "wherever a long name is written out, it stays inside its box" {
   tab = open_with("A 1:1 {file_name} 1:1 C 1:1 D 1:1")
   tab.resize(each(360, 1280), 740)
   boxes = css("html, .panel, dialog, [role=alert]")
-  for button in ["Make {file_name} the favorite", "Go to the choice at picture 2", "Edit list"] {
-    tab.click(button)
-    expect not tab.overflows_horizontally(boxes)
-  }
-
+  tab.click("Make {file_name} the favorite")
+  expect not tab.overflows_horizontally(boxes)
+  go_to_choice(tab, 2)
+  expect not tab.overflows_horizontally(boxes)
+  tab.click("Edit list")
+  expect not tab.overflows_horizontally(boxes)
   enter(tab, "Proportions of A", file_name)
   expect tab.has_text(css("body"), "“{file_name}” isn't") and not tab.overflows_horizontally(boxes)
   tab.click("Done")

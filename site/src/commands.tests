@@ -1,5 +1,6 @@
 import test_tabs { BrowserTab, css, open_tab }
-import ./driver { add, enter, open_with, tiles, totals }
+import ./driver { add, enter, open_with, saved_gallery, tiles, totals }
+import ./rules/gallery { Gallery }
 
 with test_tabs
 
@@ -48,7 +49,7 @@ test "Ctrl+Z takes back typing that she hasn't entered, and leaves the gallery" 
 }
 
 // The saved gallery, and what the fields that are on the page show.
-fn state(tab: BrowserTab) -> List<Text> {
+fn state(tab: BrowserTab) -> (Gallery, List<Text>) {
   fields = [
     "#new-pictures",
     ".measurement:first-child label input",
@@ -56,8 +57,8 @@ fn state(tab: BrowserTab) -> List<Text> {
     "dialog li:first-of-type input:first-of-type",
   ]
 
-  [tab.stored(:local, "gallery") else ""]
-    + fields.filter(field => tab.count(css(field)) > 0).map(field => tab.value(css(field)))
+  shown = fields.filter(field => tab.count(css(field)) > 0).map(field => tab.value(css(field)))
+  (saved_gallery(tab), shown)
 }
 
 type Place = result | search | drawer

@@ -2,7 +2,7 @@
 import json
 import test_tabs { BrowserTab, css, open_blank_tab, open_tab }
 import ./examples { Example }
-import ./rules/gallery { LeastHeight }
+import ./rules/gallery { Gallery, LeastHeight }
 
 // Each row's height and score, as they're written in a layout's margin.
 pub fn margins(tab: BrowserTab, layout: Str) -> List<Text> { tab.texts(css("#{layout} .margin")) }
@@ -56,12 +56,38 @@ pub fn choose(tab: BrowserTab, item: Str) {
   tab.click(item)
 }
 
+// Opens one of her earlier galleries by its place in the list, counting from 1.
+pub fn choose_earlier(tab: BrowserTab, place: Int) {
+  choose(tab, css(".earlier button:nth-of-type({place})"))
+}
+
+// The galleries that "Start from…" lists.
+pub fn earlier_galleries(tab: BrowserTab) -> List<Text> {
+  tab.click("Start from…")
+  labels = tab.texts(css(".earlier [role=menuitem]"))
+  expect tab.is_visible("Your earlier galleries") == not labels.is_empty()
+  tab.press("escape")
+  labels
+}
+
+// The button over the filmstrip that has this picture's total.
+pub fn choice_at(picture: Int) -> Text { "Go to the choice at picture {picture}" }
+
+pub fn go_to_choice(tab: BrowserTab, picture: Int) { tab.click(choice_at(picture)) }
+
 // Opens the page in a browser that already has this text under this key.
 pub fn open_stored(key: Str, text: Str) -> BrowserTab {
   tab = open_blank_tab()
   tab.store(:local, key, text)
   tab.visit("/")
   tab
+}
+
+pub fn open_gallery(gallery: Gallery) -> BrowserTab { open_stored("gallery", json.encode(gallery)) }
+
+pub fn saved_gallery(tab: BrowserTab) -> Gallery {
+  text = tab.stored(:local, "gallery") else panic("no gallery is saved")
+  json.try_decode<Gallery>(text) else panic("the saved gallery can't be read")
 }
 
 // Opens "A day on the coast", with least heights for the pictures that are named.
@@ -71,5 +97,5 @@ pub fn open_coast(least_heights: [(Str, LeastHeight)]) -> BrowserTab {
     picture.least_height = least_heights.first_where(it => it.0 == picture.name)?.1
   }
 
-  open_stored("gallery", json.encode(coast))
+  open_gallery(coast)
 }

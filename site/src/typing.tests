@@ -1,5 +1,5 @@
 import test_tabs { BrowserTab, css, open_tab }
-import ./driver { open_with }
+import ./driver { enter, open_with, saved_gallery }
 
 with test_tabs
 
@@ -29,7 +29,7 @@ test "whichever slider she goes to, and however, what she had typed is entered f
   set_time_limit(120s)
   tab = open_with("A 1:1 B 2:1")
   tab.click("Make A the favorite")
-  (field, saved) = each(("Least height", `"least_height":77`), ("Gap", `"gap":77`))
+  field = each("Least height", "Gap")
   is_touch = each(false, true)
   sliders = ["Page width slider", "Row height slider", "Gap slider", "Step"]
   expect tab.count(css("[type=range]")) == sliders.size
@@ -37,9 +37,9 @@ test "whichever slider she goes to, and however, what she had typed is entered f
     tab.type(field, "77")
     if is_touch { drag_by_finger(tab, slider) } else { tab.click(slider) }
     if slider == "{field} slider" { tab.click("Undo") }
-    expect (tab.stored(:local, "gallery") else "").contains(saved)
+    saved = saved_gallery(tab)
+    expect if field == "Gap" { saved.gap == 77 } else { saved.pictures[0].least_height == 77 }
     tab.press("r")
-    tab.type(field, "1")
-    tab.press("enter")
+    enter(tab, field, "1")
   }
 }

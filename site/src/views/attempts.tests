@@ -1,6 +1,7 @@
-import json
 import test_tabs { BrowserTab, css, open_tab, wait }
-import ../driver { arcs, cells, choose, click_times, open_coast, open_stored, open_with }
+import ../driver {
+  arcs, cells, choose, click_times, go_to_choice, open_coast, open_gallery, open_with,
+}
 import ../rules/gallery { Gallery }
 import ../rules/helpers { gallery_of }
 
@@ -10,7 +11,7 @@ fn four_squares() -> BrowserTab { open_with("A 1:1 B 1:1 C 1:1 D 1:1") }
 
 test "the table lists each row that ends at a picture, and marks the one that's kept" {
   tab = four_squares()
-  tab.click("Go to the choice at picture 4")
+  go_to_choice(tab, 4)
   expect tab.is_visible("Rows that end at D")
   expect cells(tab, "attempts", 5) == [
     "4 | 600 | 40,000 | 0 | 40,000",
@@ -24,7 +25,7 @@ test "the table lists each row that ends at a picture, and marks the one that's 
 test "choosing a row goes back to when it was tried, and the map shows only what was known" {
   tab = four_squares()
   expect tab.texts(css(".stop")) == ["0", "40,000", "2,500", "0", "1,089"]
-  tab.click("Go to the choice at picture 4")
+  go_to_choice(tab, 4)
   tab.click("Try 2–4")
   expect tab.texts(css(".leader")) == ["3–4"] and tab.texts(css(".on-trial")) == ["2–4"]
   expect tab.texts(css(".stop")) == ["0", "40,000", "2,500", "0", "?"]
@@ -44,7 +45,7 @@ test "rows that a pin rules out aren't tried" {
 
 test "rows that a least height rules out aren't tried, and are counted apart from a pin's" {
   tab = open_coast([("Puffin", 200)])
-  tab.click("Go to the choice at picture 4")
+  go_to_choice(tab, 4)
   expect tab.texts(css("#attempts button")) == ["4", "3–4"] and tab.texts(css(".leader")) == ["3–4"]
   expect tab.texts(css("#attempts tr:has(.leader) b")) == ["12,402"]
   notes = css("aside > p.muted")
@@ -102,7 +103,7 @@ test "a long table keeps the row on trial in view, or the one that's kept, and t
 test "a row that's kept is in view even if it's far down a table of a hundred" {
   set_time_limit(120s)
   gallery = Gallery { ..gallery_of(List.filled(100, (1, 1))), width: 2000, row_height: 40 }
-  tab = open_stored("gallery", json.encode(gallery))
+  tab = open_gallery(gallery)
   tab.press("left")
   expect is_in_view(tab, "leader") and tab.texts(css(".leader")) == ["51–100"]
   tab.press("left")

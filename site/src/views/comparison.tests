@@ -1,15 +1,10 @@
-import json
-import test_tabs { BrowserTab, css, open_blank_tab, open_tab, wait }
-import ../driver { arcs, enter, margins, open_with, totals }
+import test_tabs { BrowserTab, css, open_tab, wait }
+import ../driver { arcs, enter, go_to_choice, margins, open_gallery, open_with, totals }
 import ../rules/greedy { fill_as_you_go }
 import ../rules/helpers { Shoot, Sketch, drawn_gallery }
 import ../rules/row { height, score }
 
 with test_tabs
-
-fn go_to_choice(tab: BrowserTab, picture: Int) {
-  tab.click("Go to the choice at picture {picture}")
-}
 
 // The title and the note over the search's route.
 fn heading(tab: BrowserTab) -> List<Text> { tab.texts(css("#best hgroup > *")) }
@@ -127,14 +122,8 @@ test "a row that's far too tall is drawn so, beside the same picture at the pref
 
 test "at every step both layouts are drawn whole, and at one scale" {
   set_time_limit(120s)
-  tab = open_blank_tab()
+  tab = open_gallery(drawn_gallery(each(Shoot.cameras, :any_sides), each(0..3), 4))
   tab.set_reduced_motion(true)
-  tab.store(
-    :local,
-    "gallery",
-    json.encode(drawn_gallery(each(Shoot.cameras, :any_sides), each(0..3), 4)),
-  )
-  tab.visit("/")
   loop {
     [left, right] = tab.bounding_boxes(css(".paper")) else panic("there are two layouts")
     expect (left.width - right.width).abs() < 0.1
@@ -154,9 +143,7 @@ test "at each choice only finished rows are scored, and like totals favor the se
   set_time_limit(120s)
   gallery = sketch.gallery(6)
   whole = fill_as_you_go(gallery) else return
-  tab = open_blank_tab()
-  tab.store(:local, "gallery", json.encode(gallery))
-  tab.visit("/")
+  tab = open_gallery(gallery)
   for picture in 1..=gallery.pictures.size {
     go_to_choice(tab, picture)
     figures = totals(tab).filter_map(total => total.replace(",", "").to_int())

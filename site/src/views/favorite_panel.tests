@@ -1,7 +1,8 @@
-import json
 import test_tabs { css, open_tab }
-import ../driver { arcs, caption, cells, choose, enter, open_coast, open_stored, open_with, totals }
-import ../rules/gallery { Gallery, Pin }
+import ../driver {
+  arcs, caption, cells, choose, enter, open_coast, open_gallery, open_with, saved_gallery, totals,
+}
+import ../rules/gallery { Pin }
 import ../rules/helpers { drawn_gallery }
 
 with test_tabs
@@ -119,12 +120,12 @@ test "an offer names each pin that it takes away, and no other" {
     gallery.pictures[index].pin = [Pin.together, :free, :apart][index % 3]
   }
 
-  tab = open_stored("gallery", json.encode(gallery))
+  tab = open_gallery(gallery)
   for favorite in 1..=gallery.pictures.size {
     tab.click("Make Picture {favorite} the favorite")
     for place, said in tab.texts(css("#remedies button")) {
       tab.click(css("#remedies li:nth-child({place + 1}) button"))
-      after = json.decode<Gallery>(tab.stored(:local, "gallery") else "")
+      after = saved_gallery(tab)
       for index, picture in gallery.pictures {
         is_lost = picture.pin != :free and after.pictures[index].pin != picture.pin
         expect warnings(picture.pin, index + 1).count(it => said.contains(it)) == Int(is_lost)

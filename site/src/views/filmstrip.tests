@@ -1,7 +1,9 @@
-import json
 import random
 import test_tabs { BrowserTab, becomes_true, css, open_tab, role, wait }
-import ../driver { arcs, choose, enter, margins, open_coast, open_stored, open_with, tiles, totals }
+import ../driver {
+  arcs, choice_at, choose, enter, go_to_choice, margins, open_coast, open_gallery, open_with, tiles,
+  totals,
+}
 import ../rules/helpers { drawn_gallery }
 import ../rules/replay { Replay }
 
@@ -57,8 +59,8 @@ test "thumbnails have their pictures' shapes, and a pair's mark is where the two
 
 test "the keyboard can find a picture's size partway through the search" {
   tab = open_with("A 3:2 B 1:1 C 1:2")
-  tab.click("Go to the choice at picture 2")
-  tab.focus("Go to the choice at picture 3")
+  go_to_choice(tab, 2)
+  tab.focus(choice_at(3))
   tab.press("tab")
   wait(1s)
   expect tab.texts(role(:tooltip)) == ["A, 3:2. It's 360 × 240 px, or 300 × 200 filling as you go."]
@@ -112,7 +114,7 @@ test "the strip follows the road trip's search, forward and then back" {
   tab = open_tab("/")
   tab.resize(each(390, 1280, 1600, 1920, 2560), 900)
   choose(tab, "Forty from a road trip")
-  tab.click("Go to the choice at picture 1")
+  go_to_choice(tab, 1)
   for picture in 2..=40 {
     tab.press("shift+right")
     expect becomes_true(1s, () => shows(tab, picture))
@@ -132,7 +134,7 @@ test "in any window, the strip shows the search's picture as soon as anything ha
   seed = each(0..3)
   gallery = drawn_gallery(:cameras, seed, [12, 30, 50][seed])
   steps = Replay(gallery).steps
-  tab = open_stored("gallery", json.encode(gallery))
+  tab = open_gallery(gallery)
   var rng = random.new(seed), position = 0
   for move in Move.all.repeat(6) {
     match move {

@@ -1,5 +1,7 @@
 import test_tabs { BrowserTab, css, open_tab, role }
-import ../driver { arcs, choose, enter, margins, open_stored, open_with, totals }
+import ../driver {
+  arcs, choose, choose_earlier, earlier_galleries, enter, margins, open_stored, open_with, totals,
+}
 
 with test_tabs
 
@@ -111,9 +113,8 @@ test "it stays with its picture through every other edit, and a reload" {
   enter(tab, "Least height", "200")
   choose(tab, "A wedding, with pins")
   for place, pixels in ["210", "200"] {
-    tab.click("Start from…")
-    expect tab.texts(css(".earlier button")) == ["14 pictures, from Auk", "14 pictures, from Auk"]
-    tab.click(css(".earlier button:nth-of-type({place + 1})"))
+    expect earlier_galleries(tab) == ["14 pictures, from Auk", "14 pictures, from Auk"]
+    choose_earlier(tab, place + 1)
     expect tab.value("Least height") == pixels
   }
 }

@@ -1,6 +1,5 @@
-import json
 import test_tabs { BrowserTab, css }
-import ../driver { enter, open_coast, open_stored, totals }
+import ../driver { enter, open_coast, open_gallery, saved_gallery, totals }
 import ../rules/gallery { Gallery }
 import ../rules/helpers { gallery_of }
 
@@ -44,7 +43,7 @@ test "the pictures that it's kept with are named, and unlinking them lowers noth
   expect reason(tab)[1] == "Kept with Bay and Shell, the most it can get is 197 px."
   for pin in ["Keep Bay with Puffin", "Keep Puffin with Shell"] { tab.click(pin) }
   expect totals(tab)[0] == "12,920"
-  expect (tab.stored(:local, "gallery") else "").contains(`"least_height":300`)
+  expect saved_gallery(tab).pictures[2].least_height == 300
 }
 
 test "a page that's narrowed lowers nothing, and pictures that don't fit are reported first" {
@@ -69,7 +68,7 @@ test "a hundred pictures with long names are all named, and fit a phone" {
     if picture.id < 99 { picture.pin = :together }
   }
 
-  tab = open_stored("gallery", json.encode(gallery))
+  tab = open_gallery(gallery)
   tab.resize(360, 740)
   expect reason(tab)[0].ends_with("_1 can't reach its least height")
   expect reason(tab)[1].split_text("PXL").list().size == 100

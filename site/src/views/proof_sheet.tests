@@ -1,5 +1,5 @@
 import test_tabs { BrowserTab, css, open_tab }
-import ../driver { cells, choose, enter, open_with, totals }
+import ../driver { cells, choose, enter, go_to_choice, open_with, totals }
 
 with test_tabs
 
@@ -70,7 +70,8 @@ test "the coast's finished layouts need no evening out, until Puffin has a least
 
 test "a row on trial is evened out" {
   tab = open_tab("/")
-  for button in ["Go to the choice at picture 8", "Try 6–8"] { tab.click(button) }
+  go_to_choice(tab, 8)
+  tab.click("Try 6–8")
   expect widths(tab, "best", 6, 8) == [208, 388, 388]
   expect drawn(tab, "best", "h", 6, 8) == [259, 259, 259]
 }

@@ -1,6 +1,5 @@
-import json
-import test_tabs { css, open_blank_tab, open_tab, role }
-import ../driver { cells, choose, enter, margins, open_with, tiles, totals }
+import test_tabs { BrowserTab, css, open_tab, role }
+import ../driver { cells, choose, enter, margins, open_gallery, open_with, tiles, totals }
 import ../rules/gallery { Gallery }
 import ../rules/helpers { drawn_gallery }
 import ../rules/model { best_rows, filled_rows }
@@ -8,7 +7,7 @@ import ../rules/model { best_rows, filled_rows }
 with test_tabs
 
 // The first row has 580 px for aspects that add up to 19/6, so it's 183.2 px tall.
-fn two_rows() -> test_tabs.BrowserTab {
+fn two_rows() -> BrowserTab {
   tab = open_with("Heron 2:3, =Otter 3:2, 1:1, Bay 6000x2000")
   enter(tab, "Gap", "10")
   tab
@@ -72,7 +71,7 @@ test "a least height has a column in the list, and none in the CSV" {
 }
 
 // Each picture's number, width, height, row, left and top. The table only draws the lines in view.
-fn scroll_through_sizes(tab: test_tabs.BrowserTab) -> List<List<Int>> {
+fn scroll_through_sizes(tab: BrowserTab) -> List<List<Int>> {
   var lines = List<List<Int>>()
   for _ in 0..10 {
     for line in cells(tab, "sizes", 8) {
@@ -93,9 +92,7 @@ test "a hundred pictures of real sizes are listed in the model's rows, which fil
   expect gallery.pictures.size == 100 and gallery.pictures.any(it => it.pin != :free)
   best = best_rows(gallery) else panic("it has a layout")
   simple = filled_rows(gallery) else panic("it has a layout")
-  tab = open_blank_tab()
-  tab.store(:local, "gallery", json.encode(gallery))
-  tab.visit("/")
+  tab = open_gallery(gallery)
   expect totals(tab) == [best, simple].map(rows => model.total(rows).with_commas())
   for (side, rows) in [("best", best), ("simple", simple)] {
     expect margins(tab, side) == rows.map(row => "{row.height} px {row.score.with_commas()}")

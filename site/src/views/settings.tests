@@ -1,5 +1,5 @@
 import test_tabs { BrowserTab, css, open_tab }
-import ../driver { click_times, enter, margins, open_with, tiles, totals }
+import ../driver { choose, click_times, enter, margins, open_with, tiles, totals }
 
 with test_tabs
 
@@ -46,7 +46,7 @@ test "a slider's drag is one step of Undo" {
 test "holding an arrow key on a slider doesn't put her own gallery beyond Undo" {
   set_time_limit(120s)
   tab = open_with("Heron 2:3")
-  for button in ["Start from…", "Seven squares, the smallest case"] { tab.click(button) }
+  choose(tab, "Seven squares, the smallest case")
   tab.focus("Page width slider")
   tab.key_down("right")
   for _ in 0..200 { tab.key_repeat("right") }

@@ -1,5 +1,7 @@
 import test_tabs { css, open_tab, wait }
-import ../driver { add, caption, choose, click_times, enter, margins, open_with, tiles, totals }
+import ../driver {
+  add, caption, choose, click_times, enter, go_to_choice, margins, open_with, tiles, totals,
+}
 
 with test_tabs
 
@@ -68,7 +70,8 @@ test "Play goes from the first hopeless row to the choice, and a step back finds
   set_time_limit(120s)
   tab = open_tab("/")
   choose(tab, "Forty from a road trip")
-  for button in ["Go to the choice at picture 39", "Play"] { tab.click(button) }
+  go_to_choice(tab, 39)
+  tab.click("Play")
   var shown = List<Text>()
   while not caption(tab).starts_with("Keep the route that ends with pictures 35–40.") {
     wait(250ms)
@@ -119,7 +122,8 @@ test "the captions explain the score of a last row that a least height holds up"
   ] {
     enter(tab, "Least height", pixels)
     expect tab.has_text(css("#size"), "in a row that's {fit}.")
-    for button in ["Go to the choice at picture 4", "Try 4"] { tab.click(button) }
+    go_to_choice(tab, 4)
+    tab.click("Try 4")
     expect caption(tab).contains("At {tall} px it's {fit}, and scores {working}.")
     tab.click("Skip to the result")
   }
