@@ -1,6 +1,8 @@
 import json
 import test_tabs { BrowserTab, css, open_tab, wait }
-import ./driver { add, choose, enter, open_gallery, open_stored, saved_gallery, tiles, totals }
+import ./driver {
+  add, choose, enter, miss_a_save, open_gallery, open_stored, saved_gallery, tiles, totals,
+}
 import ./rules/gallery { Picture }
 import ./rules/shape { Shape }
 
@@ -8,11 +10,6 @@ with test_tabs
 
 fn otter() -> Gallery {
   Gallery { pictures: [Picture { id: 0, name: "Otter", shape: Shape { width: 3, height: 2 } }] }
-}
-
-// A tab that's frozen, or in the back/forward cache, doesn't hear what another tab saves.
-fn miss_a_save(tab: BrowserTab, newer: Gallery) {
-  tab.store(:local, "gallery", json.encode(newer), is_heard: false)
 }
 
 test "a click in a tab that missed another's save doesn't erase that gallery" {
@@ -187,4 +184,27 @@ test "a change ends the notice of an unreadable gallery, even if it's undone or 
     tab.click(button)
     expect not tab.is_visible(notice)
   }
+}
+
+test "the gallery is saved, and Undo can't erase another tab's work" {
+  (first, second) = (open_tab("/"), open_tab("/"))
+  enter(first, "Gap", "20")
+  enter(second, "Row height", "300")
+  expect first.value("Row height") == "300" and first.is_disabled("Undo")
+  second.reload()
+  expect second.value("Gap") == "20" and second.value("Row height") == "300"
+}
+
+test "the page still works if nothing can be saved" {
+  tab = open_tab("/")
+  tab.set_storage_full(true)
+  tab.click("Stretch the last row")
+  expect totals(tab) == ["90", "90"]
+}
+
+test "a saved gallery that can't be read gives way to the example" {
+  tab = open_tab("/")
+  tab.store(:local, "gallery", `{"width": 3}`)
+  tab.reload()
+  expect tab.count(css("#best .tile")) == 15
 }

@@ -46,17 +46,6 @@ test "starting afresh can be undone" {
   expect tiles(tab, "best").last() == "16 Otter"
 }
 
-test "the keys step through the search, but not from a field or a slider" {
-  tab = open_tab("/")
-  for key in ["shift+left", "shift+left", "right", "right", "left"] { tab.press(key) }
-  expect tab.texts(css(".counter")) == ["120 of 135"]
-  tab.press_in("New pictures' proportions", "left")
-  tab.press_in("Gap slider", "right")
-  expect tab.texts(css(".counter")) == ["120 of 135"] and tab.value("Gap") == "9"
-  tab.press_in("Step", "right")
-  expect tab.texts(css(".counter")) == ["121 of 135"]
-}
-
 test "the page fits a phone, at the result and in the search" {
   tab = open_tab("/")
   tab.resize(360, 740)

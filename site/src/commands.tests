@@ -6,6 +6,17 @@ with test_tabs
 
 const new_pictures = "New pictures' proportions"
 
+test "the keys step through the search, but not from a field or a slider" {
+  tab = open_tab("/")
+  for key in ["shift+left", "shift+left", "right", "right", "left"] { tab.press(key) }
+  expect tab.texts(css(".counter")) == ["120 of 135"]
+  tab.press_in("New pictures' proportions", "left")
+  tab.press_in("Gap slider", "right")
+  expect tab.texts(css(".counter")) == ["120 of 135"] and tab.value("Gap") == "9"
+  tab.press_in("Step", "right")
+  expect tab.texts(css(".counter")) == ["121 of 135"]
+}
+
 fn remove_shell_and_undo(tab: BrowserTab, field: Str, text: Str) {
   tab.click("Edit list")
   tab.type(field, text)

@@ -99,3 +99,17 @@ pub fn open_coast(least_heights: [(Str, LeastHeight)]) -> BrowserTab {
 
   open_gallery(coast)
 }
+
+// Sets aside a gallery of one square for each of these names.
+pub fn set_aside_squares(tab: BrowserTab, names: Str) {
+  choose(tab, "An empty gallery")
+  for name in names.words() {
+    add(tab, "{name} 1:1")
+    choose(tab, "An empty gallery")
+  }
+}
+
+// A tab that's frozen, or in the back/forward cache, doesn't hear what another tab saves.
+pub fn miss_a_save(tab: BrowserTab, newer: Gallery) {
+  tab.store(:local, "gallery", json.encode(newer), is_heard: false)
+}

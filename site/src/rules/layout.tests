@@ -61,7 +61,7 @@ test "a size that's within a millionth of a line can fall on its other side" {
   expect chosen(Gallery { ..sliver, width: 201 })?.map(it => it.height) == [17]
 }
 
-// This is the example in README.md's first open question.
+// README.md gives this example where it says that proportions are measured to a millionth.
 test "a row that's within a millionth of a line can change the breaks" {
   shapes = [(4032, 3025), (4032, 3025), (1179, 2556), (2, 3), (1, 1), (1, 1)]
   gallery = Gallery { ..gallery_of(shapes), width: 1809, row_height: 790 }

@@ -1,7 +1,7 @@
 import random
 import test_tabs { BrowserTab, becomes_true, css, open_tab, role, wait }
 import ../driver {
-  arcs, choice_at, choose, enter, go_to_choice, margins, open_coast, open_gallery, open_with, tiles,
+  arcs, choice_at, choose, go_to_choice, margins, open_coast, open_gallery, open_with, tiles,
   totals,
 }
 import ../rules/helpers { drawn_gallery }
@@ -35,16 +35,6 @@ test "a place has one pin at a time, and all can be cleared" {
   tab.click("Clear 2 pins")
   expect tab.count(css("#best .pin")) == 0
   expect tab.count(css(".pins [aria-pressed=true]")) == 0
-}
-
-test "pictures that can't fit together are named, and can be unlinked" {
-  tab = open_with("A 1:1 B 1:1 C 1:1 D 1:1")
-  enter(tab, "Page width", "200")
-  enter(tab, "Gap", "100")
-  for pin in ["Keep B with C", "Keep C with D"] { tab.click(pin) }
-  expect tab.is_visible("Pictures 2–4 won't fit in one row") and totals(tab) == []
-  tab.click("Keep B with C")
-  expect margins(tab, "best") == ["200 px 0", "200 px 0", "50 px 90,000"]
 }
 
 test "thumbnails have their pictures' shapes, and a pair's mark is where the two meet" {

@@ -1,5 +1,5 @@
 import test_tabs { BrowserTab, css }
-import ../driver { enter, open_coast, open_gallery, saved_gallery, totals }
+import ../driver { enter, margins, open_coast, open_gallery, open_with, saved_gallery, totals }
 import ../rules/gallery { Gallery }
 import ../rules/helpers { gallery_of }
 
@@ -74,4 +74,14 @@ test "a hundred pictures with long names are all named, and fit a phone" {
   expect reason(tab)[1].split_text("PXL").list().size == 100
   expect reason(tab)[1].ends_with("_100, the most it can get is 80 px.")
   expect not tab.overflows_horizontally(css("html, #no-layout"))
+}
+
+test "pictures that can't fit together are named, and can be unlinked" {
+  tab = open_with("A 1:1 B 1:1 C 1:1 D 1:1")
+  enter(tab, "Page width", "200")
+  enter(tab, "Gap", "100")
+  for pin in ["Keep B with C", "Keep C with D"] { tab.click(pin) }
+  expect tab.is_visible("Pictures 2–4 won't fit in one row") and totals(tab) == []
+  tab.click("Keep B with C")
+  expect margins(tab, "best") == ["200 px 0", "200 px 0", "50 px 90,000"]
 }

@@ -1,4 +1,4 @@
-import test_tabs { BrowserTab, css, open_tab }
+import test_tabs { BrowserTab, open_tab }
 import ../driver { choose, click_times, enter, margins, open_with, tiles, totals }
 
 with test_tabs
@@ -103,27 +103,4 @@ test "each use of a slider is one step of Undo, however it's moved" {
       expect tab.value(setting.label) == earlier
     }
   }
-}
-
-test "the gallery is saved, and Undo can't erase another tab's work" {
-  (first, second) = (open_tab("/"), open_tab("/"))
-  enter(first, "Gap", "20")
-  enter(second, "Row height", "300")
-  expect first.value("Row height") == "300" and first.is_disabled("Undo")
-  second.reload()
-  expect second.value("Gap") == "20" and second.value("Row height") == "300"
-}
-
-test "the page still works if nothing can be saved" {
-  tab = open_tab("/")
-  tab.set_storage_full(true)
-  tab.click("Stretch the last row")
-  expect totals(tab) == ["90", "90"]
-}
-
-test "a saved gallery that can't be read gives way to the example" {
-  tab = open_tab("/")
-  tab.store(:local, "gallery", `{"width": 3}`)
-  tab.reload()
-  expect tab.count(css("#best .tile")) == 15
 }
