@@ -208,3 +208,11 @@ test "a saved gallery that can't be read gives way to the example" {
   tab.reload()
   expect tab.count(css("#best .tile")) == 15
 }
+
+test "choosing several favorites in a row is one step of Undo" {
+  tab = open_tab("/")
+  for name in ["Bay", "Shell", "Dusk"] { tab.click("Make {name} the favorite") }
+  expect tab.is_visible("★ Why is Dusk this size?")
+  tab.click("Undo")
+  expect tab.is_visible("★ Why is Puffin this size?") and tab.is_disabled("Undo")
+}

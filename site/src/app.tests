@@ -1,5 +1,7 @@
 import test_tabs { css, open_tab }
-import ./driver { add, choose, enter, go_to_choice, margins, open_with, tiles, totals }
+import ./driver {
+  add, arcs, choose, drawn, enter, go_to_choice, margins, open_with, tiles, totals, widths,
+}
 import ./examples { Example }
 
 with test_tabs
@@ -10,6 +12,16 @@ test "the page opens on an example, laid out both ways" {
   expect margins(tab, "best") == ["168 px 361", "190 px 25", "170 px 324", "225 px 169"]
   expect margins(tab, "simple")
     == ["205 px 9", "211 px 36", "206 px 9", "211 px 36", "458 px 16,641"]
+}
+
+test "README.md's first gallery comes out as it says" {
+  tab = open_tab("/")
+  choose(tab, "An empty gallery")
+  add(tab, "Bay 3:2, Pier 16:9, Otter 3:2, Heron 2:3, Dunes 3:2, Shell 1:1, Seals 3:2, Dusk 3:2")
+  expect arcs(tab, "chosen") == ["1–4", "5–8"] and totals(tab) == ["313", "54,790"]
+  expect margins(tab, "best") == ["179 px 144", "177 px 169"]
+  expect widths(tab, "best", 1, 8) == [269, 319, 269, 119, 266, 178, 266, 266]
+  expect arcs(tab, "simple").last() == "8–8" and drawn(tab, "simple", "h", 8, 8) == [667]
 }
 
 test "the pictures are drawn to scale" {

@@ -1,4 +1,4 @@
-import test_tabs { BrowserTab, css, open_tab }
+import test_tabs { BrowserTab, css, open_tab, wait }
 import ./driver { add, enter, open_with, saved_gallery, tiles, totals }
 import ./rules/gallery { Gallery }
 
@@ -15,6 +15,18 @@ test "the keys step through the search, but not from a field or a slider" {
   expect tab.texts(css(".counter")) == ["120 of 135"] and tab.value("Gap") == "9"
   tab.press_in("Step", "right")
   expect tab.texts(css(".counter")) == ["121 of 135"]
+}
+
+test "P plays and pauses the search, and R shows the result" {
+  tab = open_tab("/")
+  button_and_counter = css(".buttons .primary, .counter")
+  tab.press("p")
+  expect tab.texts(button_and_counter) == ["Pause", "1 of 135"]
+  tab.press("p")
+  wait(3s)
+  expect tab.texts(button_and_counter) == ["Play", "1 of 135"]
+  tab.press("r")
+  expect tab.texts(button_and_counter) == ["Watch the search", "Result"]
 }
 
 fn remove_shell_and_undo(tab: BrowserTab, field: Str, text: Str) {

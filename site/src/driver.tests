@@ -113,3 +113,17 @@ pub fn set_aside_squares(tab: BrowserTab, names: Str) {
 pub fn miss_a_save(tab: BrowserTab, newer: Gallery) {
   tab.store(:local, "gallery", json.encode(newer), is_heard: false)
 }
+
+// One figure from the style of each of a layout's tiles, from picture `first` to picture `last`.
+pub fn drawn(tab: BrowserTab, layout: Str, figure: Str, first: Int, last: Int) -> List<Int> {
+  List.filled_by(last - first + 1, i => {
+    tile = css("#{layout} .tile:nth-child({first + i} of .tile)")
+    style = tab.attribute(tile, "style") else panic("a tile has a style")
+    rest = style.cut_text("--{figure}:").1 else panic("a tile has that figure")
+    rest.cut(';').0.trim().to_int() else panic("it's a whole number")
+  })
+}
+
+pub fn widths(tab: BrowserTab, layout: Str, first: Int, last: Int) -> List<Int> {
+  drawn(tab, layout, "w", first, last)
+}

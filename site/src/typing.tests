@@ -1,5 +1,5 @@
 import test_tabs { BrowserTab, css, open_tab }
-import ./driver { enter, open_with, saved_gallery }
+import ./driver { enter, open_with, saved_gallery, totals }
 
 with test_tabs
 
@@ -42,4 +42,33 @@ test "whichever slider she goes to, and however, what she had typed is entered f
     tab.press("r")
     enter(tab, field, "1")
   }
+}
+
+test "a least height and proportions are respelled once they're entered, so Ctrl+Z is Undo" {
+  tab = open_tab("/")
+  enter(tab, "Gap", "9")
+  tab.click("Edit list")
+  enter(tab, "Least height of Puffin", "0200")
+  expect tab.value("Least height of Puffin") == "200"
+  enter(tab, "Proportions of Shell", "1 x 1")
+  expect tab.value("Proportions of Shell") == "1:1"
+  tab.press("ctrl+z")
+  expect tab.value("Least height of Puffin") == ""
+  tab.click("Done")
+  expect tab.value("Gap") == "9" and saved_gallery(tab).pictures[2].least_height is none
+}
+
+test "a setting is respelled too, and Ctrl+Z in another takes back just what was typed there" {
+  tab = open_tab("/")
+  enter(tab, "Page width", "1,200")
+  expect tab.value("Page width") == "1200" and totals(tab) == ["1,214", "12,090"]
+  tab.type("Row height", "300")
+  tab.press("ctrl+z")
+  expect tab.value("Row height") == "200" and tab.value("Page width") == "1200"
+}
+
+test "however a setting is spelled, its field shows the gallery's if that didn't change" {
+  tab = open_tab("/")
+  enter(tab, "Page width", each("1,000", "9,000", "012"))
+  expect tab.value("Page width") == "1000" and tab.is_disabled("Undo")
 }

@@ -21,6 +21,10 @@ test "the numbers of a numbered list aren't pictures" {
   expect read("1. Heron 2:3 2. Otter 3:2") == ["1. Heron=2:3", "2. Otter=3:2"]
 }
 
+test "a whole number by itself is a name, even in a column of ratios" {
+  expect read("1.5 1 0.8 2 1.33") == ["=3:2", "1=4:5", "2=133:100"]
+}
+
 test "a number and a colon end a name if proportions follow" {
   expect read("Photo 3: 0.8") == ["Photo 3:=4:5"]
   expect read("Photo 3: 0.8, Day 2: 3:2, Frame 12: 6000 x 4000, Pier: 2:3")
@@ -33,6 +37,7 @@ test "any other number before a colon is a width" {
   expect read("16: 9") == ["=16:9"] and read("16 : 9") == ["=16:9"]
   expect read("1 : 1.5, 1 :1.5, 1:1.5") == ["=2:3", "=2:3", "=2:3"]
   expect read("21: 29.7") == ["=70:99"]  // By itself, 29.7 is too long to be a picture.
+  expect read("Photo 9: 20.00001") == ["Photo=9:20"]
   expect read("Sunset 18:30 3:2") == ["Sunset=18:30", "=3:2"]
   expect read("3:2:1") fails EntryError.unreadable("3:2:1")
   expect read("3:2: 4:3") fails EntryError.unreadable("3:2:4:3")
@@ -85,6 +90,12 @@ test "only whole numbers have a limit on their digits" {
   expect read("1{zeros}.5") fails EntryError.too_long(_)
   expect read("200000.x150000") fails EntryError.too_large("200000.x150000")
   expect read("3000000000x2000000000") fails EntryError.unreadable(_)
+}
+
+test "long numbers are rounded if one has decimals, and otherwise refused" {
+  expect read("12345678.9x10000000") == ["=100:81"]
+  expect read("123456789x100000000") fails EntryError.too_large("123456789x100000000")
+  expect read("1234567890x1000000000") fails EntryError.unreadable("1234567890x1000000000")
 }
 
 test "decimals that can be kept exactly are" {

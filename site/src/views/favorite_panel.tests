@@ -16,6 +16,16 @@ test "the panel says why the puffin came out small" {
   ]
 }
 
+test "among seven squares, keeping the earlier row would only tie" {
+  tab = open_tab("/")
+  choose(tab, "Seven squares, the smallest case")
+  expect tab.has_text(
+    css("#reason"),
+    "Just before picture 7 it was 200 px tall, in the row 1–3. Keeping that row would only tie.",
+  )
+  expect tab.texts(css("#remedies li"))[0] == "Break after Picture 3 200 px score +0"
+}
+
 test "the chart has the favorite's height at each picture, and each bar leads to its step" {
   tab = open_with("A 1:1 B 1:1 C 1:1 D 1:1")
   tab.click("Make B the favorite")

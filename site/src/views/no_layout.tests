@@ -1,4 +1,4 @@
-import test_tabs { BrowserTab, css }
+import test_tabs { BrowserTab, css, open_tab }
 import ../driver { enter, margins, open_coast, open_gallery, open_with, saved_gallery, totals }
 import ../rules/gallery { Gallery }
 import ../rules/helpers { gallery_of }
@@ -44,6 +44,18 @@ test "the pictures that it's kept with are named, and unlinking them lowers noth
   for pin in ["Keep Bay with Puffin", "Keep Puffin with Shell"] { tab.click(pin) }
   expect totals(tab)[0] == "12,920"
   expect saved_gallery(tab).pictures[2].least_height == 300
+}
+
+test "a kept pair in a last row that isn't stretched can get no more than fills the width" {
+  tab = open_tab("/")
+  for button in ["Keep Tower with Dusk", "Stretch the last row", "Make Dusk the favorite"] {
+    tab.click(button)
+  }
+
+  enter(tab, "Least height", "500")
+  expect reason(tab)[1] == "Kept with Tower, the most it can get is 458 px."
+  tab.click("Lower it to 458 px")
+  expect totals(tab) == ["16,731", "16,731"]
 }
 
 test "a page that's narrowed lowers nothing, and pictures that don't fit are reported first" {

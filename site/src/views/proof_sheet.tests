@@ -1,21 +1,7 @@
-import test_tabs { BrowserTab, css, open_tab }
-import ../driver { cells, choose, enter, go_to_choice, open_with, totals }
+import test_tabs { css, open_tab }
+import ../driver { cells, choose, drawn, enter, go_to_choice, open_with, totals, widths }
 
 with test_tabs
-
-// One figure from the style of each of a layout's tiles, from picture `first` to picture `last`.
-fn drawn(tab: BrowserTab, layout: Str, figure: Str, first: Int, last: Int) -> List<Int> {
-  List.filled_by(last - first + 1, i => {
-    tile = css("#{layout} .tile:nth-child({first + i} of .tile)")
-    style = tab.attribute(tile, "style") else panic("a tile has a style")
-    rest = style.cut_text("--{figure}:").1 else panic("a tile has that figure")
-    rest.cut(';').0.trim().to_int() else panic("it's a whole number")
-  })
-}
-
-fn widths(tab: BrowserTab, layout: Str, first: Int, last: Int) -> List<Int> {
-  drawn(tab, layout, "w", first, last)
-}
 
 test "Ada and Sam are equally wide in both layouts, the list, the CSV and the panel" {
   tab = open_tab("/")
