@@ -2,7 +2,6 @@
 import widgets/shortcuts { Command }
 import ./album
 import ./stepper
-import ./typing
 
 pub type Action = play | back | forward | previous | next | finish | undo | redo
 
@@ -15,10 +14,8 @@ const stepping: List<Command<Action>> = [
   Command { id: :finish, label: "Skip to the result", keys: "r" },
 ]
 
-const undo_keys = "mod+z"
-
 const undoing: List<Command<Action>> = [
-  Command { id: :undo, label: "Undo", keys: undo_keys },
+  Command { id: :undo, label: "Undo", keys: "mod+z" },
   Command { id: :redo, label: "Redo", keys: "mod+shift+z" },
 ]
 
@@ -30,21 +27,17 @@ pub fn press(key: KeyEvent) {
   if @listener.press(key, stepping) is some(chosen) { run(chosen) } else { undo_or_redo(key) }
 }
 
-// These keys are never left to the browser, even in a text field. Its own Undo takes back the last
-// typing in any field, whether or not she has entered it.
 pub fn undo_or_redo(key: KeyEvent) {
-  chosen = @listener.press(KeyEvent { ..key, in_text_field: false }, undoing) else return
-  if typing.unentered_field() is some(field) {
-    if chosen == :undo { typing.take_back(field) }
-  } else {
-    typing.start_afresh()
-    run(chosen)
-  }
+  if undo_action(key) is some(chosen) { run(chosen) }
 }
 
-pub fn is_undo(key: KeyEvent) -> Bool { shortcuts.keys_of(key) == undo_keys }
+// Undo or Redo, if that's what this key is for. It's then kept from the browser, even in a text
+// field, because the browser's own Undo takes back the last typing in any field, entered or not.
+pub fn undo_action(key: KeyEvent) -> Action? {
+  @listener.press(KeyEvent { ..key, in_text_field: false }, undoing)
+}
 
-fn run(chosen: Action) {
+pub fn run(chosen: Action) {
   match chosen {
     :play => stepper.play_or_pause()
     :back => stepper.step_by(-1)

@@ -6,13 +6,13 @@
   max-width: none;
 }
 
-input { flex: 1 1 12rem; width: auto }
+.draft { flex: 1 1 12rem; width: auto }
 
 p { flex-basis: 100%; font-size: 0.85rem }
 
 /* On a phone the form's buttons share a line with the one that follows it. */
 @media (width < 40rem) {
   .adding { display: contents }
-  input { flex-basis: 100% }
+  .draft { flex-basis: 100% }
   p { order: 1 }
 }

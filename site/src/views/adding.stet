@@ -4,10 +4,10 @@ import icons { Icon }
 import uploads
 import widgets/toasts
 import ../album
-import ../commands
 import ../rules/editing
 import ../rules/entry { Entry, read_entries, shape_of }
 import ../rules/gallery { max_pictures }
+import ./controls { DraftField }
 
 pub view AddPictures() {
   var typed = ""
@@ -22,24 +22,17 @@ pub view AddPictures() {
     if append(entries) { @typed = "" }
   }
 
-  fn take_back(key: KeyEvent) {
-    @typed = ""
-    @problem = ""
-    key.prevent_default()
-    key.stop_propagation()
-  }
-
   <form class="adding" on.submit={submit()}>
-    <input
+    <DraftField
       id="new-pictures"
+      class="draft"
       aria-label="New pictures' proportions"
       aria-invalid={not @problem.is_empty()}
       aria-describedby="entry-problem"
       autocomplete="off"
       placeholder="Proportions: 3:2, Heron 2:3, 16:9"
-      value={edit @typed}
-      on.input={@problem = ""}
-      on.keydown={if commands.is_undo(event) and not @typed.is_empty() { take_back(event) }}
+      draft={edit @typed}
+      on.revise={@problem = ""}
     />
     <button disabled={@typed.is_blank()}><Icon name={icons.plus}/>"Add"</button>
     <uploads.FileButton class="ghost" accept="image/*" on.files={add_files(value)}>

@@ -3,17 +3,15 @@ import widgets/toasts
 import ../album
 import ../rules/gallery { Picture }
 import ../rules/least { read_least_height, with_least_height }
+import ./controls { TextField }
 
 pub view LeastField(picture: Picture, ...input) {
-  live entered = picture.least_height.map(pixels => "{pixels}") else ""
-
-  <input
+  <TextField
     key={picture.id}
     inputmode="numeric"
     autocomplete="off"
-    value={@entered}
-    data-entered={@entered}
-    on.change={set(picture.id, value)}
+    entered={picture.least_height.map(pixels => "{pixels}") else ""}
+    on.enter={set(picture.id, value)}
     ...
   />
 }

@@ -19,8 +19,8 @@ h2 { flex: 1 }
 /* On a phone the proportions and the least height go under the name. */
 @media (width < 40rem) {
   .fields { grid-template-columns: var(--thumbnail-width) repeat(2, minmax(0, 1fr)) auto }
-  .fields > input:first-of-type { grid-column: span 2 }
-  .fields > input:nth-of-type(2) { grid-column: 1 / span 2 }
+  .fields > :global(input:first-of-type) { grid-column: span 2 }
+  .fields > :global(input:nth-of-type(2)) { grid-column: 1 / span 2 }
   .fields > :global(input:last-of-type) { grid-column: span 2 }
   .fields > button { grid-area: 1 / 4 }
 }

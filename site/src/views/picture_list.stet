@@ -9,6 +9,7 @@ import ../rules/editing
 import ../rules/entry { read_shape }
 import ../rules/gallery { Picture }
 import ../words
+import ./controls { TextField }
 import ./least_field { LeastField }
 import ./proof_sheet { Thumbnail }
 
@@ -62,18 +63,16 @@ pub view PictureList() {
 view Fields(picture: Picture) {
   <div class="fields">
     <Thumbnail picture={picture}/>
-    <input
+    <TextField
       aria-label="Name of {title(picture)}"
       placeholder={title(picture)}
-      value={picture.name}
-      data-entered={picture.name}
-      on.change={change_picture(picture.id, (edit it) => it.name = value.trim())}
+      entered={picture.name}
+      on.enter={change_picture(picture.id, (edit it) => it.name = value.trim())}
     />
-    <input
+    <TextField
       aria-label="Proportions of {title(picture)}"
-      value={picture.shape.label()}
-      data-entered={picture.shape.label()}
-      on.change={reshape(picture.id, value)}
+      entered={picture.shape.label()}
+      on.enter={reshape(picture.id, value)}
     />
     <LeastField
       picture={picture}

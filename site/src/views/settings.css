@@ -23,7 +23,7 @@
   white-space: nowrap;
 }
 
-.measurement label input {
+.measurement label :global(input) {
   width: 3.2rem;
   height: 1.6rem;
   min-height: 0;
@@ -32,7 +32,7 @@
   text-align: right;
 }
 
-.measurement [type="range"] {
+.measurement :global([type="range"]) {
   grid-column: 1 / -1;
   width: 100%;
   height: 1.4rem;

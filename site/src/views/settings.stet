@@ -2,7 +2,7 @@
 import widgets/toasts
 import ../album
 import ../rules/setting { Setting }
-import ../typing
+import ./controls { NumberField, Slider }
 
 pub view Settings() {
   <div class="settings">
@@ -25,24 +25,14 @@ view Measurement(setting: Setting) {
   <div class="measurement">
     <label>
       {setting.label}
-      <input
-        inputmode="numeric"
-        value={@pixels}
-        data-entered={@pixels}
-        on.change={
-          set(setting, value)
-          typing.respell(event.handle, "{@pixels}")
-        }
-      />
+      <NumberField entered={@pixels} on.enter={set(setting, value)}/>
     </label>
     <span class="muted">"px"</span>
-    <input
-      type="range"
+    <Slider
       aria-label="{setting.label} slider"
       min={setting.least}
       max={setting.usual_most}
       value={@pixels}
-      on.pointerdown={typing.leave_field()}
       on.input={set(setting, value, gesture: setting.name)}
       // A key sends a change for each pixel, which would soon use up the steps that Undo keeps.
       on.pointerup={album.end_gesture()}

@@ -19,7 +19,7 @@ section.panel {
 .buttons .primary { flex: 1 1 10.6rem; min-width: 10.6rem; margin-right: 0.4rem }
 .buttons select { width: auto; margin-left: 0.4rem }
 
-[type="range"] { width: 100%; height: 1.3rem; min-height: 0 }
+.controls :global([type="range"]) { width: 100%; height: 1.3rem; min-height: 0 }
 
 .counter {
   min-width: 5.2rem;

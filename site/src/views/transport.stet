@@ -4,7 +4,7 @@ import ../album
 import ../narration
 import ../rules/route { Route }
 import ../stepper { Speed }
-import ../typing
+import ./controls { Slider }
 
 pub view Transport(best: Route, simple: Route) {
   live caption = match stepper.frame {
@@ -15,13 +15,11 @@ pub view Transport(best: Route, simple: Route) {
   <section class="panel" aria-label="The search, step by step">
     <div class="controls">
       <Buttons/>
-      <input
-        type="range"
+      <Slider
         aria-label="Step"
         min="0"
         max={stepper.last_position}
         value={stepper.position}
-        on.pointerdown={typing.leave_field()}
         on.input={stepper.go_to(value)}
       />
       <span class="counter">

@@ -1,7 +1,9 @@
 import test_tabs { BrowserTab, css, open_tab }
-import ./driver { enter, open_with, saved_gallery, totals }
+import ../driver { add, enter, open_with, saved_gallery, tiles, totals }
 
 with test_tabs
+
+const new_pictures = "New pictures' proportions"
 
 test "a least height that she has typed is kept when she clicks the search's slider" {
   tab = open_tab("/")
@@ -71,4 +73,67 @@ test "however a setting is spelled, its field shows the gallery's if that didn't
   tab = open_tab("/")
   enter(tab, "Page width", each("1,000", "9,000", "012"))
   expect tab.value("Page width") == "1000" and tab.is_disabled("Undo")
+}
+
+test "Ctrl+Z in the empty field removes the picture that was added, and leaves the width" {
+  tab = open_tab("/")
+  enter(tab, "Page width", "1200")
+  add(tab, "Kite 2:3")
+  tab.press("ctrl+z")
+  expect tiles(tab, "best").size == 15 and tab.value("Page width") == "1200"
+  expect tab.is_focused(new_pictures) and tab.value(new_pictures) == ""
+}
+
+test "Ctrl+Z takes back typing that she hasn't entered, and leaves the gallery" {
+  tab = open_tab("/")
+  enter(tab, "Page width", "1200")
+  add(tab, "Kite 2:3")
+  tab.type(new_pictures, "Heron")
+  tab.press("ctrl+z")
+  expect tiles(tab, "best").last() == "16 Kite" and tab.value("Page width") == "1200"
+  expect tab.value(new_pictures) == ""
+}
+
+test "typing that she left in a field is what Ctrl+Z takes back there, and not a later entry" {
+  tab = open_tab("/")
+  tab.type(new_pictures, "Heron")
+  enter(tab, "Page width", "1200")
+  tab.press_in(new_pictures, "ctrl+z")
+  expect tab.value(new_pictures) == "" and tab.value("Page width") == "1200"
+}
+
+test "taking back a mistake takes its message away, and leaves nothing to add" {
+  tab = open_tab("/")
+  add(tab, "Heron")
+  expect tab.has_text(css("form"), "needs its proportions")
+  tab.press("ctrl+z")
+  expect not tab.has_text(css("form"), "needs its proportions") and tab.is_disabled("Add")
+}
+
+test "typing that changes nothing, or was refused, doesn't stand in the way of Undo" {
+  tab = open_tab("/")
+  enter(tab, "Page width", "1200")
+  match each(0..3) {
+    0 => tab.type("Page width", "1200")
+    1 => enter(tab, "Page width", "12")
+    else => enter(tab, "Page width", each("01200", "1,200"))
+  }
+
+  tab.press("ctrl+z")
+  expect tab.value("Page width") == "1000" and totals(tab)[0] == "879"
+  tab.press("tab")
+  expect tab.value("Page width") == "1000" and tab.is_enabled("Redo")
+}
+
+test "a value that Ctrl+Z has undone can be typed again, without leaving the field" {
+  tab = open_tab("/")
+  tab.click("Step back")  // This moves the test to Chromium, which remembers a field's last value.
+  enter(tab, "Page width", "1200")
+  typed = each("1300", "1200")
+  tab.type("Page width", typed)
+  if typed != "1200" { tab.press("ctrl+z") }
+  tab.press("ctrl+z")
+  expect tab.value("Page width") == "1000" and tab.is_focused("Page width")
+  enter(tab, "Page width", "1200")
+  expect tab.value("Page width slider") == "1200"
 }
