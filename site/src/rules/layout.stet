@@ -4,7 +4,7 @@ import ./greedy { fill_as_you_go }
 import ./meaning {
   are_its_widths, is_acceptable, is_its_share, row_height, search_follows_the_rules, sum_of_scores,
 }
-import ./least { obstacle }
+import ./obstacle { obstacle }
 import ./route { Route, is_layout, is_route, total_score, wins_tie }
 import ./row { Row, Stop, falls_short, height, score, stretch }
 import ./runs { runs_are_allowed, runs_are_allowed_in_a_layout }

@@ -3,7 +3,7 @@ import ./editing { are_same_but_for_pins }
 import ./gallery { Gallery, Pin }
 import ./route { is_layout, some_row_has, total_score }
 import ./row { Row, fits, is_allowed, is_tall_enough, resting_height, score, total_aspect }
-import ./runs { is_run, may_break, runs_are_allowed, runs_fit }
+import ./runs { is_run, may_break, runs_are_allowed }
 
 part proofs/pins
 
@@ -57,28 +57,6 @@ pub fn without_pins(gallery: Gallery) -> Gallery {
 }
 
 pub fn count(gallery: Gallery) -> Int { gallery.pictures.count(picture => picture.pin != :free) }
-
-// The first run of pictures that are kept together and can't fit in one row.
-pub fn overfull_run(gallery: Gallery) -> Row? {
-  claim never panics
-  claim (result is none) == runs_fit(gallery)
-  claim if result is some(run) { is_run(gallery, run) and not fits(gallery, run) }
-
-  var start = 0
-  for index, picture in gallery.pictures {
-    invariant every stop in start + 1..index + 1 { not may_break(gallery, stop) }
-    invariant every run: Row {
-      if is_run(gallery, run) and run.start < start { fits(gallery, run) }
-    }
-
-    if picture.pin == :together and index + 1 < gallery.pictures.size { continue }
-    run = Row { start, end: index + 1 }
-    if not fits(gallery, run) { return run }
-    start = index + 1
-  }
-
-  none
-}
 
 pub spec fn differs_only_in_pins(gallery: Gallery, pinned: Gallery) -> Bool {
   pinned == Gallery { ..gallery, pictures: pinned.pictures }

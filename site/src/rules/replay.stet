@@ -1,7 +1,9 @@
 // The search as a list of steps, to walk through in either direction.
 import ./gallery { Gallery }
 import ./route { Route }
-import ./row { Row, Stop, further_off_stretches_more, height, score }
+import ./row {
+  Row, Stop, fits, further_off_stretches_more, height, honors_pins, is_tall_enough, score,
+}
 import ./runs { fewer_pictures_are_no_shorter }
 import ./search { Attempt, attempts, best_routes, winner }
 
@@ -44,6 +46,26 @@ pub fn Replay.latest_route(self, stop: Int) -> Route {
   }
 
   panic("the empty route reaches the first stop")
+}
+
+// How many of the rows that end at a stop aren't tried. A row counts against a least height only if
+// nothing else rules it out.
+pub data RuledOut { by_pin_or_room: Int, by_least_height: Int }
+
+pub fn Replay.ruled_out(self, gallery: Gallery, end: Stop) -> RuledOut {
+  require end <= gallery.pictures.size
+
+  var by_least_height = 0
+  for start in 0..end {
+    cut = Row { start, end }
+    if start > 0 and gallery.pictures[start - 1].pin == :together { continue }
+    if honors_pins(gallery, cut) and fits(gallery, cut) and not is_tall_enough(gallery, cut) {
+      by_least_height += 1
+    }
+  }
+
+  untried = end - @tried[end].size
+  RuledOut { by_pin_or_room: untried - by_least_height, by_least_height }
 }
 
 // What the search knows at one step. `route` is the one that it's looking at.

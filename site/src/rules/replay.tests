@@ -2,7 +2,7 @@ import ../examples { Example }
 import ./greedy { fill_as_you_go }
 import ./helpers { Shoot, Sketch, drawn_gallery, either_way, gallery_of, with_least_heights }
 import ./layout
-import ./model { plain_row }
+import ./model { best_rows, plain_row }
 import ./progress { cut_short }
 import ./row { Row, score }
 import ./search { best_route }
@@ -148,4 +148,19 @@ test "Play shows each row up to the first that's hopeless, and never skips one t
   }
 
   expect played(gallery) == expected
+}
+
+test "a row counts against a least height just if it would be tried without any" (
+  shoot: Shoot,
+  seed: Int,
+) {
+  plain = drawn_gallery(shoot, seed, 14)
+  gallery = with_least_heights(plain, seed)
+  if best_rows(gallery) is none { return }
+  replay = Replay(gallery)
+  for end, tried in Replay(plain).tried {
+    lost = tried.count(attempt => plain_row(gallery, attempt.row.start, end) is none)
+    expect replay.ruled_out(gallery, end)
+      == RuledOut { by_pin_or_room: end - tried.size, by_least_height: lost }
+  }
 }

@@ -3,7 +3,6 @@ import browser
 import fields
 import extra/data_table
 import ../album
-import ../rules/least
 import ../rules/replay { Frame, Step }
 import ../rules/row { height }
 import ../rules/search { Attempt }
@@ -52,8 +51,7 @@ pub view Attempts(frame: Frame) {
   ]
 
   live table = data_table.table(@lines, line => line.pictures, @columns, is_paged: false)
-  live too_short = least.rows_ruled_out(album.gallery, frame.end)
-  live ruled_out = frame.end - stepper.replay.tried[frame.end].size - @too_short
+  live ruled_out = stepper.replay.ruled_out(album.gallery, frame.end)
   live followed = frame.tried.find_where(attempt => attempt == (frame.trying else frame.leader))
 
   task follow_the_search {
@@ -94,13 +92,13 @@ pub view Attempts(frame: Frame) {
       }
     }
   </data_table.Table>
-  if @ruled_out > 0 {
-    <p class="muted">
-      "{@ruled_out.with_noun("row is", "rows are")} ruled out by a pin, or by lack of room."
-    </p>
-  }
-  if @too_short > 0 {
-    <p class="muted">"{@too_short.with_noun("row is", "rows are")} ruled out by a least height."</p>
+  <Untried count={@ruled_out.by_pin_or_room} cause="a pin, or by lack of room"/>
+  <Untried count={@ruled_out.by_least_height} cause="a least height"/>
+}
+
+view Untried(count: Int, cause: Str) {
+  if count > 0 {
+    <p class="muted">"{count.with_noun("row is", "rows are")} ruled out by {cause}."</p>
   }
 }
 

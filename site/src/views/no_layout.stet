@@ -1,14 +1,15 @@
 // Says why the gallery has no layout.
 import ../album
-import ../rules/least { Shortfall }
+import ../rules/least
+import ../rules/obstacle { Shortfall, obstacle }
 import ../rules/row { Row }
 import ../words
 
 pub view NoLayout() {
-  obstacle = least.obstacle(album.gallery) else return
+  reason = obstacle(album.gallery) else return
 
   <div id="no-layout" class="panel empty" role="alert">
-    match obstacle {
+    match reason {
       :overfull(run) => <Overfull run={run}/>
       :out_of_reach(shortfall) => <OutOfReach shortfall={shortfall}/>
     }
