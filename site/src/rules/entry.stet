@@ -1,23 +1,8 @@
-// Reads the proportions that a person types, such as "Heron 2:3, 16:9, 6000 x 4000, 1.85".
-import big { Nat }
-import ./ratio { closest_shape }
-import ./shape { Shape, Side, max_elongation }
+// Splits a typed list, such as "Heron 2:3, 16:9, 6000 x 4000, 1.85", into names and proportions.
+import ./proportions { ProportionsError, read_shape, signs }
+import ./shape { Shape }
 
 pub data Entry { name: Text = "", shape: Shape }
-
-// Each holds the words at fault.
-pub type EntryError = no_proportions(Text) | unreadable(Text) | too_long(Text) | too_large(Text)
-
-pub fn EntryError.message(self) -> Text {
-  match self {
-    :no_proportions(name) => "“{name}” needs its proportions, such as 3:2."
-    :unreadable(word) => "“{word}” isn't a width and a height, such as 3:2 or 6000x4000."
-    :too_long(word) => "“{word}” has one side more than {max_elongation} times the other."
-    :too_large(word) => "“{word}” has too many digits. Try rounder numbers."
-  }
-}
-
-const signs: List<Text> = [":", "x", "X", "×", "/"]
 
 // Any words before a picture's proportions are its name.
 pub fn read_entries(text: Str) -> List<Entry> {
@@ -36,38 +21,10 @@ pub fn read_entries(text: Str) -> List<Entry> {
       }
     }
 
-    if not name.is_empty() { fail EntryError.no_proportions(name.join(" ")) }
+    if not name.is_empty() { fail ProportionsError.missing(name.join(" ")) }
   }
 
   entries
-}
-
-// Reads one picture's proportions. A number by itself is the width over the height.
-pub fn read_shape(text: Str) -> Shape {
-  var unified: Text = text
-  for sign in signs { unified = unified.replace(sign, ":") }
-  (across, down) = unified.cut(':')
-  width = read_number(across.trim()) else fail EntryError.unreadable(text)
-  height = read_number((down else "1").trim()) else fail EntryError.unreadable(text)
-  if width.decimals.is_empty() and height.decimals.is_empty() {
-    (wide, _) = width.as_fraction() else fail EntryError.unreadable(text)
-    (tall, _) = height.as_fraction() else fail EntryError.unreadable(text)
-    return shape_of(wide, tall, text)
-  }
-
-  if exact_sides(width, height) is some((wide, tall)) { return shape_of(wide, tall, text) }
-  (wide, tall) = (width.millionths().to_integer(), height.millionths().to_integer())
-  if wide.is_zero() and tall.is_zero() { fail EntryError.unreadable(text) }
-  closest_shape(wide, tall) else fail EntryError.too_long(text)
-}
-
-// `source` is what to call the picture if it's refused.
-pub fn shape_of(width: Int, height: Int, source: Str) -> Shape {
-  if width <= 0 or height <= 0 { fail EntryError.unreadable(source) }
-  across = Side.of(width) else fail EntryError.too_large(source)
-  down = Side.of(height) else fail EntryError.too_large(source)
-  if max(across, down) > min(across, down) * max_elongation { fail EntryError.too_long(source) }
-  Shape { width: across, height: down }
 }
 
 // The words of a text, with those that a sign connects, as in "6000 x 4000" or "3: 2", in one
@@ -115,42 +72,3 @@ fn looks_like_proportions(word: Str) -> Bool {
 fn has_digit(word: Str) -> Bool { word.bytes.any(byte => byte.is_digit()) }
 fn has_decimals(word: Str) -> Bool { word.cut('.').1 is some(rest) and has_digit(rest) }
 fn has_sign(word: Str) -> Bool { signs.any(sign => word.contains(sign)) }
-
-// The digits before a number's point, and those after it.
-data Number { whole: Text, decimals: Text }
-
-// It's none unless the text is a number above 0.
-fn read_number(text: Str) -> Number? {
-  (whole, fraction) = text.cut('.')
-  decimals = fraction else ""
-  digits = "{whole}{decimals}"
-  if not digits.bytes.all(byte => byte.is_digit()) or digits.bytes.all(byte => byte == '0') {
-    return none
-  }
-
-  Number { whole, decimals }
-}
-
-// 2.39 is 239 over 100. It's none beyond nine digits, so that two such numbers can be multiplied.
-fn Number.as_fraction(self) -> (Int, Int)? {
-  if @whole.size + @decimals.size > 9 { return none }
-  (Int(try "{@whole}{@decimals}".parse_digits(10)), 10.pow(@decimals.size))
-}
-
-fn Number.millionths(self) -> Nat {
-  digits = "{@whole}{"{@decimals}000000".first_bytes(6)}"
-  Nat.parse_decimal(digits, max_digits: digits.size) else panic("they're all digits")
-}
-
-// The proportions in their lowest terms, unless they have too many digits for that.
-fn exact_sides(width: Number, height: Number) -> (Side, Side)? {
-  (across, across_unit) = try width.as_fraction()
-  (down, down_unit) = try height.as_fraction()
-  (wide, tall) = (across * down_unit, down * across_unit)
-  common = greatest_divisor(wide, tall)
-  (try Side.of(wide / common), try Side.of(tall / common))
-}
-
-fn greatest_divisor(a: Int, b: Int) -> Int {
-  if b == 0 { a } else { greatest_divisor(b, a % b) }
-}

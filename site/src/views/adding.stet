@@ -5,8 +5,9 @@ import uploads
 import widgets/toasts
 import ../album
 import ../rules/editing
-import ../rules/entry { Entry, read_entries, shape_of }
+import ../rules/entry { Entry, read_entries }
 import ../rules/gallery { max_pictures }
+import ../rules/proportions { shape_of }
 import ./controls { DraftField }
 
 pub view AddPictures() {

@@ -6,8 +6,8 @@ import widgets/toasts
 import ../album
 import ../commands
 import ../rules/editing
-import ../rules/entry { read_shape }
 import ../rules/gallery { Picture }
+import ../rules/proportions { read_shape }
 import ../words
 import ./controls { TextField }
 import ./least_field { LeastField }
