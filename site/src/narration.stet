@@ -1,6 +1,6 @@
 // What the page says about each step, and about the result.
 import ./rules/gallery { Gallery }
-import ./rules/layout { rate }
+import ./rules/rating { rate }
 import ./rules/replay { Frame, Replay }
 import ./rules/route { Route }
 import ./rules/row { score }

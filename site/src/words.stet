@@ -1,6 +1,6 @@
 // How the page names galleries, pictures, rows and stretches.
 import ./rules/gallery { Gallery, Picture, Pin }
-import ./rules/layout { Fit }
+import ./rules/rating { Fit }
 import ./rules/row { Row }
 
 pub fn summary(gallery: Gallery) -> Text {

@@ -6,7 +6,7 @@ import ./meaning {
 }
 import ./obstacle { obstacle }
 import ./route { Route, is_layout, is_route, total_score, wins_tie }
-import ./row { Row, Stop, falls_short, height, score, stretch }
+import ./row { Row, Stop }
 import ./runs { runs_are_allowed, runs_are_allowed_in_a_layout }
 import ./search { attempts, best_route, best_routes, has_no_pairs_or_least_heights }
 import ./tiles { Tile, are_placed, is_drawn, nothing_is_too_short, place }
@@ -143,26 +143,3 @@ pub inline fn of(gallery: Gallery, route: Route) -> Layout {
 }
 
 pub fn Layout.height(self) -> Int { @tiles.last()?.bottom() else 0 }
-
-// How a row's height compares with the preferred one. Each holds its stretch, in percent. A last
-// row that's left open is `held_open` if a least height makes it too tall.
-pub type Fit = right | tall(Int) | short(Int) | left_open | held_open(Int)
-
-// A row's figures, for showing beside it.
-pub data Rating { row: Row, height: Int, fit: Fit, score: Int }
-
-pub fn rate(gallery: Gallery, row: Row) -> Rating {
-  actual = height(gallery, row)
-  percent = stretch(actual, gallery.row_height)
-  fit: Fit = if falls_short(gallery, row) {
-    if percent == 0 { :left_open } else { :held_open(percent) }
-  } else if percent == 0 {
-    :right
-  } else if actual > gallery.row_height {
-    :tall(percent)
-  } else {
-    :short(percent)
-  }
-
-  Rating { row, height: actual, fit, score: score(gallery, row) }
-}

@@ -1,6 +1,7 @@
 // A slow, plain model of README.md's rules. It shares the types with the code, and nothing else.
 import ./gallery { Gallery, Picture }
-import ./layout { Layout, rate }
+import ./layout { Layout }
+import ./rating { rate }
 
 // README.md has aspects rounded down to whole 72,072,000ths. `:exact` leaves that out.
 pub type Aspects = measured | exact

@@ -1,9 +1,10 @@
 // Explains the favorite's size, and offers pins that would make it larger.
 import ../album
 import ../rules/favorite { Remedy, Sighting, Turn }
-import ../rules/layout { Layout, rate }
+import ../rules/layout { Layout }
 import ../rules/least
 import ../rules/pins
+import ../rules/rating { rate }
 import ../rules/replay { Step }
 import ../stepper
 import ../words

@@ -2,7 +2,8 @@
 import icons { Icon }
 import ../album
 import ../rules/gallery { Gallery, Picture, Pin }
-import ../rules/layout { Layout, Rating, rate }
+import ../rules/layout { Layout }
+import ../rules/rating { Rating, rate }
 import ../rules/row { Row }
 import ../rules/tiles { Tile }
 import ../words
