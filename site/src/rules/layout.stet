@@ -8,7 +8,7 @@ import ./obstacle { obstacle }
 import ./route { Route, is_layout, is_route, total_score, wins_tie }
 import ./row { Row, Stop }
 import ./runs { runs_are_allowed, runs_are_allowed_in_a_layout }
-import ./search { attempts, best_route, best_routes, has_no_pairs_or_least_heights }
+import ./search { attempts, best_route, best_routes }
 import ./tiles { Tile, are_placed, is_drawn, nothing_is_too_short, place }
 import ./widths { widths_of }
 
@@ -46,8 +46,7 @@ pub fn best(gallery: Gallery) -> Layout? {
     }
   }
 
-  // Only least heights, and pictures that she keeps together, can leave her with no result.
-  claim if has_no_pairs_or_least_heights(gallery) { result is not none }
+  // There's a result just when each run fits in a row of its own, and is tall enough there.
   claim (result is not none) == runs_are_allowed(gallery)
 
   found = try best_route(gallery)
@@ -113,6 +112,15 @@ pub proof fn tried_routes_are_well_drawn(gallery: Gallery, end: Stop) {
 pub proof fn there_are_two_layouts_or_a_reason(gallery: Gallery) {
   claim (best(gallery) is none) == (simple(gallery) is none)
   claim (best(gallery) is none) == (obstacle(gallery) is not none)
+}
+
+// Only least heights, and pictures that she keeps together, can leave her with no result.
+pub proof fn a_plain_gallery_has_a_layout(gallery: Gallery) {
+  require every picture in gallery.pictures {
+    picture.pin != :together and picture.least_height is none
+  }
+
+  claim best(gallery) is not none
 }
 
 // Whether every picture has a tile that keeps the rules, in the row that was scored for it.

@@ -21,7 +21,6 @@ pub fn best_route(gallery: Gallery) -> Route? {
     }
   }
 
-  claim if has_no_pairs_or_least_heights(gallery) { result is not none }
   claim if runs_are_allowed(gallery) { result is not none }
 
   best_routes(gallery)[gallery.pictures.size]
@@ -42,10 +41,6 @@ pub fn best_routes(gallery: Gallery) -> List<Route?> {
     }
   }
 
-  claim if has_no_pairs_or_least_heights(gallery) {
-    every found in result { found is not none }
-  }
-
   // If there's a layout at all, a stop has no route only when it's between a pair that's kept.
   claim if runs_are_allowed(gallery) {
     every stop, found in result { (found is not none) == may_break(gallery, stop) }
@@ -58,10 +53,6 @@ pub fn best_routes(gallery: Gallery) -> List<Route?> {
       if found is some(best) { is_route(gallery, best, stop) }
     }
 
-    invariant if has_no_pairs_or_least_heights(gallery) {
-      every found in routes { found is not none }
-    }
-
     invariant if runs_are_allowed(gallery) {
       every stop, found in routes { (found is not none) == may_break(gallery, stop) }
     }
@@ -69,10 +60,6 @@ pub fn best_routes(gallery: Gallery) -> List<Route?> {
     spec run = run_around(gallery, end - 1)
     prove if runs_are_allowed(gallery) and may_break(gallery, end) {
       run.end == end and is_allowed(gallery, run)
-    }
-
-    prove if has_no_pairs_or_least_heights(gallery) {
-      is_allowed(gallery, Row { start: end - 1, end })
     }
 
     routes.push(best_route_to(gallery, routes, end))
@@ -141,10 +128,6 @@ fn best_route_to(gallery: Gallery, routes: [Route?], end: Stop) -> Route? {
   claim every start in 0..end { beats(gallery, result, routes[start], Row { start, end }) }
 
   (try winner(attempts(gallery, routes, end))).route(routes)
-}
-
-pub spec fn has_no_pairs_or_least_heights(gallery: Gallery) -> Bool {
-  every picture in gallery.pictures { picture.pin != :together and picture.least_height is none }
 }
 
 // Whether each of these is a route to its own stop.
