@@ -10,11 +10,11 @@ pub type Room = Int where 0 <= it <= 8000
 
 // A row's pictures, with the scale that they're drawn at and the width that the gaps leave them.
 // Unless the row may fall short, they have to take up all of that room.
-pub data Strip { shapes: List<Shape>, scale: Scale, room: Room, may_fall_short: Bool }
+pub data ScaledRow { shapes: List<Shape>, scale: Scale, room: Room, may_fall_short: Bool }
   where shapes.size <= max_pictures
 
 // Whether pictures that match have the same width.
-pub fn Strip.is_even(self, widths: [Int]) -> Bool {
+pub fn ScaledRow.is_even(self, widths: [Int]) -> Bool {
   require widths.size == @shapes.size
 
   every later in 0..widths.size {
@@ -27,7 +27,7 @@ pub fn Strip.is_even(self, widths: [Int]) -> Bool {
 // Each width has to be less than a pixel from its share. So every picture starts out rounded down,
 // and the choice is which sets of matching pictures get a spare pixel each. This is none if no
 // choice suits the room.
-pub fn Strip.closest_even(self) -> List<Int>? {
+pub fn ScaledRow.closest_even(self) -> List<Int>? {
   claim never panics
   claim terminates
   claim @is_closest(result, 0, @room)
@@ -55,14 +55,14 @@ pub fn Strip.closest_even(self) -> List<Int>? {
 }
 
 // Whether this is the first picture of its proportions, and its share has a fraction to round up.
-fn Strip.starts_a_set(self, index: Int) -> Bool {
+fn ScaledRow.starts_a_set(self, index: Int) -> Bool {
   require 0 <= index < @shapes.size
 
   not @is_whole(@shapes[index]) and every i in 0..index { not @shapes[i].matches(@shapes[index]) }
 }
 
 // The closest widths for so many spare pixels, once the set that starts at `first` may have some.
-fn Strip.with_set(self, closest: [List<Int>?], first: Int, pixels: Int) -> List<Int>? {
+fn ScaledRow.with_set(self, closest: [List<Int>?], first: Int, pixels: Int) -> List<Int>? {
   require 0 <= first < @shapes.size and 0 <= pixels < closest.size
   proved require @starts_a_set(first) and @are_closest(closest, first + 1)
   claim never panics
@@ -82,13 +82,13 @@ fn Strip.with_set(self, closest: [List<Int>?], first: Int, pixels: Int) -> List<
 }
 
 // A picture's unrounded width, multiplied by the scale's `per`.
-fn Strip.share(self, shape: Shape) -> Int { shape.aspect() * @scale.pixels }
+fn ScaledRow.share(self, shape: Shape) -> Int { shape.aspect() * @scale.pixels }
 
-fn Strip.rounded_down(self, shape: Shape) -> Int { @share(shape) / @scale.per }
-fn Strip.is_whole(self, shape: Shape) -> Bool { @share(shape) % @scale.per == 0 }
+fn ScaledRow.rounded_down(self, shape: Shape) -> Int { @share(shape) / @scale.per }
+fn ScaledRow.is_whole(self, shape: Shape) -> Bool { @share(shape) % @scale.per == 0 }
 
 // How far a width is from the share that it's rounded from, multiplied by the scale's `per`.
-fn Strip.error(self, shape: Shape, width: Int) -> Int {
+fn ScaledRow.error(self, shape: Shape, width: Int) -> Int {
   claim 0 <= result <= max_total_aspect
 
   fraction = @share(shape) % @scale.per
@@ -96,7 +96,7 @@ fn Strip.error(self, shape: Shape, width: Int) -> Int {
 }
 
 // The widths' errors, added up.
-fn Strip.distance(self, widths: [Int]) -> Int {
+fn ScaledRow.distance(self, widths: [Int]) -> Int {
   require widths.size == @shapes.size
   claim result == @distance_to(widths, widths.size)
 

@@ -86,34 +86,34 @@ pub spec fn keeps(gallery: Gallery, rows: [Row], earlier: Row) -> Bool {
 }
 
 // A change to the pin after the picture at `index`, with the height and the total that it leads to.
-pub data Remedy { index: Int, pin: Pin, height: Int, total: Int }
+pub data Offer { index: Int, pin: Pin, height: Int, total: Int }
 
 // Each pin that's tried takes a whole search, so only this many on each side of the picture are.
 const reach = 4
 
 // The single pins that make the picture larger, cheapest first. Each gives more than the one
 // before.
-pub fn remedies(gallery: Gallery, favorite: Int, height_now: Int) -> List<Remedy> {
-  var tried = List<Remedy>()
+pub fn offers(gallery: Gallery, favorite: Int, height_now: Int) -> List<Offer> {
+  var tried = List<Offer>()
   for index in max(favorite - reach, 0)..min(favorite + reach, gallery.pictures.size - 1) {
     for pin in Pin.all {
-      if try_pin(gallery, favorite, index, pin) is some(remedy) { tried.push(remedy) }
+      if try_pin(gallery, favorite, index, pin) is some(offer) { tried.push(offer) }
     }
   }
 
   // Of pins that do the same, the nearest is the easiest to understand.
   tried.sort_by(it => (it.total, -it.height, (2 * (it.index - favorite) + 1).abs()))
-  var useful = List<Remedy>()
-  for remedy in tried {
-    if remedy.height > (useful.last()?.height else height_now) { useful.push(remedy) }
+  var useful = List<Offer>()
+  for offer in tried {
+    if offer.height > (useful.last()?.height else height_now) { useful.push(offer) }
   }
 
   useful
 }
 
-fn try_pin(gallery: Gallery, favorite: Int, index: Int, pin: Pin) -> Remedy? {
+fn try_pin(gallery: Gallery, favorite: Int, index: Int, pin: Pin) -> Offer? {
   if gallery.pictures[index].pin == pin { return none }
   route = try best_route(pins.with_pin(gallery, index, pin))
   row = route.row_of(favorite) else panic("a layout has every picture")
-  Remedy { index, pin, height: height(gallery, row), total: route.total }
+  Offer { index, pin, height: height(gallery, row), total: route.total }
 }

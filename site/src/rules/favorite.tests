@@ -20,21 +20,21 @@ test "the last picture has no turn" {
   expect last_turn(gallery, history(gallery, best_routes(gallery), 6)) is none
 }
 
-test "each remedy is larger and dearer than the one before" {
-  expect remedies(seven_squares(), 0, 150).map(it => (it.index, it.pin, it.height, it.total))
+test "each offer is larger and dearer than the one before" {
+  expect offers(seven_squares(), 0, 150).map(it => (it.index, it.pin, it.height, it.total))
     == [(2, :apart, 200, 1089), (1, :apart, 300, 5000), (0, :apart, 600, 40_000)]
 }
 
-test "a remedy does just what it says" (sketch: Sketch, choice: u8) {
+test "an offer does just what it says" (sketch: Sketch, choice: u8) {
   gallery = sketch.gallery(10)
   before = layout.best(gallery) else return
   if before.tiles.is_empty() { return }
   favorite = Int(choice) % before.tiles.size
-  for remedy in remedies(gallery, favorite, before.tiles[favorite].height) {
-    after = layout.best(pins.with_pin(gallery, remedy.index, remedy.pin))
-      else panic("a remedy leaves a layout")
-    expect after.route.total == remedy.total and after.tiles[favorite].height == remedy.height
-    expect remedy.height > before.tiles[favorite].height
+  for offer in offers(gallery, favorite, before.tiles[favorite].height) {
+    after = layout.best(pins.with_pin(gallery, offer.index, offer.pin))
+      else panic("an offer leaves a layout")
+    expect after.route.total == offer.total and after.tiles[favorite].height == offer.height
+    expect offer.height > before.tiles[favorite].height
   }
 }
 
@@ -89,29 +89,29 @@ test "no single pin within four places does better than those that are offered" 
   gallery = either_way(drawn_gallery(shoot, seed, 16), seed)
   favorite = Int(choice) % gallery.pictures.size
   height_now = row_with(best_rows(gallery) else return, favorite).height
-  offers = remedies(gallery, favorite, height_now)
-  var enlarging = List<Remedy>()
+  offered = offers(gallery, favorite, height_now)
+  var enlarging = List<Offer>()
   for index in max(favorite - 4, 0)..min(favorite + 4, gallery.pictures.size - 1) {
     for pin in Pin.all {
       var pinned = copy gallery
       pinned.pictures[index].pin = pin
       rows = best_rows(pinned) else continue
-      remedy = Remedy {
+      offer = Offer {
         index,
         pin,
         height: row_with(rows, favorite).height,
         total: model.total(rows),
       }
 
-      if remedy.height > height_now { enlarging.push(remedy) }
+      if offer.height > height_now { enlarging.push(offer) }
     }
   }
 
-  expect offers.all(offer => enlarging.has(offer))
+  expect offered.all(offer => enlarging.has(offer))
   expect enlarging.all(
-    it => offers.any(offer => offer.height >= it.height and offer.total <= it.total)
+    it => offered.any(offer => offer.height >= it.height and offer.total <= it.total)
   )
-  for at in 1..offers.size {
-    expect offers[at].height > offers[at - 1].height and offers[at].total > offers[at - 1].total
+  for at in 1..offered.size {
+    expect offered[at].height > offered[at - 1].height and offered[at].total > offered[at - 1].total
   }
 }

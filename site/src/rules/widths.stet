@@ -1,5 +1,7 @@
 // How wide each of a row's pictures is drawn, in whole pixels.
-import ./evening { Strip, equal_fractions_round_alike, near_is_within_a_pixel, rounding_down_fits }
+import ./evening {
+  ScaledRow, equal_fractions_round_alike, near_is_within_a_pixel, rounding_down_fits,
+}
 import ./gallery { Gallery, first_pictures }
 import ./meaning {
   are_even, are_fair, are_its_widths, between_rounded_edges, drawn_at, is_closer, is_its_share,
@@ -42,8 +44,8 @@ fn is_even(gallery: Gallery, row: Row, widths: [Int]) -> Bool {
   require is_allowed(gallery, row) and widths.size == row.end - row.start
   claim result == are_even(gallery, row, widths)
 
-  proof evenness_agrees(gallery, row, strip_of(gallery, row), widths)
-  strip_of(gallery, row).is_even(widths)
+  proof evenness_agrees(gallery, row, scaled_row(gallery, row), widths)
+  scaled_row(gallery, row).is_even(widths)
 }
 
 // A row that's left short has no difference to take up, so each picture goes to its nearest pixel.
@@ -62,10 +64,10 @@ fn each_nearest(gallery: Gallery, row: Row) -> List<Int>? {
 
   proof scale_follows_the_rules(gallery, row)
   if not falls_short(gallery, row) { return none }
-  (strip, tall) = (strip_of(gallery, row), resting_height(gallery, row))
-  nearest = strip.shapes.map(shape => shape.width_at(tall))
-  proof nearest_pixels_are_even(gallery, row, strip, nearest)
-  if strip.shapes.sum(shape => shape.width_at(tall)) <= strip.room { nearest } else { none }
+  (scaled, tall) = (scaled_row(gallery, row), resting_height(gallery, row))
+  nearest = scaled.shapes.map(shape => shape.width_at(tall))
+  proof nearest_pixels_are_even(gallery, row, scaled, nearest)
+  if scaled.shapes.sum(shape => shape.width_at(tall)) <= scaled.room { nearest } else { none }
 }
 
 fn closest_even(gallery: Gallery, row: Row) -> List<Int>? {
@@ -81,16 +83,16 @@ fn closest_even(gallery: Gallery, row: Row) -> List<Int>? {
     }
   }
 
-  strip = strip_of(gallery, row)
-  closest = strip.closest_even()
-  proof closest_follows_the_rules(gallery, row, strip, closest, between_edges(gallery, row))
+  scaled = scaled_row(gallery, row)
+  closest = scaled.closest_even()
+  proof closest_follows_the_rules(gallery, row, scaled, closest, between_edges(gallery, row))
   closest
 }
 
-fn strip_of(gallery: Gallery, row: Row) -> Strip {
+fn scaled_row(gallery: Gallery, row: Row) -> ScaledRow {
   require row.end <= gallery.pictures.size
 
-  Strip {
+  ScaledRow {
     shapes: gallery.pictures[row.start..row.end].map(picture => picture.shape),
     scale: scale(gallery, row),
     room: room(gallery, row),

@@ -1,6 +1,6 @@
 // Explains the favorite's size, and offers pins that would make it larger.
 import ../album
-import ../rules/favorite { Remedy, Sighting, Turn }
+import ../rules/favorite { Offer, Sighting, Turn }
 import ../rules/layout { Layout }
 import ../rules/least
 import ../rules/pins
@@ -35,7 +35,7 @@ pub view FavoritePanel(index: Int, best: Layout, simple: Layout) {
       <StepBack stop={@row.end}/>
     </p>
   }
-  <Remedies index={index} height={@tile.height} total={best.route.total}/>
+  <Offers index={index} height={@tile.height} total={best.route.total}/>
 }
 
 view LeastHeight(index: Int) {
@@ -100,18 +100,18 @@ view History(sightings: List<Sighting>) {
   </figure>
 }
 
-view Remedies(index: Int, height: Int, total: Int) {
-  live offers = favorite.remedies(album.gallery, index, height)
+view Offers(index: Int, height: Int, total: Int) {
+  live offers = favorite.offers(album.gallery, index, height)
 
   <h3>"To make it larger"</h3>
-  <ul id="remedies" tabindex="-1">
-    for remedy in @offers[..min(@offers.size, 3)] key (remedy.index, remedy.pin) {
+  <ul id="offers" tabindex="-1">
+    for offer in @offers[..min(@offers.size, 3)] key (offer.index, offer.pin) {
       <li>
-        <button on.click={album.replace(pins.with_pin(album.gallery, remedy.index, remedy.pin))}>
-          <span class="action">{words.pin(album.gallery, remedy.index, remedy.pin)}</span>
-          " "<b>"{remedy.height} px"</b>
-          " "<small>{price(remedy, total)}</small>
-          if words.replaced_pin(album.gallery, remedy.index, remedy.pin) is some(warning) {
+        <button on.click={album.replace(pins.with_pin(album.gallery, offer.index, offer.pin))}>
+          <span class="action">{words.pin(album.gallery, offer.index, offer.pin)}</span>
+          " "<b>"{offer.height} px"</b>
+          " "<small>{price(offer, total)}</small>
+          if words.replaced_pin(album.gallery, offer.index, offer.pin) is some(warning) {
             " "<span class="replaces">{warning}</span>
           }
         </button>
@@ -121,7 +121,7 @@ view Remedies(index: Int, height: Int, total: Int) {
   if @offers.is_empty() { <p class="muted">"No single pin near it would do that."</p> }
 }
 
-fn price(remedy: Remedy, total: Int) -> Text {
-  sign = if remedy.total < total { "−" } else { "+" }
-  "score {sign}{words.short_score((remedy.total - total).abs())}"
+fn price(offer: Offer, total: Int) -> Text {
+  sign = if offer.total < total { "−" } else { "+" }
+  "score {sign}{words.short_score((offer.total - total).abs())}"
 }

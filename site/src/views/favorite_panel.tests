@@ -23,7 +23,7 @@ test "among seven squares, keeping the earlier row would only tie" {
     css("#reason"),
     "Just before picture 7 it was 200 px tall, in the row 1–3. Keeping that row would only tie.",
   )
-  expect tab.texts(css("#remedies li"))[0] == "Break after Picture 3 200 px score +0"
+  expect tab.texts(css("#offers li"))[0] == "Break after Picture 3 200 px score +0"
 }
 
 test "the chart has the favorite's height at each picture, and each bar leads to its step" {
@@ -46,10 +46,10 @@ test "stepping back shows the favorite's height on each route that was tried" {
     == ["12–15 | 225 | 169 | 710 | 879 | 168", "11–15 | 142 | 1,681 | 54 | 1,735 | 205"]
 }
 
-test "a remedy does what it offers, and Undo takes it back" {
+test "an offer does what it says, and Undo takes it back" {
   tab = open_tab("/")
-  expect tab.texts(css("#remedies li"))[0] == "Break after Puffin 205 px score +352"
-  tab.click(css("#remedies li:first-child button"))
+  expect tab.texts(css("#offers li"))[0] == "Break after Puffin 205 px score +352"
+  tab.click(css("#offers li:first-child button"))
   expect totals(tab)[0] == "1,231" and arcs(tab, "chosen")[0] == "1–3"
   expect tab.has_text(css("#size"), "It's 307 × 205 px")
   tab.click("Undo")
@@ -67,10 +67,10 @@ test "any picture can be the favorite, until it's removed" {
   expect tab.is_visible("★ Have a favorite?")
 }
 
-test "if her own pin made it small, the remedy is to remove that" {
+test "if her own pin made it small, the offer is to remove that" {
   tab = open_with("A 1:1 B 1:1 C 1:1 D 1:1 E 1:1 F 1:1")
   for button in ["Keep C with D", "Make A the favorite"] { tab.click(button) }
-  expect tab.texts(css("#remedies li"))[0] == "Remove the pin after C 200 px score −3,589"
+  expect tab.texts(css("#offers li"))[0] == "Remove the pin after C 200 px score −3,589"
 }
 
 test "the panel says what the favorite's least height adds, or that it costs nothing" {
@@ -87,7 +87,7 @@ test "the panel says what the favorite's least height adds, or that it costs not
 test "the offers honor another picture's least height, and each one's cost keeps the other" {
   tab = open_coast([("Pier", 240)])
   expect totals(tab)[0] == "4,771"
-    and tab.texts(css("#remedies li"))[..2]
+    and tab.texts(css("#offers li"))[..2]
       == ["Break after Puffin 205 px score +352", "Break after Bay 257 px score +3,956"]
   enter(tab, "Least height", "200")
   expect arcs(tab, "chosen") == ["1–3", "4–8", "9–10", "11–15"]
@@ -100,16 +100,16 @@ test "an offer says if it replaces a pin of hers, and that can be read on a phon
   tab = open_tab("/")
   tab.resize(360, 740)
   choose(tab, "A wedding, with pins")
-  expect tab.texts(css("#remedies button")) == [
+  expect tab.texts(css("#offers button")) == [
     "Break after Ada 219 px score +316 Replaces your pin that keeps Ada with Sam",
     "Break after Sam 259 px score +1,821",
     "Break after Vows 431 px score +16,588",
   ]
-  expect not tab.overflows_horizontally(css("html, #remedies button, #remedies span"))
+  expect not tab.overflows_horizontally(css("html, #offers button, #offers span"))
   tab.click("Make Toast the favorite")
-  expect tab.texts(css("#remedies button"))[0]
+  expect tab.texts(css("#offers button"))[0]
     == "Keep Confetti with Tables 219 px score +1,006 Replaces your break after Confetti"
-  expect not tab.overflows_horizontally(css("html, #remedies button, #remedies span"))
+  expect not tab.overflows_horizontally(css("html, #offers button, #offers span"))
 }
 
 // The ways in which a button could tell her that she's about to lose this pin.
@@ -133,8 +133,8 @@ test "an offer names each pin that it takes away, and no other" {
   tab = open_gallery(gallery)
   for favorite in 1..=gallery.pictures.size {
     tab.click("Make Picture {favorite} the favorite")
-    for place, said in tab.texts(css("#remedies button")) {
-      tab.click(css("#remedies li:nth-child({place + 1}) button"))
+    for place, said in tab.texts(css("#offers button")) {
+      tab.click(css("#offers li:nth-child({place + 1}) button"))
       after = saved_gallery(tab)
       for index, picture in gallery.pictures {
         is_lost = picture.pin != :free and after.pictures[index].pin != picture.pin

@@ -24,7 +24,7 @@ ol {
 
 li { position: relative; margin: 0 }
 
-.frame {
+.picture-button {
   display: grid;
   grid-template-columns: minmax(0, 1fr);
   width: calc(100% - 24px);
@@ -35,8 +35,8 @@ li { position: relative; margin: 0 }
   text-align: center;
 }
 
-.frame[aria-pressed="true"] { background: none }
-.frame[aria-pressed="true"] :global(.thumbnail) { outline: 2px solid var(--foreground) }
+.picture-button[aria-pressed="true"] { background: none }
+.picture-button[aria-pressed="true"] :global(.thumbnail) { outline: 2px solid var(--foreground) }
 .waiting { opacity: 0.35 }
 
 .window { position: relative; display: grid; place-items: center; height: var(--thumbnail-height) }

@@ -43,10 +43,10 @@ pub view Filmstrip() {
       >
         <SearchArcs/>
         <Stops/>
-        <ol class="frames">
+        <ol class="pictures">
           for index, picture in album.gallery.pictures {
             <li>
-              <Frame index={index} picture={picture} is_waiting={index >= @reached}/>
+              <PictureButton index={index} picture={picture} is_waiting={index >= @reached}/>
               if index + 1 < @count { <Pins index={index}/> }
             </li>
           }
@@ -70,11 +70,11 @@ fn scroll_to_picture(number: Int) {
   box.scroll_to(left: min(least + cell_width, most))
 }
 
-view Frame(index: Int, picture: Picture, is_waiting: Bool) {
+view PictureButton(index: Int, picture: Picture, is_waiting: Bool) {
   live name = words.name(album.gallery, index)
 
   <button
-    class="plain frame"
+    class="plain picture-button"
     class.waiting={is_waiting}
     aria-label="Make {@name} the favorite"
     aria-pressed={album.gallery.favorite == picture.id}

@@ -40,7 +40,7 @@ test "a place has one pin at a time, and all can be cleared" {
 test "thumbnails have their pictures' shapes, and a pair's mark is where the two meet" {
   tab = open_with("A 2:1 B 1:2")
   tab.click("Keep A with B")
-  expect tab.bounding_boxes(css(".frame .thumbnail")).map(box => box.width / box.height)
+  expect tab.bounding_boxes(css(".picture-button .thumbnail")).map(box => box.width / box.height)
     == [2.0, 0.5]
   seam = tab.bounding_box(css("#best .tile", text: "2 B"))
   mark = tab.bounding_box(css("#best .pin"))
@@ -85,7 +85,7 @@ test "at every step, the filmstrip has each size that hovering over a tile gives
 
 test "a least height shows in the filmstrip, and marks its tiles in both layouts" {
   tab = open_coast([("Puffin", 200), ("Pier", 240)])
-  expect tab.texts(css(".frame:has(.at-least)")) == ["≥ 200 3 Puffin", "≥ 240 10 Pier"]
+  expect tab.texts(css(".picture-button:has(.at-least)")) == ["≥ 200 3 Puffin", "≥ 240 10 Pier"]
   expect tab.texts(css(".tile.has-least")) == ["3 Puffin", "10 Pier", "3 Puffin", "10 Pier"]
   expect tip(tab, css("#best .favorite")) == "Puffin, 307 × 205 px, least height 200 px"
   expect tip(tab, "Make Pier the favorite").starts_with("Pier, 16:9, least height 240 px. It's")
@@ -94,7 +94,7 @@ test "a least height shows in the filmstrip, and marks its tiles in both layouts
 // Whether this picture, counting from 1, and its total are wholly within the strip.
 fn shows(tab: BrowserTab, picture: Int) -> Bool {
   strip = tab.bounding_box(css("#filmstrip"))
-  tab.bounding_boxes(css(".frames li:nth-child({picture}), button.stop:nth-of-type({picture})"))
+  tab.bounding_boxes(css(".pictures li:nth-child({picture}), button.stop:nth-of-type({picture})"))
       .map(box => strip.x <= box.x and box.x + box.width <= strip.x + strip.width)
     == [true, true]
 }

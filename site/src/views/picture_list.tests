@@ -108,8 +108,8 @@ test "pictures can be put in another order" {
 // The pins that are set, as the filmstrip names them.
 fn pins_set(tab: BrowserTab) -> List<Text> {
   List
-    .filled_by(tab.count(css(".frames li")), i => {
-      pressed = css(".frames li:nth-child({i + 1}) .pins [aria-pressed=true]")
+    .filled_by(tab.count(css(".pictures li")), i => {
+      pressed = css(".pictures li:nth-child({i + 1}) .pins [aria-pressed=true]")
       if tab.count(pressed) == 0 { none } else { tab.attribute(pressed, "aria-label") }
     })
     .filter_map(label => label)

@@ -16,7 +16,7 @@ pub proof fn fair_widths_are_in_range(gallery: Gallery, row: Row, widths: [Int])
   require is_allowed(gallery, row) and are_fair(gallery, row, widths)
   claim widths.size == row.end - row.start and every width in widths { 0 <= width <= 8000 }
 
-  choices_are_fair_and_even(gallery, row, strip_of(gallery, row), widths)
+  choices_are_fair_and_even(gallery, row, scaled_row(gallery, row), widths)
   prove every width in widths { width >= 0 }
 }
 
@@ -79,24 +79,29 @@ proof fn width_is_close(row_scale: Scale, before: Int, aspect: Int) {
   claim (wide * row_scale.per - aspect * row_scale.pixels).abs() < row_scale.per
 }
 
-proof fn evenness_agrees(gallery: Gallery, row: Row, strip: Strip, widths: [Int]) {
-  require is_allowed(gallery, row) and strip == strip_of(gallery, row)
-  require widths.size == strip.shapes.size
-  claim strip.may_fall_short == is_left_short(gallery, row)
-  claim strip.is_even(widths) == are_even(gallery, row, widths)
-  claim strip.are_matched(widths) == are_even(gallery, row, widths)
+proof fn evenness_agrees(gallery: Gallery, row: Row, scaled: ScaledRow, widths: [Int]) {
+  require is_allowed(gallery, row) and scaled == scaled_row(gallery, row)
+  require widths.size == scaled.shapes.size
+  claim scaled.may_fall_short == is_left_short(gallery, row)
+  claim scaled.is_even(widths) == are_even(gallery, row, widths)
+  claim scaled.are_matched(widths) == are_even(gallery, row, widths)
 
   scale_follows_the_rules(gallery, row)
 }
 
-proof fn nearest_pixels_are_even(gallery: Gallery, row: Row, strip: Strip, nearest: List<Int>) {
-  require is_allowed(gallery, row) and strip == strip_of(gallery, row) and strip.may_fall_short
-  require nearest == strip.shapes.map(shape => shape.width_at(resting_height(gallery, row)))
+proof fn nearest_pixels_are_even(
+  gallery: Gallery,
+  row: Row,
+  scaled: ScaledRow,
+  nearest: List<Int>,
+) {
+  require is_allowed(gallery, row) and scaled == scaled_row(gallery, row) and scaled.may_fall_short
+  require nearest == scaled.shapes.map(shape => shape.width_at(resting_height(gallery, row)))
   claim nearest == nearest_pixels(gallery, row) and are_even(gallery, row, nearest)
-  claim nearest.sum() == strip.shapes.sum(shape => shape.width_at(resting_height(gallery, row)))
+  claim nearest.sum() == scaled.shapes.sum(shape => shape.width_at(resting_height(gallery, row)))
   claim nearest.sum() == nearest_pixels(gallery, row).sum()
-    and strip.room == less_gaps(gallery, row)
-  claim if nearest.sum() <= strip.room { are_fair(gallery, row, nearest) }
+    and scaled.room == less_gaps(gallery, row)
+  claim if nearest.sum() <= scaled.room { are_fair(gallery, row, nearest) }
 
   scale_follows_the_rules(gallery, row)
   spec tall = resting_height(gallery, row)
@@ -106,15 +111,15 @@ proof fn nearest_pixels_are_even(gallery: Gallery, row: Row, strip: Strip, neare
     nearest_is_close(picture.shape, tall)
   }
 
-  prove every one in strip.shapes {
-    every other in strip.shapes {
+  prove every one in scaled.shapes {
+    every other in scaled.shapes {
       if one.matches(other) { one.width_at(tall) == other.width_at(tall) }
     }
   } by {
     matches_round_alike(one, other, tall)
   }
 
-  evenness_agrees(gallery, row, strip, nearest)
+  evenness_agrees(gallery, row, scaled, nearest)
 }
 
 proof fn nearest_is_close(shape: Shape, tall: Int) {
@@ -139,44 +144,44 @@ proof fn matches_round_alike(one: Shape, other: Shape, tall: Int) {
   )
 }
 
-proof fn choices_are_fair_and_even(gallery: Gallery, row: Row, strip: Strip, widths: [Int]) {
-  require is_allowed(gallery, row) and strip == strip_of(gallery, row)
-  claim strip.is_choice(widths, 0, strip.room)
+proof fn choices_are_fair_and_even(gallery: Gallery, row: Row, scaled: ScaledRow, widths: [Int]) {
+  require is_allowed(gallery, row) and scaled == scaled_row(gallery, row)
+  claim scaled.is_choice(widths, 0, scaled.room)
     == (are_fair(gallery, row, widths) and are_even(gallery, row, widths))
-  claim if are_fair(gallery, row, widths) { strip.are_near(widths) }
+  claim if are_fair(gallery, row, widths) { scaled.are_near(widths) }
 
   scale_follows_the_rules(gallery, row)
-  if widths.size == strip.shapes.size {
-    evenness_agrees(gallery, row, strip, widths)
+  if widths.size == scaled.shapes.size {
+    evenness_agrees(gallery, row, scaled, widths)
     prove every i, picture in pictures_of(gallery, row) {
-      is_its_share(gallery, row, picture, widths[i]) == strip.is_near(strip.shapes[i], widths[i])
+      is_its_share(gallery, row, picture, widths[i]) == scaled.is_near(scaled.shapes[i], widths[i])
     } by {
-      near_is_within_a_pixel(strip, strip.shapes[i], widths[i])
+      near_is_within_a_pixel(scaled, scaled.shapes[i], widths[i])
     }
   }
 }
 
-proof fn distances_agree(gallery: Gallery, row: Row, strip: Strip, widths: [Int], count: Int) {
-  require is_allowed(gallery, row) and strip == strip_of(gallery, row)
-  require strip.are_near(widths) and 0 <= count <= widths.size
-  claim strip.distance_to(widths, count) == meaning.distance(gallery, row, widths, count)
+proof fn distances_agree(gallery: Gallery, row: Row, scaled: ScaledRow, widths: [Int], count: Int) {
+  require is_allowed(gallery, row) and scaled == scaled_row(gallery, row)
+  require scaled.are_near(widths) and 0 <= count <= widths.size
+  claim scaled.distance_to(widths, count) == meaning.distance(gallery, row, widths, count)
 
   scale_follows_the_rules(gallery, row)
   if count > 0 {
-    near_is_within_a_pixel(strip, strip.shapes[count - 1], widths[count - 1])
-    distances_agree(gallery, row, strip, widths, count - 1)
+    near_is_within_a_pixel(scaled, scaled.shapes[count - 1], widths[count - 1])
+    distances_agree(gallery, row, scaled, widths, count - 1)
   }
 }
 
 proof fn closest_follows_the_rules(
   gallery: Gallery,
   row: Row,
-  strip: Strip,
+  scaled: ScaledRow,
   closest: List<Int>?,
   rounded: List<Int>,
 ) {
-  require is_allowed(gallery, row) and strip == strip_of(gallery, row)
-  require strip.is_closest(closest, 0, strip.room) and are_fair(gallery, row, rounded)
+  require is_allowed(gallery, row) and scaled == scaled_row(gallery, row)
+  require scaled.is_closest(closest, 0, scaled.room) and are_fair(gallery, row, rounded)
   claim if closest is some(widths) {
     are_fair(gallery, row, widths) and are_even(gallery, row, widths)
   }
@@ -186,18 +191,18 @@ proof fn closest_follows_the_rules(
       closest is some(widths) and is_closer(gallery, row, widths, other)
     }
   } by {
-    choices_are_fair_and_even(gallery, row, strip, other)
-    distances_agree(gallery, row, strip, other, other.size)
+    choices_are_fair_and_even(gallery, row, scaled, other)
+    distances_agree(gallery, row, scaled, other, other.size)
   }
 
   claim if is_left_short(gallery, row) { closest is not none }
 
   scale_follows_the_rules(gallery, row)
-  choices_are_fair_and_even(gallery, row, strip, rounded)
-  if strip.may_fall_short { rounding_down_fits(strip, rounded) }
+  choices_are_fair_and_even(gallery, row, scaled, rounded)
+  if scaled.may_fall_short { rounding_down_fits(scaled, rounded) }
   if closest is some(widths) {
-    choices_are_fair_and_even(gallery, row, strip, widths)
-    distances_agree(gallery, row, strip, widths, widths.size)
+    choices_are_fair_and_even(gallery, row, scaled, widths)
+    distances_agree(gallery, row, scaled, widths, widths.size)
   }
 }
 
@@ -211,6 +216,6 @@ pub proof fn widths_are_the_same_alone(gallery: Gallery, stop: Stop, row: Row) {
 
   claim widths_of(alone, row) == widths_of(gallery, row)
 
-  prove identical(strip_of(alone, row), strip_of(gallery, row))
+  prove identical(scaled_row(alone, row), scaled_row(gallery, row))
   prove identical(between_edges(alone, row), between_edges(gallery, row))
 }
