@@ -5,7 +5,7 @@
 /* Each of these colors means one thing, all over the page. */
 :root {
   --best: light-dark(#0f766e, #5eead4);
-  --simple: light-dark(#6d5bb3, #bcaef5);
+  --greedy: light-dark(#6d5bb3, #bcaef5);
   --trying: light-dark(#b45309, #fbbf24);
   --bad: light-dark(#be123c, #fb7185);
   --faint: light-dark(#cfc8bd, #4d4741);

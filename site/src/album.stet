@@ -24,7 +24,7 @@ pub live shows_unreadable_notice =
 
 pub live gallery = with_own_ids(@saved.value)
 pub live best = layout.best(@gallery)
-pub live simple = layout.simple(@gallery)
+pub live greedy = layout.greedy(@gallery)
 pub live favorite = @gallery.pictures.find_where(picture => picture.id == @gallery.favorite)
 pub live has_least_heights = @gallery.pictures.any(picture => picture.least_height is not none)
 pub live emptied = rearranged(@gallery, [])

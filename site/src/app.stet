@@ -31,8 +31,8 @@ view Page() {
       <NoPictures/>
     } else {
       <Filmstrip/>
-      if album.best is some(best) and album.simple is some(simple) {
-        <Search best={best} simple={simple}/>
+      if album.best is some(best) and album.greedy is some(greedy) {
+        <Search best={best} greedy={greedy}/>
         <div class="bench closing"><Result best={best}/><Explainer/></div>
       } else {
         <NoLayout/>
@@ -43,16 +43,16 @@ view Page() {
   </main>
 }
 
-view Search(best: Layout, simple: Layout) {
+view Search(best: Layout, greedy: Layout) {
   <div class="search">
-    <Transport best={best.route} simple={simple.route}/>
+    <Transport best={best.route} greedy={greedy.route}/>
     <div class="bench">
-      <Comparison best={best} simple={simple}/>
+      <Comparison best={best} greedy={greedy}/>
       <aside class="panel">
         if stepper.frame is some(frame) {
           <Attempts frame={frame}/>
         } else if album.favorite is some(index) {
-          <FavoritePanel index={index} best={best} simple={simple}/>
+          <FavoritePanel index={index} best={best} greedy={greedy}/>
         } else {
           <h2>"★ Have a favorite?"</h2>
           <p>"Click any picture to see why it came out that size, and how to enlarge it."</p>

@@ -10,7 +10,7 @@ test "the page opens on an example, laid out both ways" {
   tab = open_tab("/")
   expect totals(tab) == ["879", "16,731"]
   expect margins(tab, "best") == ["168 px 361", "190 px 25", "170 px 324", "225 px 169"]
-  expect margins(tab, "simple")
+  expect margins(tab, "greedy")
     == ["205 px 9", "211 px 36", "206 px 9", "211 px 36", "458 px 16,641"]
 }
 
@@ -21,7 +21,7 @@ test "README.md's first gallery comes out as it says" {
   expect arcs(tab, "chosen") == ["1–4", "5–8"] and totals(tab) == ["313", "54,790"]
   expect margins(tab, "best") == ["179 px 144", "177 px 169"]
   expect widths(tab, "best", 1, 8) == [269, 319, 269, 119, 266, 178, 266, 266]
-  expect arcs(tab, "simple").last() == "8–8" and drawn(tab, "simple", "h", 8, 8) == [667]
+  expect arcs(tab, "greedy").last() == "8–8" and drawn(tab, "greedy", "h", 8, 8) == [667]
 }
 
 test "the pictures are drawn to scale" {
@@ -46,7 +46,7 @@ test "each example opens at its result" {
   }
 }
 
-test "starting afresh can be undone" {
+test "emptying the gallery can be undone" {
   tab = open_tab("/")
   add(tab, "Otter 3:2")
   choose(tab, "An empty gallery")

@@ -63,22 +63,22 @@ fn of_choice(route: Route, earlier: Route = Route {}) -> Caption {
   Caption { headline: "Keep the route that ends with {words.pictures(last)}.", detail }
 }
 
-pub fn of_result(gallery: Gallery, best: Route, simple: Route) -> Caption {
-  number = best.parts_from(simple) else return Caption {
+pub fn of_result(gallery: Gallery, best: Route, greedy: Route) -> Caption {
+  number = best.parts_from(greedy) else return Caption {
     headline: "Both ways agree.",
     detail: "Here, filling as you go happens to find the best breaks.",
   }
 
-  if best.total == simple.total {
+  if best.total == greedy.total {
     return Caption {
       headline: "It's a tie.",
       detail: "The two ways part at row {number + 1}, and end with the same total.",
     }
   }
 
-  (taken, chosen) = (simple.rows[number], best.rows[number])
-  worst = simple.worst_row_outside(best, gallery) else panic("they part at some row")
-  where_worst = if worst.end == simple.end() {
+  (taken, chosen) = (greedy.rows[number], best.rows[number])
+  worst = greedy.worst_row_outside(best, gallery) else panic("they part at some row")
+  where_worst = if worst.end == greedy.end() {
     "its last row"
   } else {
     "its row of {words.pictures(worst)}"
@@ -90,6 +90,6 @@ pub fn of_result(gallery: Gallery, best: Route, simple: Route) -> Caption {
       + "{score(gallery, taken).with_commas()}, and {where_worst} ends up "
       + "{words.fit(rate(gallery, worst).fit)}. The best route takes {words.span(chosen)} for "
       + "{score(gallery, chosen).with_commas()}, and saves "
-      + "{(simple.total - best.total).with_commas()} in all.",
+      + "{(greedy.total - best.total).with_commas()} in all.",
   }
 }

@@ -11,12 +11,12 @@ test "the caption blames the first worst row that only fill as you go has" (
 ) {
   gallery = either_way(drawn_gallery(shoot, seed, 30), seed)
   best = layout.best(gallery)?.route else return
-  simple = layout.simple(gallery)?.route else return
-  if best.total == simple.total { return }
-  own = simple.rows.filter(row => best.rows.all(other => other != row))
+  greedy = layout.greedy(gallery)?.route else return
+  if best.total == greedy.total { return }
+  own = greedy.rows.filter(row => best.rows.all(other => other != row))
   blamed = own.sorted_by(row => (-score(gallery, row), row.start))[0]
-  named = if blamed == simple.rows.last() { "last row" } else { "row of {words.pictures(blamed)}" }
-  expect of_result(gallery, best, simple).detail.contains("and its {named} ends up")
+  named = if blamed == greedy.rows.last() { "last row" } else { "row of {words.pictures(blamed)}" }
+  expect of_result(gallery, best, greedy).detail.contains("and its {named} ends up")
 }
 
 test "the result's caption says where the two ways part, and why" with test_tabs {
@@ -72,8 +72,8 @@ test "stepping back shows the last picture changing the first row" with test_tab
       + "The choice reaches back to row 1, which was 1–3 and is now 1–4."
   tab.click("Previous picture")
   expect margins(tab, "best") == ["205 px 9", "211 px 36", "206 px 9", "183 px 81"]
-  expect totals(tab) == ["135", "90"] and tiles(tab, "simple").size == 14
-  expect margins(tab, "simple") == ["205 px 9", "211 px 36", "206 px 9", "211 px 36", "filling"]
+  expect totals(tab) == ["135", "90"] and tiles(tab, "greedy").size == 14
+  expect margins(tab, "greedy") == ["205 px 9", "211 px 36", "206 px 9", "211 px 36", "filling"]
 }
 
 test "each row that's tried is drawn and scored" with test_tabs {

@@ -32,8 +32,8 @@ pub live decided = match @step {
 
 // The search's route at this step, and fill-as-you-go's up to the same picture.
 pub live route = @frame?.route else album.best?.route else Route {}
-live whole_simple = album.simple?.route else Route {}
-pub live simple = cut_short(album.gallery, @whole_simple, @route.end())
+live whole_greedy = album.greedy?.route else Route {}
+pub live greedy = cut_short(album.gallery, @whole_greedy, @route.end())
 
 // The two layouts as they're drawn at this step.
 pub live search_layout = match @frame {
@@ -41,9 +41,9 @@ pub live search_layout = match @frame {
   none => album.best else Layout {}
 }
 
-pub live simple_layout = match @frame {
-  some(_) => @simple.layout(album.gallery)
-  none => album.simple else Layout {}
+pub live greedy_layout = match @frame {
+  some(_) => @greedy.layout(album.gallery)
+  none => album.greedy else Layout {}
 }
 
 live picture_ids = album.gallery.pictures.map(picture => picture.id)

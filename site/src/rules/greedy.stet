@@ -1,11 +1,11 @@
-// Fill as you go, which is the simple layout that the search is shown beside.
+// Fill as you go, which the search is shown beside. Throughout the code it's called greedy.
 import ./gallery { Gallery }
 import ./route { Route, is_route }
 import ./row { Row, Stop, is_allowed, score }
 import ./runs { run_around, runs_are_allowed }
 
 // Makes each row as good as it can be, and never looks back. It's allowed the search's own rows.
-pub fn fill_as_you_go(gallery: Gallery) -> Route? {
+pub fn greedy_route(gallery: Gallery) -> Route? {
   claim if result is some(route) { is_route(gallery, route, gallery.pictures.size) }
   claim if result is some(route) {
     every row in route.rows { stops_in_time(gallery, row) }

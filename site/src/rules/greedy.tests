@@ -4,13 +4,13 @@ import ./model { filled_rows, rows_of }
 import ./search { best_route }
 
 fn breaks(gallery: Gallery) -> List<Int>? {
-  (try fill_as_you_go(gallery)).rows.map(row => Int(row.end))
+  (try greedy_route(gallery)).rows.map(row => Int(row.end))
 }
 
 test "it makes perfect rows, and is left with one picture" {
   gallery = gallery_of(List.filled(7, (1, 1)))
   expect breaks(gallery) == [3, 6, 7]
-  expect fill_as_you_go(gallery)?.total == 200 * 200
+  expect greedy_route(gallery)?.total == 200 * 200
 }
 
 test "it takes a picture that overfills the row if that comes closer" {
@@ -27,9 +27,9 @@ test "it honors breaks and pairs" {
 
 test "it finds a layout whenever the search does, and never a better one" (sketch: Sketch) {
   gallery = sketch.gallery(30)
-  match (fill_as_you_go(gallery), best_route(gallery)) {
-    (some(simple), some(best)) => expect best.total <= simple.total
-    (simple, best) => expect simple is none and best is none
+  match (greedy_route(gallery), best_route(gallery)) {
+    (some(greedy), some(best)) => expect best.total <= greedy.total
+    (greedy, best) => expect greedy is none and best is none
   }
 }
 
@@ -41,6 +41,6 @@ test "it takes a picture that leaves the score as it was" {
 test "it breaks where the model does" (shoot: Shoot, seed: Int, sketch: Sketch) {
   for plain in [drawn_gallery(shoot, seed, 100), sketch.gallery(30)] {
     gallery = either_way(plain, seed)
-    expect layout.simple(gallery).map(it => rows_of(gallery, it)) == filled_rows(gallery)
+    expect layout.greedy(gallery).map(it => rows_of(gallery, it)) == filled_rows(gallery)
   }
 }

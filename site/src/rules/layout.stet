@@ -1,6 +1,6 @@
 // A route together with its tiles, which is what the page draws.
 import ./gallery { Gallery }
-import ./greedy { fill_as_you_go }
+import ./greedy { greedy_route }
 import ./meaning {
   are_its_widths, is_acceptable, is_its_share, row_height, search_follows_the_rules, sum_of_scores,
 }
@@ -55,7 +55,7 @@ pub fn best(gallery: Gallery) -> Layout? {
   of(gallery, found)
 }
 
-pub fn simple(gallery: Gallery) -> Layout? {
+pub fn greedy(gallery: Gallery) -> Layout? {
   claim never panics
   claim terminates
   claim if result is some(layout) { shows_all(gallery, layout) }
@@ -63,7 +63,7 @@ pub fn simple(gallery: Gallery) -> Layout? {
   claim if result is some(layout) { is_rightly_scored(gallery, layout) }
   claim (result is not none) == runs_are_allowed(gallery)
 
-  found = try fill_as_you_go(gallery)
+  found = try greedy_route(gallery)
   proof runs_are_allowed_in_a_layout(gallery, found.rows)
   proof search_follows_the_rules(gallery, found.rows)
   of(gallery, found)
@@ -110,7 +110,7 @@ pub proof fn tried_routes_are_well_drawn(gallery: Gallery, end: Stop) {
 
 // The page shows both layouts, or else says why it can't. It's never left with neither.
 pub proof fn there_are_two_layouts_or_a_reason(gallery: Gallery) {
-  claim (best(gallery) is none) == (simple(gallery) is none)
+  claim (best(gallery) is none) == (greedy(gallery) is none)
   claim (best(gallery) is none) == (obstacle(gallery) is not none)
 }
 

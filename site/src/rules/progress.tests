@@ -1,8 +1,8 @@
-import ./greedy { fill_as_you_go }
+import ./greedy { greedy_route }
 import ./helpers { gallery_of }
 
 fn progress(gallery: Gallery, stop: Stop) -> Progress {
-  cut_short(gallery, fill_as_you_go(gallery) else panic("there are no pins"), stop)
+  cut_short(gallery, greedy_route(gallery) else panic("there are no pins"), stop)
 }
 
 test "an unfinished row is drawn at the preferred height, under those that are finished" {

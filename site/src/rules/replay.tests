@@ -1,5 +1,5 @@
 import ../examples { Example }
-import ./greedy { fill_as_you_go }
+import ./greedy { greedy_route }
 import ./helpers { Shoot, Sketch, drawn_gallery, either_way, gallery_of, with_least_heights }
 import ./layout
 import ./model { best_rows, plain_row }
@@ -31,12 +31,12 @@ test "nothing is tried in the middle of a pair, and the earlier route stays in v
 test "the steps end at the result, and each can be drawn both ways" (sketch: Sketch) {
   gallery = sketch.gallery(10)
   replay = Replay(gallery)
-  simple = fill_as_you_go(gallery) else return
+  greedy = greedy_route(gallery) else return
   for position, step in replay.steps {
     expect replay.position_of(step) == position
     frame = replay.frame(step)
     stop = frame.route.end()
-    beside = cut_short(gallery, simple, stop)
+    beside = cut_short(gallery, greedy, stop)
     expect layout.of(gallery, frame.route).tiles.size == stop
     expect beside.layout(gallery).tiles.size == stop
 
@@ -89,10 +89,10 @@ test "at no step is a picture drawn under its least height, on either side" (
 ) {
   gallery = with_least_heights(drawn_gallery(shoot, seed, 12), seed)
   replay = Replay(gallery)
-  simple = fill_as_you_go(gallery) else return
+  greedy = greedy_route(gallery) else return
   for step in replay.steps {
     route = replay.frame(step).route
-    beside = cut_short(gallery, simple, route.end())
+    beside = cut_short(gallery, greedy, route.end())
     for drawn in [layout.of(gallery, route), beside.layout(gallery)] {
       for index, tile in drawn.tiles {
         expect tile.height >= (gallery.pictures[index].least_height else 1)

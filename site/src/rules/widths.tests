@@ -113,7 +113,7 @@ test "so are those of an unstretched row that only just falls short" (seed: Int)
 }
 
 fn expect_the_models_tiles(gallery: Gallery) {
-  for found in [layout.best(gallery), layout.simple(gallery)] {
+  for found in [layout.best(gallery), layout.greedy(gallery)] {
     drawn = found else continue
     for plain in rows_of(gallery, drawn) {
       if plain.end - plain.start > 12 { continue }

@@ -1,6 +1,6 @@
 #best { --own: var(--best) }
 #best.trying { --own: var(--trying) }
-#simple { --own: var(--simple) }
+#greedy { --own: var(--greedy) }
 
 header {
   display: flex;

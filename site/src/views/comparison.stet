@@ -6,14 +6,14 @@ import ../rules/row { Stop }
 import ../stepper
 import ./proof_sheet { ProofSheet }
 
-// `best` and `simple` are the finished layouts. During the search, each is drawn as far as it has
+// `best` and `greedy` are the finished layouts. During the search, each is drawn as far as it has
 // got.
-pub view Comparison(best: Layout, simple: Layout) {
-  live room = max(best.height(), simple.height())
+pub view Comparison(best: Layout, greedy: Layout) {
+  live room = max(best.height(), greedy.height())
   live trying = stepper.frame?.trying?.row
   live reach = stepper.route.end()
   live is_done = stepper.frame is none
-  live tallest = max(@room, max(stepper.search_layout.height(), stepper.simple_layout.height()))
+  live tallest = max(@room, max(stepper.search_layout.height(), stepper.greedy_layout.height()))
 
   <section id="best" class="panel" class.trying={@trying is not none}>
     <Heading
@@ -30,7 +30,7 @@ pub view Comparison(best: Layout, simple: Layout) {
       trying={@trying}
     />
   </section>
-  <section id="simple" class="panel">
+  <section id="greedy" class="panel">
     <Heading
       title="Fill as you go"
       note={
@@ -40,15 +40,15 @@ pub view Comparison(best: Layout, simple: Layout) {
           "{@reach.with_noun("picture", "pictures")} so far"
         }
       }
-      total={stepper.simple.finished.total}
-      label={if stepper.simple.unfinished is none { "total score" } else { "finished rows only" }}
+      total={stepper.greedy.finished.total}
+      label={if stepper.greedy.unfinished is none { "total score" } else { "finished rows only" }}
     />
     <ProofSheet
       gallery={album.gallery}
-      layout={stepper.simple_layout}
+      layout={stepper.greedy_layout}
       room={@room}
       tallest={@tallest}
-      unfinished={stepper.simple.unfinished}
+      unfinished={stepper.greedy.unfinished}
     />
   </section>
 }

@@ -1,6 +1,6 @@
 import test_tabs { BrowserTab, css, open_tab, wait }
 import ../driver { arcs, enter, go_to_choice, margins, open_gallery, open_with, totals }
-import ../rules/greedy { fill_as_you_go }
+import ../rules/greedy { greedy_route }
 import ../rules/helpers { Shoot, Sketch, drawn_gallery }
 import ../rules/row { height, score }
 
@@ -48,7 +48,7 @@ test "the last picture's choice has every picture, in a last row that isn't stre
   go_to_choice(tab, 15)
   expect heading(tab) == ["Best route", "With every picture"]
   expect totals(tab) == ["90", "90"] and labels(tab) == ["total score", "total score"]
-  for side in ["best", "simple"] {
+  for side in ["best", "greedy"] {
     expect margins(tab, side) == ["205 px 9", "211 px 36", "206 px 9", "211 px 36", "200 px 0"]
   }
 }
@@ -57,20 +57,20 @@ test "a row that's still filling has no figures, and the total says that it's le
   tab = open_tab("/")
   go_to_choice(tab, 5)
   expect heading(tab) == ["Best route", "If picture 5 were the last"]
-  expect margins(tab, "simple") == ["205 px 9", "filling"]
+  expect margins(tab, "greedy") == ["205 px 9", "filling"]
   expect totals(tab) == ["2,209", "9"] and labels(tab) == ["total score", "finished rows only"]
   go_to_choice(tab, 1)
-  expect margins(tab, "simple") == ["filling"]
+  expect margins(tab, "greedy") == ["filling"]
   expect totals(tab)[1] == "0" and labels(tab)[1] == "finished rows only"
 }
 
 test "a row is finished as soon as all its pictures are there" {
   tab = open_tab("/")
   go_to_choice(tab, 7)
-  expect margins(tab, "simple") == ["205 px 9", "211 px 36"]
+  expect margins(tab, "greedy") == ["205 px 9", "211 px 36"]
   expect totals(tab) == ["45", "45"] and labels(tab) == ["total score", "total score"]
   go_to_choice(tab, 15)
-  expect margins(tab, "simple").last() == "458 px 16,641"
+  expect margins(tab, "greedy").last() == "458 px 16,641"
   expect totals(tab) == ["879", "16,731"] and labels(tab) == ["total score", "total score"]
 }
 
@@ -78,18 +78,18 @@ test "a row is finished as soon as all its pictures are there" {
 test "an unfinished row adds nothing to the total, even if it's already too short" {
   tab = open_with("20:1 1:20")
   go_to_choice(tab, 1)
-  expect totals(tab) == ["321,489", "0"] and margins(tab, "simple") == ["filling"]
+  expect totals(tab) == ["321,489", "0"] and margins(tab, "greedy") == ["filling"]
 }
 
 test "an unfinished row is outlined across the page, and its arc is marked" {
   tab = open_tab("/")
   go_to_choice(tab, 5)
   wait(1s)
-  outline = tab.bounding_box(css("#simple .unfinished"))
-  shell = tab.bounding_box(css("#simple .tile", text: "4 Shell"))
+  outline = tab.bounding_box(css("#greedy .unfinished"))
+  shell = tab.bounding_box(css("#greedy .tile", text: "4 Shell"))
   expect (outline.x, outline.y, outline.height) == (shell.x, shell.y, shell.height)
-  expect outline.width == tab.bounding_box(css("#simple .paper")).width
-  expect arcs(tab, "simple") == ["1–3", "4–5"] and arcs(tab, "unfinished") == ["4–5"]
+  expect outline.width == tab.bounding_box(css("#greedy .paper")).width
+  expect arcs(tab, "greedy") == ["1–3", "4–5"] and arcs(tab, "unfinished") == ["4–5"]
   go_to_choice(tab, 7)
   expect tab.count(css(".unfinished")) == 0
 }
@@ -103,7 +103,7 @@ test "on a phone the words fit beside a long total and a thin row, and the layou
   wait(1s)
   expect totals(tab)[1] == "9,150,625" and labels(tab)[1] == "finished rows only"
   expect tab.is_visible("filling")
-  for part in ["#simple header", "#simple .filling"] {
+  for part in ["#greedy header", "#greedy .filling"] {
     expect not tab.overflows_horizontally(css(part))
   }
 
@@ -115,7 +115,7 @@ test "a row that's far too tall is drawn so, beside the same picture at the pref
   tab = open_with("2:3 3:2 3:2")
   tab.type("Step", "0")
   wait(1s)
-  (tried, filling) = (tab.bounding_box(css("#best .tile")), tab.bounding_box(css("#simple .tile")))
+  (tried, filling) = (tab.bounding_box(css("#best .tile")), tab.bounding_box(css("#greedy .tile")))
   expect margins(tab, "best") == ["900 px 122,500"]
   expect (tried.height / filling.height * 2.0).round() == 9.0
 }
@@ -142,14 +142,14 @@ test "at each choice only finished rows are scored, and like totals favor the se
 ) {
   set_time_limit(120s)
   gallery = sketch.gallery(6)
-  whole = fill_as_you_go(gallery) else return
+  whole = greedy_route(gallery) else return
   tab = open_gallery(gallery)
   for picture in 1..=gallery.pictures.size {
     go_to_choice(tab, picture)
     figures = totals(tab).filter_map(total => total.replace(",", "").to_int())
     if labels(tab) == ["total score", "total score"] { expect figures[0] <= figures[1] }
 
-    shown = tab.count(css("#simple .tile"))
+    shown = tab.count(css("#greedy .tile"))
     finished = whole.rows.filter(row => row.end <= shown)
     is_filling = whole.rows.any(row => row.start < shown < row.end)
     var expected = finished.map(row => {
@@ -157,7 +157,7 @@ test "at each choice only finished rows are scored, and like totals favor the se
     })
 
     if is_filling { expected.push("filling") }
-    expect margins(tab, "simple") == expected
+    expect margins(tab, "greedy") == expected
     expect figures[1] == finished.sum(row => score(gallery, row))
     expect labels(tab)[1] == if is_filling { "finished rows only" } else { "total score" }
   }

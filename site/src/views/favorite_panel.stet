@@ -10,7 +10,7 @@ import ../stepper
 import ../words
 import ./least_field { LeastField }
 
-pub view FavoritePanel(index: Int, best: Layout, simple: Layout) {
+pub view FavoritePanel(index: Int, best: Layout, greedy: Layout) {
   live name = words.name(album.gallery, index)
   live tile = best.tiles[index]
   live row = best.route.rows[@tile.row]
@@ -23,7 +23,7 @@ pub view FavoritePanel(index: Int, best: Layout, simple: Layout) {
   <p id="size">
     "It's "<b>"{@tile.width} × {@tile.height} px"</b>
     ", in a row that's {words.fit(rate(album.gallery, @row).fit)}. "
-    "Filling as you go makes it {simple.tiles[index].width} × {simple.tiles[index].height}."
+    "Filling as you go makes it {greedy.tiles[index].width} × {greedy.tiles[index].height}."
   </p>
   <LeastHeight index={index}/>
   <History sightings={@sightings}/>

@@ -59,7 +59,7 @@ test "an offer does what it says, and Undo takes it back" {
 test "any picture can be the favorite, until it's removed" {
   tab = open_with("A 1:1 B 2:1 C 3:1")
   expect tab.is_visible("★ Have a favorite?")
-  tab.click(css("#simple .tile", text: "3 C"))
+  tab.click(css("#greedy .tile", text: "3 C"))
   expect tab.is_visible("★ Why is C this size?") and tab.texts(css(".favorite")) == ["3 C", "3 C"]
   expect tab.has_text(css("#reason"), "chosen at picture 3, and nothing has changed it since")
   expect tab.is_visible("No single pin near it would do that.")

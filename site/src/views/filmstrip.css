@@ -109,4 +109,4 @@ li { position: relative; margin: 0 }
 
 .key.chosen { --ink: var(--best) }
 .key.kept { --ink: var(--faint) }
-.key.simple { --ink: var(--simple) }
+.key.greedy { --ink: var(--greedy) }

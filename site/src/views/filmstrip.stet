@@ -7,7 +7,7 @@ import ../rules/pins
 import ../stepper
 import ../words
 import ./proof_sheet { Thumbnail }
-import ./route_map { SearchArcs, SimpleArcs, Stops }
+import ./route_map { SearchArcs, GreedyArcs, Stops }
 
 // The least width of a picture's cell, which is what it has whenever the strip scrolls.
 const cell_width = 76
@@ -51,7 +51,7 @@ pub view Filmstrip() {
             </li>
           }
         </ol>
-        <SimpleArcs/>
+        <GreedyArcs/>
       </div>
     </div>
     <Legend/>
@@ -92,7 +92,7 @@ view PictureButton(index: Int, picture: Picture, is_waiting: Bool) {
 // The keyboard doesn't stop at the tiles, so their sizes are given here too.
 fn sizes(index: Int) -> Text {
   found = stepper.search_layout.tiles.get(index) else return ""
-  filled = stepper.simple_layout.tiles.get(index) else return ""
+  filled = stepper.greedy_layout.tiles.get(index) else return ""
   ". It's {found.width} × {found.height} px, or {filled.width} × {filled.height} filling as you go."
 }
 
@@ -128,7 +128,7 @@ view Legend() {
   <div class="legend">
     <span class="key chosen">"Best route"</span>
     <span class="key kept">"Kept at other pictures"</span>
-    <span class="key simple">"Fill as you go"</span>
+    <span class="key greedy">"Fill as you go"</span>
     <span class="end"><Icon name={icons.scissors}/>"forces a break"</span>
     <span><Icon name={icons.link}/>"keeps a pair together"</span>
     if album.has_least_heights {

@@ -12,14 +12,14 @@ with test_tabs
 test "each row of each layout is an arc" {
   tab = open_tab("/")
   expect arcs(tab, "chosen") == ["1–4", "5–8", "9–11", "12–15"]
-  expect arcs(tab, "simple") == ["1–3", "4–7", "8–10", "11–13", "14–15"]
+  expect arcs(tab, "greedy") == ["1–3", "4–7", "8–10", "11–13", "14–15"]
 }
 
 test "a break and a pair change both layouts, and a second click frees them" {
   tab = open_with("A 1:1 B 1:1 C 1:1 D 1:1 E 1:1 F 1:1")
   tab.click("Break after B")
   expect margins(tab, "best") == ["300 px 2,500", "150 px 1,089"]
-  expect margins(tab, "simple") == ["300 px 2,500", "200 px 0", "600 px 40,000"]
+  expect margins(tab, "greedy") == ["300 px 2,500", "200 px 0", "600 px 40,000"]
   tab.click("Break after B")
   expect totals(tab) == ["0", "0"]
   tab.click("Keep C with D")
@@ -69,7 +69,7 @@ test "at every step, the filmstrip has each size that hovering over a tile gives
         continue
       }
 
-      sizes = ["best", "simple"].map(side => {
+      sizes = ["best", "greedy"].map(side => {
         tip(tab, css("#{side} .tile", text: "{index + 1} {name}"))
           .replace("{name}, ", "")
           .replace(" px", "")

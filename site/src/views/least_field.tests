@@ -37,7 +37,7 @@ test "the favorite's least height changes both layouts just when it has to" {
   }
 
   enter(tab, "Least height", "206")
-  for kind in ["chosen", "simple"] {
+  for kind in ["chosen", "greedy"] {
     expect arcs(tab, kind) == ["1–2", "3–6", "7–9", "10–11", "12–15"]
   }
 

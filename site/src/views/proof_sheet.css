@@ -129,10 +129,10 @@
 /* This lies behind a row that's still filling, so the room that's left in it shows as hatching. */
 .unfinished {
   width: calc(var(--width) * var(--px));
-  outline: 2px dashed var(--simple);
+  outline: 2px dashed var(--greedy);
   background: repeating-linear-gradient(
     135deg,
-    color-mix(in oklab, var(--simple) 35%, transparent) 0 2px,
+    color-mix(in oklab, var(--greedy) 35%, transparent) 0 2px,
     transparent 2px 7px
   );
 }
@@ -141,7 +141,7 @@
 .margin.filling {
   align-content: safe center;
   border-color: transparent;
-  color: var(--simple);
+  color: var(--greedy);
   font-size: 0.7rem;
   font-weight: 600;
 }

@@ -6,7 +6,7 @@ with test_tabs
 test "Ada and Sam are equally wide in both layouts, the list, the CSV and the panel" {
   tab = open_tab("/")
   choose(tab, "A wedding, with pins")
-  for side in ["best", "simple"] {
+  for side in ["best", "greedy"] {
     expect widths(tab, side, 5, 9) == [126, 126, 283, 150, 283]
     expect drawn(tab, side, "x", 5, 9) == [0, 134, 268, 559, 717]
   }
@@ -41,14 +41,14 @@ test "four of the road trip's rows are evened out, and the other three stay" {
   expect widths(tab, "best", 24, 29) == [251, 224, 95, 251, 298, 251]
   expect widths(tab, "best", 30, 34) == [132, 296, 494, 158, 296]
   expect widths(tab, "best", 35, 40) == [259, 172, 259, 115, 306, 259]
-  expect widths(tab, "simple", 11, 16) == [123, 123, 245, 276, 327, 276]
+  expect widths(tab, "greedy", 11, 16) == [123, 123, 245, 276, 327, 276]
 }
 
 test "the coast's finished layouts need no evening out, until Puffin has a least height" {
   tab = open_tab("/")
   expect widths(tab, "best", 1, 15)
     == [135, 420, 253, 168, 254, 152, 285, 285, 255, 303, 426, 338, 150, 150, 338]
-  expect widths(tab, "simple", 1, 15)
+  expect widths(tab, "greedy", 1, 15)
     == [164, 513, 307, 211, 281, 168, 316, 309, 309, 366, 527, 316, 141, 305, 687]
   enter(tab, "Least height", "200")
   expect widths(tab, "best", 4, 8) == [158, 210, 126, 237, 237] and totals(tab)[0] == "1,231"
@@ -67,7 +67,7 @@ test "a last row that isn't stretched is evened out" {
   enter(tab, "Page width", "1000")
   enter(tab, "Gap", "8")
   tab.click("Stretch the last row")
-  for side in ["best", "simple"] {
+  for side in ["best", "greedy"] {
     expect widths(tab, side, 1, 3) == [133, 133, 133]
     expect drawn(tab, side, "h", 1, 3) == [200, 200, 200]
     expect drawn(tab, side, "x", 1, 3) == [0, 141, 282]

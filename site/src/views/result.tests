@@ -49,7 +49,7 @@ test "the download is in the pictures' order, however the table is sorted" {
 test "an unnamed picture is a number on its tiles, has a name in the list, and none in the CSV" {
   tab = open_tab("/")
   choose(tab, "Forty from a road trip")
-  expect tiles(tab, "best")[6] == "7" and tiles(tab, "simple")[6] == "7"
+  expect tiles(tab, "best")[6] == "7" and tiles(tab, "greedy")[6] == "7"
   expect cells(tab, "sizes", 8)[6].starts_with("7 | Picture 7 | ")
   tab.click("Download CSV")
   expect tab.downloads()[0].text().lines()[7].starts_with("7,,")
@@ -91,10 +91,10 @@ test "a hundred pictures of real sizes are listed in the model's rows, which fil
   gallery = Gallery { ..drawn_gallery(:cameras, 16, 100), fills_last_row: true }
   expect gallery.pictures.size == 100 and gallery.pictures.any(it => it.pin != :free)
   best = best_rows(gallery) else panic("it has a layout")
-  simple = filled_rows(gallery) else panic("it has a layout")
+  greedy = filled_rows(gallery) else panic("it has a layout")
   tab = open_gallery(gallery)
-  expect totals(tab) == [best, simple].map(rows => model.total(rows).with_commas())
-  for (side, rows) in [("best", best), ("simple", simple)] {
+  expect totals(tab) == [best, greedy].map(rows => model.total(rows).with_commas())
+  for (side, rows) in [("best", best), ("greedy", greedy)] {
     expect margins(tab, side) == rows.map(row => "{row.height} px {row.score.with_commas()}")
   }
 

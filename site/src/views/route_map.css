@@ -11,7 +11,7 @@ path {
 .kept { stroke: var(--faint); stroke-width: 1.25 }
 .chosen { stroke: var(--best); stroke-width: 2.5 }
 .trying { stroke: var(--trying); stroke-width: 3 }
-.simple { stroke: var(--simple); stroke-width: 2 }
+.greedy { stroke: var(--greedy); stroke-width: 2 }
 .unfinished { stroke-dasharray: 3 5 }
 
 .stops {

@@ -22,15 +22,15 @@ pub view SearchArcs() {
   </svg>
 }
 
-pub view SimpleArcs() {
+pub view GreedyArcs() {
   <svg
     class="below"
     viewBox={view_box(album.gallery.pictures.size)}
     preserveAspectRatio="none"
     aria-hidden="true"
   >
-    for row in stepper.simple.finished.rows key row { <path class="simple" d={arc(row)}/> }
-    if stepper.simple.unfinished is some(row) { <path class="simple unfinished" d={arc(row)}/> }
+    for row in stepper.greedy.finished.rows key row { <path class="greedy" d={arc(row)}/> }
+    if stepper.greedy.unfinished is some(row) { <path class="greedy unfinished" d={arc(row)}/> }
   </svg>
 }
 

@@ -6,10 +6,10 @@ import ../rules/route { Route }
 import ../stepper { Speed }
 import ./controls { Slider }
 
-pub view Transport(best: Route, simple: Route) {
+pub view Transport(best: Route, greedy: Route) {
   live caption = match stepper.frame {
     some(frame) => narration.of_step(album.gallery, stepper.replay, frame)
-    none => narration.of_result(album.gallery, best, simple)
+    none => narration.of_result(album.gallery, best, greedy)
   }
 
   <section class="panel" aria-label="The search, step by step">
