@@ -44,6 +44,8 @@ fn runs_of(gallery: Gallery) -> List<Row> {
   for last, picture in gallery.pictures {
     invariant 0 <= start <= last and may_break(gallery, start)
     invariant every stop in start + 1..last + 1 { not may_break(gallery, stop) }
+
+    // It has found just the runs that end by `start`.
     invariant every run: Row {
       found.has(run) == (is_run(gallery, run) and run.end <= start)
     }

@@ -48,6 +48,7 @@ pub fn best_routes(gallery: Gallery) -> List<Route?> {
 
   var routes: List<Route?> = [Route {}]
   for end in 1..gallery.pictures.size + 1 {
+    // No row would improve a route that's been kept, and each stop that can have a route has one.
     invariant routes.size == end and is_settled(gallery, routes)
     invariant every stop, found in routes {
       if found is some(best) { is_route(gallery, best, stop) }
