@@ -131,7 +131,7 @@ pub spec fn is_closer(gallery: Gallery, cut: Row, widths: [Int], other: [Int]) -
   mine < theirs or (mine == theirs and is_wider_first(widths, other))
 }
 
-// Whether these are the widths that README.md gives the row, under "Matching pictures".
+// Whether these are the widths that README.md gives the row, under "Widths and matching pictures".
 pub spec fn are_its_widths(gallery: Gallery, cut: Row, widths: [Int]) -> Bool {
   (rounded, each_nearest) = (between_rounded_edges(gallery, cut), nearest_pixels(gallery, cut))
   if are_even(gallery, cut, rounded) { return widths == rounded }
